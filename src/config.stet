@@ -1,0 +1,40 @@
+// The user's config file, which lists her dictionaries.
+import cli
+import json { Json }
+import settings
+import ./answers { Framing }
+
+const name_bytes = ascii_set_where(c => c is 'a'..='z' | 'A'..='Z' | '0'..='9' | '-' | '_')
+
+// A name becomes part of a socket's path.
+pub type Name = Text where is_name(it), "a name can only have letters, digits, - and _"
+
+pub type Words = List<Text> where it.size > 0, "a command needs a program"
+
+pub data Config { dictionaries: List<Dictionary> }
+  where has_distinct_names(dictionaries), "two dictionaries have the same name"
+
+pub data Dictionary {
+  name: Name,
+  command: Words,
+  answers: Framing = :paragraph,
+  greeting_lines: Size = 0,
+}
+
+pub Config is Json
+
+fn is_name(text: Str) -> Bool {
+  not text.is_empty() and text.bytes.all(c => name_bytes.has(c))
+}
+
+fn has_distinct_names(dictionaries: [Dictionary]) -> Bool {
+  Set.of(dictionaries.map(dictionary => dictionary.name)).size == dictionaries.size
+}
+
+pub fn load(given: cli.File?) -> Config {
+  file = given?.path()
+    else settings.path("XDG_CONFIG_HOME/oncall/config.json")
+    else settings.path("HOME/.config/oncall/config.json")
+    else fail settings.invalid("HOME", "it isn't set, so name the config file with --config")
+  settings.json_file<Config>(file)
+}
