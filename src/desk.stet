@@ -6,20 +6,35 @@ pub type Caller = Int
 
 pub data Lookup { caller: Caller, question: List<u8> }
 
+pub data Policy { idle_limit: Duration }
+
+// Why a copy of the helper goes.
+pub type Reason = unused | closing
+
 pub type Phase =
   | asleep
   | idle(since: MonotonicTime)
   // The caller may have hung up since. The helper still has to finish that answer.
   | answering(caller: Caller, since: MonotonicTime)
+  | leaving(Reason)  // It has been told to stop, and gets no more questions.
+
+pub type Refusal = closing
 
 pub type Step =
-  | start        // Start a copy of the helper.
-  | ask(Lookup)  // Send it this question.
+  | start                    // Start a copy of the helper.
+  | ask(Lookup)              // Send it this question.
+  | stop(Reason)             // Ask it to exit, and kill it if it doesn't.
+  | refuse(Caller, Refusal)  // Send this caller an error.
 
-// A lookup stays in `waiting` until it's answered, so it outlasts the copy that was asked.
-pub type Desk { pub readonly phase: Phase = :asleep, pub readonly waiting: List<Lookup> = [] }
+pub type Desk {
+  pub readonly policy: Policy,
+  pub readonly phase: Phase = :asleep,
+  // A lookup stays here until it has a reply, so it outlasts the copy that was asked.
+  pub readonly waiting: List<Lookup> = [],
+  is_closing: Bool = false,
+}
 
-pub fn Desk.new() -> Desk { Desk {} }
+pub fn Desk.new(policy: Policy) -> Desk { Desk { policy } }
 
 pub fn Desk.has_copy(self) -> Bool { @phase is not :asleep }
 
@@ -63,23 +78,63 @@ pub fn Desk.exited(edit self) {
   @phase = :asleep
 }
 
+// The daemon is shutting down.
+pub fn Desk.close(edit self) {
+  claim @waiting == old @waiting and @phase == old @phase
+
+  @is_closing = true
+}
+
+// When `next_step` will have something to do, if nothing else happens first.
+pub fn Desk.deadline(self) -> MonotonicTime? {
+  match @phase {
+    :idle(since) => since + @policy.idle_limit
+    :asleep | :answering(_, _) | :leaving(_) => none
+  }
+}
+
 // Returns the next thing to do, which the desk then takes as done.
 pub fn Desk.next_step(edit self, now: MonotonicTime) -> Step? {
-  claim @waiting == old @waiting
+  // A lookup leaves the line only with an error, and only for one of these reasons.
+  claim if result is some(:refuse(caller, refusal)) {
+    (old @waiting).first()?.caller == caller and @waiting == (old @waiting)[1..] and match refusal {
+      :closing => old @is_closing
+    }
+  } else {
+    @waiting == old @waiting
+  }
 
-  // A copy starts only when a lookup needs one and there's none.
-  claim (result is some(:start)) == (@has_copy() and not (old self).has_copy())
+  // A copy starts only when a lookup needs one and the last is gone.
+  claim (result is some(:start)) == (old @phase is :asleep and @phase is not :asleep)
   claim if result is some(:start) { not @waiting.is_empty() }
-  claim if (old self).has_copy() { @has_copy() }
+  claim if old @phase is not :asleep { @phase is not :asleep }
 
   // The helper has one question at a time, in the order that they came.
   claim if result is some(:ask(lookup)) {
     old @phase is :idle(_) and lookup == @waiting[0] and @phase == :answering(lookup.caller, now)
   }
 
-  // A lookup only waits for the helper to finish an answer.
+  claim if old @phase is :answering(_, _) | :leaving(_) {
+    @phase == old @phase or @phase is :leaving(_)
+  }
+
+  // A helper is retired as unused only when it has had nothing to do for the whole limit.
+  claim if result is some(:stop(:unused)) {
+    @waiting.is_empty() and old @phase is :idle(since) and now >= since + @policy.idle_limit
+  }
+
+  // A lookup only waits for the helper to finish an answer or to exit, and nothing is overdue.
   claim if result is none {
-    @phase == old @phase and (@waiting.is_empty() or @phase is :answering(_, _))
+    @phase == old @phase
+      and (@waiting.is_empty() or @phase is :answering(_, _) | :leaving(_))
+      and not @is_overdue(now)
+  }
+
+  if not @waiting.is_empty() and @is_closing { return :refuse(@waiting.remove(0).caller, :closing) }
+
+  if @reason_to_stop(now) is some(reason) {
+    @phase = :leaving(reason)
+    return :stop(reason)
   }
 
   first = try @waiting.first()
@@ -92,6 +147,19 @@ pub fn Desk.next_step(edit self, now: MonotonicTime) -> Step? {
       @phase = :answering(first.caller, now)
       :ask(first)
     }
-    :answering(_, _) => none
+    :answering(_, _) | :leaving(_) => none
+  }
+}
+
+fn Desk.is_overdue(self, now: MonotonicTime) -> Bool {
+  @deadline() is some(deadline) and now >= deadline
+}
+
+fn Desk.reason_to_stop(self, now: MonotonicTime) -> Reason? {
+  match @phase {
+    :asleep | :leaving(_) => none
+    :idle(_) | :answering(_, _) if @is_closing => :closing
+    :idle(_) if @waiting.is_empty() and @is_overdue(now) => :unused
+    :idle(_) | :answering(_, _) => none
   }
 }
