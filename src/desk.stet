@@ -1,24 +1,30 @@
 // One dictionary's desk: the line of lookups, and what its helper is doing. The daemon tells a desk
 // what has happened, and then carries out each `next_step`. Nothing here touches the system.
+import ./crashes { Crashes, Fault }
 
 // Names one connection, which carries one lookup. The daemon never uses a number twice.
 pub type Caller = Int
 
 pub data Lookup { caller: Caller, question: List<u8> }
 
-pub data Policy { idle_limit: Duration }
+pub data Policy { idle_limit: Duration, answer_limit: Duration, rest_time: Duration }
 
 // Why a copy of the helper goes.
-pub type Reason = unused | closing
+pub type Reason =
+  | unused
+  | closing
+  | finished  // It did some work, and then exited cleanly by itself.
+  | crashed(Fault)
 
 pub type Phase =
   | asleep
   | idle(since: MonotonicTime)
   // The caller may have hung up since. The helper still has to finish that answer.
   | answering(caller: Caller, since: MonotonicTime)
-  | leaving(Reason)  // It has been told to stop, and gets no more questions.
+  | dismissed(Reason)  // It's about to be told to stop.
+  | leaving(Reason)    // It has been told to stop, and gets no more questions.
 
-pub type Refusal = closing
+pub type Refusal = closing | crashed(Fault) | resting(Fault, left: Duration)
 
 pub type Step =
   | start                    // Start a copy of the helper.
@@ -26,13 +32,20 @@ pub type Step =
   | stop(Reason)             // Ask it to exit, and kill it if it doesn't.
   | refuse(Caller, Refusal)  // Send this caller an error.
 
+// A crash that happened during this caller's turn.
+data Mishap { caller: Caller, fault: Fault, may_retry: Bool }
+
 pub type Desk {
   pub readonly policy: Policy,
   pub readonly phase: Phase = :asleep,
   // A lookup stays here until it has a reply, so it outlasts the copy that was asked.
   pub readonly waiting: List<Lookup> = [],
+  pub readonly crashes: Crashes = Crashes.new(),
+  pub readonly has_answered: Bool = false,  // Whether the present copy has.
+  mishap: Mishap? = none,
   is_closing: Bool = false,
 }
+  claim @phase is not :dismissed(:unused)
 
 pub fn Desk.new(policy: Policy) -> Desk { Desk { policy } }
 
@@ -68,14 +81,48 @@ pub fn Desk.answered(edit self, now: MonotonicTime) -> Caller? {
 
   is_still_there = @phase is :answering(asker, _) and @waiting.first()?.caller == asker
   @phase = :idle(now)
+  @has_answered = true
+  @crashes.note_answer()
   if is_still_there { @waiting.remove(0).caller } else { none }
 }
 
-// The helper, and every process that it started, is gone.
-pub fn Desk.exited(edit self) {
+// The helper is still running, but its output can't be trusted any more.
+pub fn Desk.misbehaved(edit self, fault: Fault, now: MonotonicTime) {
+  require @phase is :idle(_) | :answering(_, _)
+  claim @phase == :dismissed(:crashed(fault)) and @waiting == old @waiting
+
+  @note_crash(fault, may_retry: false, now)
+  @phase = :dismissed(:crashed(fault))
+}
+
+// The helper, and every process that it started, is gone. `ending` says how it went, which is only
+// held against it if it wasn't meant to go.
+pub fn Desk.exited(edit self, ending: Fault, now: MonotonicTime) -> Reason {
   claim @phase is :asleep and @waiting == old @waiting
 
+  // Being retired is no crash, and costs no caller its lookup.
+  claim if old @phase is :leaving(_) { @crashes == old @crashes and @mishap == old @mishap }
+
+  reason: Reason = match @phase {
+    :dismissed(given) | :leaving(given) => given
+    else => if @has_answered and ending is :exited(0) {
+      :finished
+    } else {
+      // It may have been dying already when it was asked, so the lookup gets one more try.
+      is_retry = @phase is :answering(asker, _) and @mishap?.caller == asker
+      @note_crash(ending, may_retry: not is_retry, now)
+      :crashed(ending)
+    }
+  }
+
   @phase = :asleep
+  @has_answered = false
+  reason
+}
+
+fn Desk.note_crash(edit self, fault: Fault, may_retry: Bool, now: MonotonicTime) {
+  @crashes.add(fault, now)
+  if @phase is :answering(caller, _) { @mishap = Mishap { caller, fault, may_retry } }
 }
 
 // The daemon is shutting down.
@@ -89,8 +136,15 @@ pub fn Desk.close(edit self) {
 pub fn Desk.deadline(self) -> MonotonicTime? {
   match @phase {
     :idle(since) => since + @policy.idle_limit
-    :asleep | :answering(_, _) | :leaving(_) => none
+    :answering(_, since) => since + @policy.answer_limit
+    :asleep | :dismissed(_) | :leaving(_) => none
   }
+}
+
+// Why every lookup is being turned away, if the helper is resting.
+pub fn Desk.rest(self, now: MonotonicTime) -> Refusal? {
+  crash = try @crashes.resting_after(@policy.rest_time, now)
+  :resting(crash.fault, crash.time + @policy.rest_time - now)
 }
 
 // Returns the next thing to do, which the desk then takes as done.
@@ -99,6 +153,9 @@ pub fn Desk.next_step(edit self, now: MonotonicTime) -> Step? {
   claim if result is some(:refuse(caller, refusal)) {
     (old @waiting).first()?.caller == caller and @waiting == (old @waiting)[1..] and match refusal {
       :closing => old @is_closing
+      :crashed(_) =>
+        old @mishap is some(mishap) and mishap.caller == caller and not mishap.may_retry
+      :resting(_, _) => (old self).rest(now) is not none
     }
   } else {
     @waiting == old @waiting
@@ -114,8 +171,13 @@ pub fn Desk.next_step(edit self, now: MonotonicTime) -> Step? {
     old @phase is :idle(_) and lookup == @waiting[0] and @phase == :answering(lookup.caller, now)
   }
 
-  claim if old @phase is :answering(_, _) | :leaving(_) {
-    @phase == old @phase or @phase is :leaving(_)
+  claim if old @phase is :answering(_, _) | :dismissed(_) | :leaving(_) {
+    @phase == old @phase or @phase is :dismissed(_) | :leaving(_)
+  }
+
+  // While the helper rests it isn't started, and nobody is kept waiting.
+  claim if (old self).rest(now) is not none and not (old @waiting).is_empty() {
+    result is some(:refuse(_, _))
   }
 
   // A helper is retired as unused only when it has had nothing to do for the whole limit.
@@ -130,7 +192,9 @@ pub fn Desk.next_step(edit self, now: MonotonicTime) -> Step? {
       and not @is_overdue(now)
   }
 
-  if not @waiting.is_empty() and @is_closing { return :refuse(@waiting.remove(0).caller, :closing) }
+  if @refusal(now) is some(refusal) { return :refuse(@waiting.remove(0).caller, refusal) }
+
+  if @phase is :answering(_, _) and @is_overdue(now) { @misbehaved(:too_slow, now) }
 
   if @reason_to_stop(now) is some(reason) {
     @phase = :leaving(reason)
@@ -147,8 +211,17 @@ pub fn Desk.next_step(edit self, now: MonotonicTime) -> Step? {
       @phase = :answering(first.caller, now)
       :ask(first)
     }
-    :answering(_, _) | :leaving(_) => none
+    :answering(_, _) | :dismissed(_) | :leaving(_) => none
   }
+}
+
+// Why the first lookup in the line won't be answered.
+fn Desk.refusal(self, now: MonotonicTime) -> Refusal? {
+  first = try @waiting.first()
+  if @is_closing { return :closing }
+  if @rest(now) is some(resting) { return resting }
+  mishap = try @mishap
+  if mishap.caller == first.caller and not mishap.may_retry { :crashed(mishap.fault) } else { none }
 }
 
 fn Desk.is_overdue(self, now: MonotonicTime) -> Bool {
@@ -158,6 +231,7 @@ fn Desk.is_overdue(self, now: MonotonicTime) -> Bool {
 fn Desk.reason_to_stop(self, now: MonotonicTime) -> Reason? {
   match @phase {
     :asleep | :leaving(_) => none
+    :dismissed(reason) => reason
     :idle(_) | :answering(_, _) if @is_closing => :closing
     :idle(_) if @waiting.is_empty() and @is_overdue(now) => :unused
     :idle(_) | :answering(_, _) => none

@@ -1,4 +1,4 @@
-const policy = Policy { idle_limit: 10m }
+const policy = Policy { idle_limit: 10m, answer_limit: 2m, rest_time: 30s }
 
 fn at(time: Duration) -> MonotonicTime { MonotonicTime.distant_past() + time }
 
@@ -47,7 +47,7 @@ test "a caller who hangs up in the line loses its turn" {
 
 test "a lookup outlasts the copy that was asked" {
   var desk = desk_with([1])
-  desk.exited()
+  expect desk.exited(:killed(9), at(1s)) == :crashed(:killed(9))
   expect desk.steps(1s) == [:start, :ask(lookup(1))]
 }
 
@@ -63,7 +63,7 @@ test "a helper is retired once it has been idle for the limit" {
   expect desk.deadline() == at(10m)
   expect desk.steps(10m - 1us) == []
   expect desk.steps(10m) == [:stop(:unused)]
-  desk.exited()
+  expect desk.exited(:killed(15), at(10m)) == :unused
   expect desk.steps(1h) == []
 }
 
@@ -79,7 +79,7 @@ test "lookups that arrive during a shutdown wait for one fresh copy" {
   desk.add(lookup(2))
   desk.add(lookup(3))
   expect desk.steps(11m) == []
-  desk.exited()
+  expect desk.exited(:killed(9), at(11m)) == :unused
   expect desk.steps(11m) == [:start, :ask(lookup(2))]
   expect desk.answered(at(11m)) == 2 and desk.steps(11m) == [:ask(lookup(3))]
 }
@@ -88,7 +88,82 @@ test "closing tells every caller, and stops the helper" {
   var desk = desk_with([1, 2])
   desk.close()
   expect desk.steps(1s) == [:refuse(1, :closing), :refuse(2, :closing), :stop(:closing)]
-  desk.exited()
+  expect desk.exited(:exited(0), at(2s)) == :closing
   desk.add(lookup(3))
   expect desk.steps(2s) == [:refuse(3, :closing)]
+}
+
+// Has the helper exit with code 1, and returns the steps that follow.
+fn Desk.crash(edit self, time: Duration) -> List<Step> {
+  _ = @exited(:exited(1), at(time))
+  @steps(time)
+}
+
+test "a lookup that crashes two copies gets an error, and the next caller gets its turn" {
+  var desk = desk_with([1, 2])
+  expect desk.crash(1s) == [:start, :ask(lookup(1))]
+  expect desk.crash(2s) == [:refuse(1, :crashed(:exited(1))), :start, :ask(lookup(2))]
+}
+
+test "three crashes in a row earn a rest, and then three more tries" {
+  var desk = desk_with([1, 2, 3])
+  _ = desk.crash(1s)
+  _ = desk.crash(2s)
+  resting: Refusal = :resting(:exited(1), 30s)
+  expect desk.crash(3s) == [:refuse(2, resting), :refuse(3, resting)]
+
+  desk.add(lookup(4))
+  expect desk.steps(32s) == [:refuse(4, :resting(:exited(1), 1s))]
+  desk.add(lookup(5))
+  expect desk.steps(33s) == [:start, :ask(lookup(5))]
+  expect desk.crash(34s) == [:start, :ask(lookup(5))]
+}
+
+test "crashes with an answer between them earn a rest only if they're close together" {
+  gap = each(59s, 60s)
+  var desk = Desk.new(policy)
+  for round in 1..=3 {
+    desk.add(lookup(round))
+    expect desk.steps(gap * round) == [:start, :ask(lookup(round))]
+    expect desk.answered(at(gap * round)) == round
+    _ = desk.crash(gap * round)
+  }
+
+  expect (desk.rest(at(gap * 3)) is not none) == (gap == 59s)
+}
+
+test "a helper that takes long to crash earns a rest too" {
+  var desk = desk_with([1, 2])
+  for time in [90s, 180s, 270s] { _ = desk.crash(time) }
+  expect desk.rest(at(270s)) is not none
+}
+
+test "a helper that exits cleanly after each answer hasn't crashed" {
+  var desk = desk_with([1, 2, 3, 4, 5])
+  for caller in 1..5 {
+    expect desk.answered(at(1s)) == caller and desk.steps(1s) == [:ask(lookup(caller + 1))]
+    expect desk.exited(:exited(0), at(1s)) == :finished
+    expect desk.steps(1s) == [:start, :ask(lookup(caller + 1))]
+  }
+}
+
+test "a helper that exits cleanly without ever answering has" {
+  var desk = desk_with([1])
+  expect desk.exited(:exited(0), at(1s)) == :crashed(:exited(0))
+}
+
+test "a helper that takes too long is replaced, and its caller is told" {
+  var desk = desk_with([1, 2])
+  expect desk.steps(2m - 1us) == []
+  expect desk.steps(2m) == [:stop(:crashed(:too_slow)), :refuse(1, :crashed(:too_slow))]
+  _ = desk.exited(:killed(15), at(2m))
+  expect desk.steps(2m) == [:start, :ask(lookup(2))] and desk.crashes.in_a_row == 1
+}
+
+test "a crash over a caller who hung up isn't held against the next" {
+  var desk = desk_with([1, 2])
+  desk.hang_up(1)
+  desk.misbehaved(:out_of_step, at(1s))
+  expect desk.steps(1s) == [:stop(:crashed(:out_of_step))]
+  expect desk.crash(2s) == [:start, :ask(lookup(2))]
 }
