@@ -1,0 +1,109 @@
+// The daemon's end of the sockets. It admits callers, reads their questions and sends the replies.
+import conns
+import net
+import system
+import ./desk { Caller, Lookup }
+import ./folder
+import ./wire { Reply }
+
+// Callers beyond this many wait to be accepted.
+const max_callers = 10_000
+
+// A dictionary is named by its position in the config.
+pub type Event = asked(dictionary: Int, Lookup) | hung_up(dictionary: Int, Caller)
+
+// A caller who hasn't been sent a reply. `sent` is none once its question has been passed on.
+data Visit { dictionary: Int, sent: List<u8>? }
+
+pub type Callers {
+  listeners: List<net.Conn>,
+  connections: conns.Conns<Caller>,
+  visits: Map<Caller, Visit> = Map(),
+  last_caller: Caller = 0,
+}
+
+pub fn Callers.listen(sockets: Path, names: [Text]) -> Callers {
+  limits = conns.Limits {
+    max_unsent_bytes: system.no_limit,
+    max_connections: max_callers,
+    idle_timeout: forever,  // A caller is silent for as long as its dictionary takes to load.
+    write_timeout: 1m,
+  }
+
+  Callers {
+    listeners: names.map(name => net.listen_at(folder.dictionary_socket(sockets, name))),
+    connections: conns.Conns<Caller>.new(limits),
+  }
+}
+
+// Waits until `next` may have an event. Canceling it loses nothing.
+pub fn Callers.wait(edit self) {
+  @connections.wait_and_accept(@listeners.map(listener => listener.id()))
+}
+
+pub fn Callers.next(edit self) -> Event? {
+  while @connections.next() is some(news) {
+    match take news {
+      :accepted(connection, listener) => @admit(connection, listener)
+      :data(caller, bytes) => if @receive(caller, bytes) is some(event) { return event }
+      :read_closed(caller) => @check_still_there(caller)
+      :closed(caller, _) => if @visits.swap_remove(caller) is some(visit) {
+        return :hung_up(visit.dictionary, caller)
+      }
+      :writable(_) => {}
+    }
+  }
+
+  none
+}
+
+// Sends the caller its one reply, and ends the connection.
+pub fn Callers.reply(edit self, caller: Caller, reply: Reply) {
+  @visits.swap_remove(caller)
+
+  // This can only be refused if the caller has just hung up.
+  _ = @connections.send(caller, reply.encode())
+  @connections.close(caller)
+}
+
+fn Callers.admit(edit self, take connection: net.Conn, listener: net.ConnId) {
+  @last_caller += 1
+  caller = @last_caller
+  is_owner = folder.is_same_user(connection)
+  if not @connections.add(caller, connection) { panic("there's room for whoever is accepted") }
+  if not is_owner {
+    Log.line("refused a caller who runs as another user")
+    return @reply(caller, :error("these dictionaries belong to another user"))
+  }
+
+  dictionary = @listeners.find_where(each => each.id() == listener) else panic("it's our listener")
+  @visits[caller] = Visit { dictionary, sent: [] }
+}
+
+fn Callers.receive(edit self, caller: Caller, bytes: [u8]) -> Event? {
+  edit visit = try @visits.get(caller)
+  edit sent = try visit.sent
+  sent.extend(bytes)
+  match wire.read_question(sent) {
+    :line(question) => {
+      visit.sent = none
+      return :asked(visit.dictionary, Lookup { caller, question })
+    }
+    :too_long => @reply(caller, :error("a lookup can't be over {wire.max_question_bytes} bytes"))
+    :several_lines => @reply(caller, :error("a lookup has to be one line"))
+    :unfinished => {}
+  }
+
+  none
+}
+
+// The caller has stopped sending. It may have hung up, or it may be waiting with its connection
+// half closed, as socat does. Only a write tells them apart, by failing, which gives :closed.
+fn Callers.check_still_there(edit self, caller: Caller) {
+  visit = @visits.get(caller) else return
+  if visit.sent is none {
+    _ = @connections.send(caller, "\n")
+  } else {
+    @reply(caller, :error("a lookup has to end with a newline"))
+  }
+}

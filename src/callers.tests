@@ -1,0 +1,87 @@
+import sockets
+import tasks
+import unix
+import server/scenarios { main_host }
+
+fn no_program() -> u8 { 0 }
+
+// Runs the test on a simulated machine, listening for the dictionaries de and fr.
+fn with_callers(steps: fn(edit Callers)) {
+  scenarios.run(no_program, autostart: false, () => main_host().run_function(() => {
+    _lock = folder.occupy("run") catch e { panic("{e}") }
+    var callers = Callers.listen("run", ["de", "fr"]) catch e { panic("{e}") }
+    steps(edit callers)
+  }))
+}
+
+// Returns what happens in the next second.
+fn Callers.events(edit self) -> List<Event> {
+  var events = List<Event>()
+  for _ in 0..10 {
+    tasks.limit_waits(100ms, () => @wait())
+    while @next() is some(event) { events.push(event) }
+  }
+
+  events
+}
+
+fn call(name: Str, text: Str) -> net.Conn {
+  connection = net.connect_at(folder.dictionary_socket("run", name)) catch e { panic("{e}") }
+  expect Net.write(connection, text) is :sent
+  connection
+}
+
+fn reply_on(connection: net.Conn) -> Reply? {
+  var received = List<u8>()
+  while Net.read(connection, edit received, 4096) is :ok(_) {}
+  wire.decode_reply(received)
+}
+
+fn asked(dictionary: Int, caller: Caller, word: Str) -> Event {
+  :asked(dictionary, Lookup { caller, question: copy word.bytes })
+}
+
+test "a question is passed on once it's whole, and gets its reply" with scenarios {
+  with_callers((edit callers) => {
+    connection = call("fr", "ch")
+    expect callers.events() == []
+    expect Net.write(connection, "at\n") is :sent
+    expect callers.events() == [asked(1, 1, "chat")]
+    callers.reply(1, :error("no"))
+    expect callers.events() == [] and reply_on(connection) == :error("no")
+  })
+}
+
+test "a caller who half closes is still there, and one who closes isn't" with scenarios {
+  with_callers((edit callers) => {
+    patient = call("de", "a\n")
+    Net.shutdown(patient)
+    expect callers.events() == [asked(0, 1, "a")]
+    callers.reply(1, :answer([]))
+    expect callers.events() == [] and reply_on(patient) == :answer([])
+
+    Net.close(call("de", "b\n"))
+    expect callers.events() == [asked(0, 2, "b"), :hung_up(0, 2)]
+  })
+}
+
+test "a question that isn't one line is refused" with scenarios {
+  with_callers((edit callers) => {
+    two = call("de", "a\nb\n")
+    cut_off = call("de", "a")
+    Net.shutdown(cut_off)
+    expect callers.events() == []
+    expect reply_on(two) == :error("a lookup has to be one line")
+    expect reply_on(cut_off) == :error("a lookup has to end with a newline")
+  })
+}
+
+test "a caller who isn't known to be this user is refused" with scenarios {
+  with_callers((edit callers) => {
+    stranger = sockets.Credentials { process: 77, user: Process.user() + 1, group: 0 }
+    Sockets.peer_credentials.answer_next(each(:known(stranger), :unknown))
+    connection = call("de", "secret\n")
+    expect callers.events() == []
+    expect reply_on(connection) == :error("these dictionaries belong to another user")
+  })
+}
