@@ -4,6 +4,7 @@ import net
 import system
 import ./desk { Caller, Lookup }
 import ./folder
+import ./messages
 import ./wire { Reply }
 
 // Callers beyond this many wait to be accepted.
@@ -20,6 +21,7 @@ pub type Callers {
   connections: conns.Conns<Caller>,
   visits: Map<Caller, Visit> = Map(),
   last_caller: Caller = 0,
+  is_closed: Bool = false,
 }
 
 pub fn Callers.listen(sockets: Path, names: [Text]) -> Callers {
@@ -66,6 +68,21 @@ pub fn Callers.reply(edit self, caller: Caller, reply: Reply) {
   @connections.close(caller)
 }
 
+// Stops listening, and turns away those who haven't finished asking.
+pub fn Callers.close(edit self) {
+  @is_closed = true
+  for listener in @listeners { Net.close(listener) }
+  for caller in @visits.filter_map((caller, visit) => if visit.sent is none {
+    none
+  } else {
+    caller
+  }) {
+    @reply(caller, :error(messages.refusal(:closing)))
+  }
+}
+
+pub fn Callers.is_empty(self) -> Bool { @connections.is_empty() }
+
 fn Callers.admit(edit self, take connection: net.Conn, listener: net.ConnId) {
   @last_caller += 1
   caller = @last_caller
@@ -76,6 +93,7 @@ fn Callers.admit(edit self, take connection: net.Conn, listener: net.ConnId) {
     return @reply(caller, :error("these dictionaries belong to another user"))
   }
 
+  if @is_closed { return @reply(caller, :error(messages.refusal(:closing))) }
   dictionary = @listeners.find_where(each => each.id() == listener) else panic("it's our listener")
   @visits[caller] = Visit { dictionary, sent: [] }
 }

@@ -2,7 +2,9 @@
 import cli
 import json { Json }
 import settings
-import ./answers { Framing }
+import ./answers { Framing, Reader }
+import ./desk { Policy }
+import ./units { Span }
 
 const name_bytes = ascii_set_where(c => c is 'a'..='z' | 'A'..='Z' | '0'..='9' | '-' | '_')
 
@@ -19,9 +21,23 @@ pub data Dictionary {
   command: Words,
   answers: Framing = :paragraph,
   greeting_lines: Size = 0,
+  idle_limit: Span = Span { duration: 10m },
+  answer_limit: Span = Span { duration: 2m },  // For a copy's first answer, this includes loading.
+  grace: Span = Span { duration: 5s },         // The time from SIGTERM to SIGKILL.
+  rest: Span = Span { duration: 30s },
 }
 
 pub Config is Json
+
+pub fn Dictionary.policy(self) -> Policy {
+  Policy {
+    idle_limit: @idle_limit.duration,
+    answer_limit: @answer_limit.duration,
+    rest_time: @rest.duration,
+  }
+}
+
+pub fn Dictionary.new_reader(self) -> Reader { Reader.new(@answers, @greeting_lines) }
 
 fn is_name(text: Str) -> Bool {
   not text.is_empty() and text.bytes.all(c => name_bytes.has(c))

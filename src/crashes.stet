@@ -10,6 +10,7 @@ pub type Fault =
   | exited(code: Int)
   | killed(signal: Int)
   | cannot_start(why: Text)
+  | needs_terminal
   | too_slow
   | too_long
   | out_of_step  // It wrote something that it wasn't asked for.

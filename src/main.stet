@@ -1,18 +1,43 @@
 // oncall starts dictionary programs when they're needed, and retires them when they're idle.
 import cli
+import io
+import ./client
+import ./config
+import ./daemon
+import ./folder
 import ./pretend
 
 // Keeps big dictionaries on call.
-data Options { command: Command }
+data Options {
+  sockets: cli.File?,  // the folder for the sockets ($XDG_RUNTIME_DIR/oncall by default)
+  command: Command,
+}
 
 type Command =
+  | serve(Serve)  // run the daemon
+  | lookup(dictionary: Text, words: List<Text>)  // look up each word, or else each line of input
   | pretend(pretend.Options)  // be a slow-starting dictionary, for trying the daemon out
 
-Options is cli.Cli { command as "COMMAND" }
+data Serve {
+  config: cli.File?,  // the list of dictionaries (~/.config/oncall/config.json by default)
+}
+
+Options is cli.Cli { sockets as "--sockets FOLDER", command as "COMMAND" }
+
+fn run(options: Options) -> u8 {
+  match options.command {
+    :serve(serve) => {
+      daemon.serve(config.load(serve.config), folder.find(options.sockets))
+      0
+    }
+    :lookup(dictionary, words) => {
+      if client.look_up(folder.find(options.sockets), dictionary, words) { 0 } else { 1 }
+    }
+    :pretend(habits) => pretend.run(habits)
+  }
+}
 
 fn main() -> u8 {
   options = cli.read<Options>("oncall") catch e { return cli.report(e) }
-  match options.command {
-    :pretend(habits) => pretend.run(habits)
-  }
+  run(options) catch e { io.report(2, "oncall: {e}") }
 }

@@ -1,5 +1,6 @@
-// Amounts of memory, as people write them.
+// Amounts of memory and time, as people write them.
 import settings
+import time
 
 // Written as 512M or 1.5G, in powers of 1,024.
 pub data Memory { bytes: Size }
@@ -14,5 +15,21 @@ pub Memory is Shown, FromText {
   }
 }
 
+// Written as 500ms, 90s or 1h30m.
+pub data Span { duration: Duration } where duration > 0s
+
+pub Span is Shown, FromText {
+  misfit = "must be a time above zero, such as 90s or 10m"
+
+  fn text(self) -> Text { time.format_duration(@duration) }
+
+  fn read(text: Str) -> Span? {
+    duration = try time.parse_duration(text)
+    if duration > 0s { Span { duration } } else { none }
+  }
+}
+
+expect Span.read("1m30s") == Span { duration: 90s }
+expect Span.read("0s") is none and Span.read("-1s") is none and Span.read("5") is none
 expect Memory.read("1.5G") == Memory { bytes: 3 << 29 }
 expect Memory.read("-1M") is none and Memory.read("lots") is none

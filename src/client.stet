@@ -1,0 +1,48 @@
+// The commands that call the daemon.
+import error
+import io
+import net
+import system
+import ./folder
+import ./wire { Reply }
+
+// Prints each word's answer, or with no words, the answer to each line of standard input. It goes
+// on after a lookup that's refused, and returns whether all were answered.
+pub fn look_up(sockets: Path, dictionary: Str, words: [Text]) -> Bool {
+  socket = folder.dictionary_socket(sockets, dictionary)
+  var refused = 0
+  for word in words {
+    if not print(call(socket, concat([word, "\n"]))) { refused += 1 }
+  }
+
+  if words.is_empty() {
+    io.each_stdin_line(line => if not print(call(socket, concat([line, "\n"]))) { refused += 1 })
+  }
+
+  refused == 0
+}
+
+// Returns whether the reply was an answer.
+fn print(reply: Reply) -> Bool {
+  match reply {
+    :answer(bytes) => io.write_stdout(bytes)
+    :error(message) => io.print_error("oncall: {message}")
+  }
+
+  reply is :answer(_)
+}
+
+fn call(socket: Path, request: [u8]) -> Reply {
+  connection = net.connect_at(socket) catch e {
+    fail error.other("{e}. Is the daemon running, and does it have that dictionary?")
+  }
+
+  if not folder.is_same_user(connection) {
+    fail error.other("{socket.display()} is served by another user")
+  }
+
+  connection.add(request)
+  var received = List<u8>()
+  while connection.next() is some(chunk) { received.extend(chunk) }
+  wire.decode_reply(received) else fail error.other("the daemon went away before it replied")
+}

@@ -1,0 +1,125 @@
+import exec { Script }
+import server/scenarios { run_command, wait }
+import ./rig { answer, dictionary, log_of, look_up, refusal, result_of, start_lookup, with_daemon }
+
+test "the first lookup starts the helper, and later ones share it" with scenarios {
+  with_daemon([dictionary("de"), dictionary("fr")], daemon => {
+    wait(1m)
+    expect Exec.calls.size == 0
+    clients = ["eins", "zwei", "drei"].map(word => (word, start_lookup("de {word}")))
+    for (word, client) in clients { expect result_of(client) == answer("de", word) }
+    expect run_command("lookup de", input: "a\nb").stdout == look_up("de a b").stdout
+    expect log_of(daemon) == ["de: starting"] and Exec.calls.size == 1
+  })
+}
+
+test "the next caller doesn't get the answer of one who hung up" with scenarios {
+  with_daemon([dictionary("de", "--answer-time 10s")], _ => {
+    impatient = start_lookup("de first")
+    wait(5s)
+    impatient.signal(:kill)
+    expect look_up("de second") == answer("de", "second") and Exec.calls.size == 1
+  })
+}
+
+test "lookups during a slow shutdown are answered by one fresh copy" with scenarios {
+  with_daemon([dictionary("de", "--exit-time 3s")], daemon => {
+    expect look_up("de alt") == answer("de", "alt")
+    wait(10m + 1s)
+    clients = ["neu", "frisch"].map(word => (word, start_lookup("de {word}")))
+    for (word, client) in clients { expect result_of(client) == answer("de", word) }
+    expect log_of(daemon) == [
+      "de: starting",
+      "de: stopping, because it was idle for too long",
+      "de: gone, because it was idle for too long",
+      "de: starting",
+    ]
+  })
+}
+
+test "a helper that ignores SIGTERM is killed after its grace period" with scenarios {
+  with_daemon(
+    [dictionary("de", "--exit-time 1h", `"idle_limit": "1m", "grace": "20s"`)],
+    daemon => {
+      _ = look_up("de alt")
+      wait(79s)
+      expect Exec.signals == [:term, :cont]  // SIGCONT lets a stopped helper see the SIGTERM.
+      wait(2s)
+      expect log_of(daemon).last() == "de: killed, because it was idle for too long"
+    },
+  )
+}
+
+test "a helper that keeps crashing rests, and then works again" with scenarios {
+  with_daemon([dictionary("de", "--crash-on gift"), dictionary("fr")], _ => {
+    expect look_up("de gift") == refusal("de: the helper exited with code 70")
+    resting = refusal(
+      "de: the helper keeps crashing, and is resting for another 30s. Last time it exited with code 70"
+    )
+    expect look_up("de gift") == resting and look_up("de brot") == resting
+    expect Exec.calls.size == 3 and look_up("fr pain") == answer("fr", "pain")
+    wait(30s)
+    expect look_up("de brot") == answer("de", "brot")
+  })
+}
+
+test "a helper that never answers is given up on" with scenarios {
+  with_daemon([dictionary("de", "--buffered")], _ => {
+    expect result_of(start_lookup("de a")) == refusal("de: the helper didn't answer in time")
+  })
+}
+
+const scripted = `{"name": "de", "command": ["scripted"]}`
+
+test "half an answer from a copy that crashed isn't passed on" with scenarios {
+  with_daemon([scripted], _ => {
+    Exec.register_once("scripted", Script {
+      steps: [:read_until("\n"), :stdout("half\n")],
+      code: 1,
+    })
+
+    Exec.register("scripted", Script {
+      steps: [:read_until("\n"), :stdout("whole\n\n"), :sleep(1h)],
+    })
+
+    expect look_up("de a").stdout == "whole\n"
+  })
+}
+
+test "a helper that writes too much is replaced" with scenarios {
+  with_daemon([scripted], daemon => {
+    Exec.register_once("scripted", Script {
+      steps: [:read_until("\n"), :stdout("a\n\nb"), :sleep(1h)],
+    })
+
+    late = Script {
+      steps: [:read_until("\n"), :stdout("c\n\n"), :sleep(1s), :stdout("d"), :sleep(1h)],
+    }
+
+    Exec.register("scripted", late)
+    expect look_up("de a") == refusal("de: the helper wrote more than it was asked for")
+    expect look_up("de b").stdout == "c\n"
+    wait(2s)
+    expect log_of(daemon).last() == "de: gone, because it wrote more than it was asked for"
+  })
+}
+
+test "SIGTERM tells the callers, stops the helpers and ends the daemon" with scenarios {
+  with_daemon([dictionary("de", "--load-time 1m")], daemon => {
+    client = start_lookup("de a")
+    wait(1s)
+    daemon.signal(:term)
+    expect result_of(client) == refusal("de: the daemon is shutting down")
+    expect daemon.wait_for_exit(1s) == 0
+    expect log_of(daemon).last() == "de: gone, because the daemon is shutting down"
+    expect look_up("de a").exit_code == 2
+  })
+}
+
+test "a second daemon, or an unknown dictionary, is an error" with scenarios {
+  with_daemon([dictionary("de")], _ => {
+    expect run_command("serve").stderr == "oncall: another daemon is using /run/oncall\n"
+    expect look_up("xx a").stderr.contains("does it have that dictionary?")
+    expect look_up("de a") == answer("de", "a")
+  })
+}
