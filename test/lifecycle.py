@@ -1,0 +1,49 @@
+#!/usr/bin/env python3
+"""Starts, shares, retires and kills real helpers."""
+import os
+import socket
+
+from rig import *
+
+with daemon(pretend("de", "--answer-time", "200ms")):
+    expect(oncall("lookup", "de", "Tür"), (0, entry("de", "Tür"), ""))
+    send("de", "impatient").close()
+    half_closed = send("de", "patient")
+    half_closed.shutdown(socket.SHUT_WR)
+    expect(receive(half_closed), entry("de", "patient"))
+    expect(log().count("starting"), 1)
+    expect(oncall("serve", "--config", "config.json"), (2, "", "oncall: another daemon is using run\n"))
+
+# This wrapper exits at SIGTERM, and leaves a program that ignores it. The program holds a lock, so
+# a second copy would fail to start.
+stubborn = """trap '' TERM; while read word; do echo $$; done"""
+wrapper = """exec 3<&0; flock -n stubborn.lock sh -c "$1" <&3 & wait"""
+wrapped = {"name": "de", "command": ["sh", "-c", wrapper, "sh", stubborn], "answers": "line"}
+with daemon({**wrapped, "idle_limit": "500ms", "grace": "1s"}):
+    old = int(look_up("de", "a"))
+    wait_for(lambda: "stopping" in log())
+    fresh = {int(receive(connection)) for connection in [send("de", word) for word in "bcd"]}
+    assert len(fresh) == 1 and old not in fresh and not is_running(old)
+    expect(log().count("starting"), 2)
+assert not is_running(fresh.pop())
+
+with daemon({"name": "de", "command": ["./missing"]}, shell("once", "read word; echo $word")):
+    why = "couldn't start (no such file or folder)"
+    expect(oncall("lookup", "de", "a"), (1, "", f"oncall: de: the helper {why}\n"))
+    assert "keeps crashing" in look_up("de", "a")
+    connections = [send("once", number) for number in range(20)]
+    expect([int(receive(connection)) for connection in connections], list(range(20)))
+
+# A daemon that's killed takes its helpers with it, and the next one takes over its sockets.
+reports_pid = shell("de", "while read word; do echo $$; done; sleep 60")
+with daemon(reports_pid) as process:
+    helper = int(look_up("de", "a"))
+    process.kill()
+    process.wait()
+    wait_for(lambda: not is_running(helper))
+with daemon(reports_pid):
+    assert is_running(int(look_up("de", "a")))
+
+os.chmod("run", 0o755)
+code, _, errors = oncall("serve", "--config", "config.json")
+assert code == 2 and "mode 700" in errors, errors

@@ -1,0 +1,92 @@
+"""What the scripts share. They run the built program, $PROGRAM, in an empty folder."""
+import contextlib
+import json
+import os
+import socket
+import subprocess
+import time
+
+PROGRAM = os.environ["PROGRAM"]
+ONCALL = [PROGRAM, "--sockets", "run"]
+
+
+def pretend(name, *habits, **settings):
+    command = [PROGRAM, "pretend", "--language", name, "--load-time", "100ms", *habits]
+    return {"name": name, "command": command, **settings}
+
+
+def shell(name, script, **settings):
+    return {"name": name, "command": ["sh", "-c", script], "answers": "line", **settings}
+
+
+def entry(name, word):
+    return f'{name}: {word[::-1]}\n  (from "{word}")\n'
+
+
+def expect(actual, expected):
+    assert actual == expected, f"expected {expected!r:.500}, but got {actual!r:.500}"
+
+
+def wait_for(is_true):
+    deadline = time.monotonic() + 30
+    while not is_true():
+        assert time.monotonic() < deadline, "still not true after 30 s"
+        time.sleep(0.02)
+
+
+def log():
+    with open("log") as file:
+        return file.read()
+
+
+def is_running(pid):
+    try:
+        with open(f"/proc/{pid}/stat") as file:
+            return file.read().rpartition(") ")[2][0] != "Z"
+    except (FileNotFoundError, ProcessLookupError):
+        return False
+
+
+@contextlib.contextmanager
+def daemon(*dictionaries, **settings):
+    with open("config.json", "w") as file:
+        json.dump({"dictionaries": dictionaries, **settings}, file)
+    with open("log", "w") as file:
+        process = subprocess.Popen([*ONCALL, "serve", "--config", "config.json"], stderr=file)
+    try:
+        wait_for(lambda: "ready" in log() or process.poll() is not None)
+        expect(process.poll(), None)
+        yield process
+        if process.returncode is None:
+            process.terminate()
+            expect(process.wait(30), 0)
+    except BaseException:
+        print(log()[-3000:])
+        raise
+    finally:
+        process.kill()
+        process.wait()
+
+
+def oncall(*arguments):
+    done = subprocess.run([*ONCALL, *arguments], capture_output=True, text=True, timeout=60)
+    return done.returncode, done.stdout, done.stderr
+
+
+def send(name, word):
+    connection = socket.socket(socket.AF_UNIX)
+    connection.connect(f"run/{name}.sock")
+    connection.settimeout(60)
+    connection.sendall(f"{word}\n".encode())
+    return connection
+
+
+def receive(connection):
+    """Returns the answer, or the whole line if it's an error."""
+    with connection, connection.makefile("rb") as file:
+        header, _, body = file.read().lstrip(b"\n").partition(b"\n")
+    return (body if header == b"ok %d" % len(body) else header).decode()
+
+
+def look_up(name, word):
+    return receive(send(name, word))
