@@ -19,6 +19,7 @@ pub data Config { dictionaries: List<Dictionary> }
 pub data Dictionary {
   name: Name,
   command: Words,
+  terminal: Bool = false,
   answers: Framing = :paragraph,
   greeting_lines: Size = 0,
   idle_limit: Span = Span { duration: 10m },

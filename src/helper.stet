@@ -5,8 +5,9 @@ import ./crashes { Fault }
 
 pub fn start(dictionary: Dictionary) -> exec.StartResult {
   options = exec.Start {
-    input: :pipe,
-    output: :pipe,
+    input: stream(dictionary),
+    output: stream(dictionary),
+    terminal_modes: if dictionary.terminal { raw_modes() } else { none },
     error: :inherit,
     // A tree has only ended once all its processes have. Otherwise the program behind a wrapper
     // script could still be running when the next copy starts.
@@ -14,6 +15,18 @@ pub fn start(dictionary: Dictionary) -> exec.StartResult {
   }
 
   exec.start(exec.any_program(dictionary.command[0], dictionary.command[1..]), options)
+}
+
+fn stream(dictionary: Dictionary) -> exec.Stdio {
+  if dictionary.terminal { :terminal } else { :pipe }
+}
+
+// The terminal has to pass bytes through as a pipe does. Otherwise it would echo each question into
+// its answer, cut long ones short, and turn a Ctrl-C in one into a signal.
+fn raw_modes() -> exec.TerminalModes {
+  var modes = exec.TerminalModes {}
+  modes.set([:echo, :icanon, :isig, :iexten, :icrnl, :ixon, :opost], false)
+  modes
 }
 
 pub fn ending(result: exec.RunResult) -> Fault {

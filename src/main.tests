@@ -69,6 +69,15 @@ test "a helper that never answers is given up on" with scenarios {
   })
 }
 
+// A simulated child can't tell that it has a terminal, so test/terminal.py has the one that
+// buffers.
+test "a helper can be given a terminal" with scenarios {
+  with_daemon([dictionary("de", "", `"terminal": true`)], _ => {
+    for word in ["eins", "zwei"] { expect look_up("de {word}") == answer("de", word) }
+    expect Exec.start_settings[0].output is :terminal
+  })
+}
+
 const scripted = `{"name": "de", "command": ["scripted"]}`
 
 test "half an answer from a copy that crashed isn't passed on" with scenarios {

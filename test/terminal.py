@@ -1,0 +1,18 @@
+#!/usr/bin/env python3
+"""Talks to real helpers over pseudo-terminals."""
+from rig import *
+
+# sed holds its output back unless that's a terminal.
+sed = {"command": ["sed", "s/^/=/"], "answers": "line"}
+with daemon(
+    {"name": "piped", "answer_limit": "500ms", **sed},
+    {"name": "sed", "terminal": True, **sed},
+    pretend("de", "--buffered", "--crash-on", "gift", terminal=True),
+):
+    expect(look_up("piped", "a"), "error piped: the helper didn't answer in time")
+    for word in ["a", "", "\x03\x04\x11\x13\x15\x16\x1a\x1c\x7f", "x" * 65536, "b"]:
+        expect(look_up("sed", word), f"={word}\n")
+    expect(log().count("sed: starting"), 1)
+
+    expect(look_up("de", "gift"), "error de: the helper exited with code 70")
+    expect(look_up("de", "Tür"), entry("de", "Tür"))
