@@ -1,0 +1,71 @@
+// Reads memory use from /proc.
+import error
+import io
+import unix
+
+data Entry { parent: Int, resident_bytes: Int }
+
+// Every process that could be seen, by its id.
+pub type Processes { entries: Map<Int, Entry>, own_pid: Int }
+
+// How much the kernel reckons that programs could take without swapping.
+pub fn available_bytes() -> Int {
+  bytes_in(io.read("/proc/meminfo"), "MemAvailable:")
+    else fail error.other("/proc/meminfo has no MemAvailable")
+}
+
+pub fn processes() -> Processes {
+  var entries = Map<Int, Entry>()
+  for name in io.list_names("/proc") {
+    pid = name.parse_digits(10) else continue
+
+    // The process may be hidden from us, or exit before or during the read (ESRCH, which is
+    // :other).
+    status = io.read("/proc/{pid}/status") catch e {
+      if e.reason is :denied | :missing | :other { continue }
+      fail e
+    }
+
+    parent = number_in(status, "PPid:") else fail error.other("/proc/{pid}/status has no PPid")
+
+    // Zombies and the kernel's threads have no such line, and no memory.
+    entries[pid] = Entry { parent, resident_bytes: bytes_in(status, "VmRSS:") else 0 }
+  }
+
+  Processes { entries, own_pid: Process.pid() }
+}
+
+// The memory of a helper and all that it started. Each helper runs below a watcher process of its
+// own, which adopts its orphans, so this counts everything below the same child of ours.
+pub fn Processes.family_bytes(self, helper: Int) -> Int {
+  head = @family_head(helper) else return 0
+  var total = 0
+  for pid, entry in @entries {
+    if @family_head(pid) == head { total += entry.resident_bytes }
+  }
+
+  total
+}
+
+// Returns the child of this process that `pid` is, or descends from.
+fn Processes.family_head(self, pid: Int) -> Int? {
+  var ancestor = pid
+
+  // An id that's reused during the scan could make a cycle.
+  for _ in 0..@entries.size {
+    parent = (try @entries.get(ancestor)).parent
+    if parent == @own_pid { return ancestor }
+    ancestor = parent
+  }
+
+  none
+}
+
+// Finds a line such as "PPid:  12".
+fn number_in(file: [u8], label: Str) -> Int? {
+  line = try file.split('\n').first_where(each => each.starts_with(label))
+  (try line[label.size..].words().first()).parse_digits(10)
+}
+
+// Finds a line such as "VmRSS:  12 kB".
+fn bytes_in(file: [u8], label: Str) -> Int? { (try number_in(file, label)).checked_mul(1024) }
