@@ -4,7 +4,8 @@ import json { Json }
 import settings
 import ./answers { Framing, Reader }
 import ./desk { Policy }
-import ./units { Span }
+import ./pressure
+import ./units { Memory, Span }
 
 const name_bytes = ascii_set_where(c => c is 'a'..='z' | 'A'..='Z' | '0'..='9' | '-' | '_')
 
@@ -13,8 +14,11 @@ pub type Name = Text where is_name(it), "a name can only have letters, digits, -
 
 pub type Words = List<Text> where it.size > 0, "a command needs a program"
 
-pub data Config { dictionaries: List<Dictionary> }
-  where has_distinct_names(dictionaries), "two dictionaries have the same name"
+pub data Config {
+  dictionaries: List<Dictionary>,
+  keep_free: Memory = Memory { bytes: 512 << 20 },
+  memory_budget: Memory? = none,
+} where has_distinct_names(dictionaries), "two dictionaries have the same name"
 
 pub data Dictionary {
   name: Name,
@@ -29,6 +33,10 @@ pub data Dictionary {
 }
 
 pub Config is Json
+
+pub fn Config.memory_limits(self) -> pressure.Limits {
+  pressure.Limits { keep_free: @keep_free.bytes, budget: @memory_budget?.bytes }
+}
 
 pub fn Dictionary.policy(self) -> Policy {
   Policy {

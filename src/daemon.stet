@@ -12,24 +12,38 @@ import ./desk { Desk }
 import ./folder
 import ./helper
 import ./messages
+import ./pressure
+import ./proc
 
-type Station { dictionary: Dictionary, desk: Desk, reader: answers.Reader }
+const memory_check_interval = 1s
+
+type Station {
+  dictionary: Dictionary,
+  desk: Desk,
+  reader: answers.Reader,
+  used_bytes: Int = 0,
+  loaded_bytes: Int = 0,  // What a copy last used once it had loaded.
+}
 
 type Daemon {
   stations: List<Station>,
   callers: Callers,
   helpers: children.Children<Int>,  // Each has its station's position as its key.
+  memory_limits: pressure.Limits,
+  next_memory_check: MonotonicTime = MonotonicTime.distant_past(),
   is_closing: Bool = false,
 }
 
 // Serves until a signal arrives, and every helper has then gone.
 pub fn serve(settings: Config, sockets_folder: Path) {
   _lock = folder.occupy(sockets_folder)
+  _ = proc.available_bytes()  // Without /proc, it's better not to start.
   sockets.receive_signals([:int, :term, :hup], signals => {
     var daemon = Daemon {
       stations: settings.dictionaries.map(Station.new),
       callers: Callers.listen(sockets_folder, settings.dictionaries.map(each => each.name)),
       helpers: children.Children<Int>.new(system.no_limit),
+      memory_limits: settings.memory_limits(),
     }
 
     Log.line("ready, with sockets in {sockets_folder.display()}")
@@ -51,8 +65,9 @@ fn Station.log(self, message: Str) {
 fn Daemon.is_finished(self) -> Bool { @is_closing and @helpers.is_empty() and @callers.is_empty() }
 
 fn Daemon.wait(edit self, signals: sockets.SignalQueue) {
-  deadline = @stations.filter_map(station => station.desk.deadline()).min()
-  time_left = if deadline is some(time) { time - Clock.monotonic() } else { forever }
+  var deadlines = @stations.filter_map(station => station.desk.deadline())
+  if not @helpers.is_empty() { deadlines.push(@next_memory_check) }
+  time_left = if deadlines.min() is some(time) { time - Clock.monotonic() } else { forever }
   (_, signal) = tasks.race(
     () => tasks.cancel_when_with(edit @helpers, () => @callers.wait(), (edit all) => all.wait()),
     () => signals.next(max(time_left, 0s)),
@@ -80,12 +95,16 @@ fn Daemon.catch_up(edit self, now: MonotonicTime) {
   while @helpers.next() is some(event) {
     match event {
       :output(at, bytes) => @read_output(at, bytes, now)
-      :exited(at, result) => @stations[at].note_exit(result, now)
+      :exited(at, result) => {
+        @stations[at].note_exit(result, now)
+        @next_memory_check = now
+      }
       :error(_, _) | :writable(_) => {}
     }
   }
 
   for at in 0..@stations.size { @take_steps(at, now) }
+  if not @helpers.is_empty() and now >= @next_memory_check { @check_memory(now) }
 }
 
 fn Daemon.read_output(edit self, at: Int, bytes: [u8], now: MonotonicTime) {
@@ -120,6 +139,7 @@ fn Daemon.take_steps(edit self, at: Int, now: MonotonicTime) {
     match step {
       :start => {
         station.log("starting")
+        @next_memory_check = now
         stop = exec.StopOptions { signal: :term, grace: station.dictionary.grace.duration }
         if not @helpers.add(at, helper.start(station.dictionary), forever, stop) {
           panic("a desk starts a copy only after the last has exited")
@@ -136,4 +156,41 @@ fn Daemon.take_steps(edit self, at: Int, now: MonotonicTime) {
       }
     }
   }
+}
+
+fn Daemon.check_memory(edit self, now: MonotonicTime) {
+  @next_memory_check = now + memory_check_interval
+
+  // The lookups matter more than the measurement, which the next check tries again.
+  reading = @measure() catch e {
+    Log.line("can't read memory use: {e}")
+    return
+  }
+
+  // They go one at a time, since the memory of the one that's leaving may be enough.
+  if @stations.any(station => station.desk.phase is :leaving(_)) { return }
+  if not pressure.is_short(reading, @memory_limits) { return }
+  at = pressure.choose(@stations.map(station => station.desk.idle_since()), now) else return
+  @stations[at].desk.give_way()
+  @take_steps(at, now)
+}
+
+fn Daemon.measure(edit self) -> pressure.Reading {
+  processes = proc.processes()
+  var reading = pressure.Reading { available: proc.available_bytes() }
+  for at in 0..@stations.size {
+    edit station = @stations[at]
+    station.used_bytes = if @helpers.child(at) is some(child) {
+      processes.family_bytes(Exec.pid(child))
+    } else {
+      0
+    }
+
+    reading.used += station.used_bytes
+    if station.desk.phase is not :idle(_) | :answering(_, _) { continue }
+    if station.desk.has_answered { station.loaded_bytes = station.used_bytes }
+    reading.expected += max(station.loaded_bytes - station.used_bytes, 0)
+  }
+
+  reading
 }

@@ -12,6 +12,7 @@ pub data Policy { idle_limit: Duration, answer_limit: Duration, rest_time: Durat
 // Why a copy of the helper goes.
 pub type Reason =
   | unused
+  | short_of_memory
   | closing
   | finished  // It did some work, and then exited cleanly by itself.
   | crashed(Fault)
@@ -123,6 +124,22 @@ pub fn Desk.exited(edit self, ending: Fault, now: MonotonicTime) -> Reason {
 fn Desk.note_crash(edit self, fault: Fault, may_retry: Bool, now: MonotonicTime) {
   @crashes.add(fault, now)
   if @phase is :answering(caller, _) { @mishap = Mishap { caller, fault, may_retry } }
+}
+
+// When the helper last finished an answer, if it has had nothing to do since.
+pub fn Desk.idle_since(self) -> MonotonicTime? {
+  claim (result is not none) == (@waiting.is_empty() and @phase is :idle(_))
+  claim if result is some(since) { @phase == :idle(since) }
+
+  if @waiting.is_empty() and @phase is :idle(since) { since } else { none }
+}
+
+// Retires the helper to free its memory.
+pub fn Desk.give_way(edit self) {
+  require @idle_since() is not none
+  claim @phase == :dismissed(:short_of_memory) and @waiting == old @waiting
+
+  @phase = :dismissed(:short_of_memory)
 }
 
 // The daemon is shutting down.

@@ -1,6 +1,9 @@
 import exec { Script }
 import server/scenarios { run_command, wait }
-import ./rig { answer, dictionary, log_of, look_up, refusal, result_of, start_lookup, with_daemon }
+import ./rig {
+  answer, dictionary, log_of, look_up, refusal, result_of, set_available_megabytes, start_lookup,
+  with_daemon,
+}
 
 test "the first lookup starts the helper, and later ones share it" with scenarios {
   with_daemon([dictionary("de"), dictionary("fr")], daemon => {
@@ -75,6 +78,38 @@ test "a helper can be given a terminal" with scenarios {
   with_daemon([dictionary("de", "", `"terminal": true`)], _ => {
     for word in ["eins", "zwei"] { expect look_up("de {word}") == answer("de", word) }
     expect Exec.start_settings[0].output is :terminal
+  })
+}
+
+fn stopped(log: [Text]) -> List<Text> {
+  log.filter_map(
+    line => line.strip_suffix(": stopping, because memory ran short").map(name => "{name}")
+  )
+}
+
+test "when memory is short, helpers go in the order that they fell idle" with scenarios {
+  dictionaries = [
+    dictionary("busy", "--answer-time 1m"),
+    dictionary("de", "--exit-time 3s"),
+    dictionary("fr", "--exit-time 3s"),
+    dictionary("es"),
+  ]
+  with_daemon(dictionaries, daemon => {
+    slow = start_lookup("busy a")
+    for name in ["de", "fr", "es", "de"] { _ = look_up("{name} a") }
+
+    // The shortage ends while the first is leaving, so it's the only one to go.
+    set_available_megabytes(511)
+    wait(3s)
+    set_available_megabytes(512)
+    wait(10s)
+    expect stopped(log_of(daemon)) == ["fr"]
+
+    set_available_megabytes(0)
+    wait(10s)
+    expect stopped(log_of(daemon)) == ["fr", "es", "de"]
+    expect result_of(slow) == answer("busy", "a")
+    expect look_up("fr b") == answer("fr", "b")
   })
 }
 

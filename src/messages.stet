@@ -22,6 +22,7 @@ pub fn fault(what: Fault) -> Text {
 pub fn reason(why: Reason) -> Text {
   match why {
     :unused => "it was idle for too long"
+    :short_of_memory => "memory ran short"
     :closing => "the daemon is shutting down"
     :finished => "it exited by itself"
     :crashed(what) => "it {fault(what)}"

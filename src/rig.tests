@@ -1,5 +1,7 @@
 // Runs the real daemon, clients and pretend dictionaries together on a simulated machine.
-import server/scenarios { CommandResult, HostProcess, becomes_true, run_command, start_command }
+import server/scenarios {
+  CommandResult, HostProcess, becomes_true, run_command, start_command, write_file,
+}
 import ./main as program
 
 // A dictionary for the config. `habits` are the pretend dictionary's options, and `more` is JSON.
@@ -14,7 +16,7 @@ pub fn with_daemon(dictionaries: [Text], scene: fn(HostProcess)) {
     program.main,
     autostart: false,
     settings: ["HOME=/home/ann", "XDG_RUNTIME_DIR=/run"],
-    files: [("/home/ann/.config/oncall/config.json", config)],
+    files: [("/home/ann/.config/oncall/config.json", config), ("/proc/meminfo", meminfo(8000))],
     other_programs: _ => program.main(),
     () => {
       daemon = start_command("serve")
@@ -23,6 +25,10 @@ pub fn with_daemon(dictionaries: [Text], scene: fn(HostProcess)) {
     },
   )
 }
+
+fn meminfo(megabytes: Int) -> Text { "MemAvailable: {megabytes * 1024} kB\n" }
+
+pub fn set_available_megabytes(megabytes: Int) { write_file("/proc/meminfo", meminfo(megabytes)) }
 
 pub fn look_up(arguments: Str) -> CommandResult { run_command("lookup {arguments}") }
 

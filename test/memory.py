@@ -1,0 +1,43 @@
+#!/usr/bin/env python3
+"""Fills real memory, and sees which helper gives way."""
+import re
+
+from rig import *
+
+
+def retired():
+    return re.findall(r"(\w+): stopping, because memory ran short", log())
+
+
+# Two of these fit in the budget. One is behind a shell, so its memory isn't the child's own.
+de, fr, es = [pretend(name, "--memory", "100M") for name in ["de", "fr", "es"]]
+fr["command"] = ["sh", "-c", '"$@"; exit', "sh", *fr["command"]]
+with daemon(de, fr, es, memory_budget="270M", keep_free="0"):
+    for name in ["de", "fr", "de"]:
+        expect(look_up(name, "a"), entry(name, "a"))
+    time.sleep(1.5)
+    expect(retired(), [])
+    expect(look_up("es", "a"), entry("es", "a"))
+    wait_for(lambda: "fr: gone" in log())
+    time.sleep(1.5)
+    expect(retired(), ["fr"])
+
+# Once a dictionary's size is known, room is made for it before it has taken any memory.
+de["idle_limit"] = "2500ms"
+de["command"] = ["sh", "-c", 'while test -e hold; do sleep 0.05; done; exec "$@"', "sh", *de["command"]]
+with daemon(de, es, memory_budget="170M", keep_free="0"):
+    look_up("de", "a")
+    wait_for(lambda: "de: gone" in log())
+    look_up("es", "a")
+    with open("hold", "w"):
+        held = send("de", "b")
+        wait_for(lambda: retired() == ["es"])
+    os.remove("hold")
+    expect(receive(held), entry("de", "b"))
+
+# No machine has this much to spare, but a helper with work to do still finishes it.
+with daemon(pretend("de", "--answer-time", "1s"), keep_free="1000T"):
+    for connection in [send("de", "a") for _ in range(3)]:
+        expect(receive(connection), entry("de", "a"))
+    wait_for(lambda: retired() == ["de"])
+    expect(log().count("starting"), 1)
