@@ -5,25 +5,16 @@ import exec
 import sockets
 import system
 import tasks
-import ./answers
 import ./callers { Callers }
-import ./config { Config, Dictionary }
-import ./desk { Desk }
+import ./config { Config }
 import ./folder
 import ./helper
 import ./messages
 import ./pressure
 import ./proc
+import ./station { Station }
 
 const memory_check_interval = 1s
-
-type Station {
-  dictionary: Dictionary,
-  desk: Desk,
-  reader: answers.Reader,
-  used_bytes: Int = 0,
-  loaded_bytes: Int = 0,  // What a copy last used once it had loaded.
-}
 
 type Daemon {
   stations: List<Station>,
@@ -52,14 +43,6 @@ pub fn serve(settings: Config, sockets_folder: Path) {
       daemon.catch_up(Clock.monotonic())
     }
   })
-}
-
-fn Station.new(dictionary: Dictionary) -> Station {
-  Station { dictionary, desk: Desk.new(dictionary.policy()), reader: dictionary.new_reader() }
-}
-
-fn Station.log(self, message: Str) {
-  Log.line("{system.unquoted_line("{@dictionary.name}: {message}")}")
 }
 
 fn Daemon.is_finished(self) -> Bool { @is_closing and @helpers.is_empty() and @callers.is_empty() }
@@ -122,15 +105,6 @@ fn Daemon.read_output(edit self, at: Int, bytes: [u8], now: MonotonicTime) {
     :dismissed(_) | :leaving(_) => {}
     :asleep => panic("a helper's exit is its last event")
   }
-}
-
-fn Station.note_exit(edit self, result: exec.RunResult, now: MonotonicTime) {
-  // Half an answer from this copy mustn't become the start of the next one's.
-  @reader = @dictionary.new_reader()
-  reason = @desk.exited(helper.ending(result), now)
-  was_forced = result.stop_result is some(:killed(9))
-  @log("{if was_forced { "killed" } else { "gone" }}, because {messages.reason(reason)}")
-  if @desk.rest(now) is some(rest) { @log(messages.refusal(rest)) }
 }
 
 fn Daemon.take_steps(edit self, at: Int, now: MonotonicTime) {
