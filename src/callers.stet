@@ -11,13 +11,16 @@ import ./wire { Reply }
 const max_callers = 10_000
 
 // A dictionary is named by its position in the config.
-pub type Event = asked(dictionary: Int, Lookup) | hung_up(dictionary: Int, Caller)
+pub type Event =
+  | asked(dictionary: Int, Lookup)
+  | hung_up(dictionary: Int, Caller)
+  | wants_status(Caller)
 
 // A caller who hasn't been sent a reply. `sent` is none once its question has been passed on.
 data Visit { dictionary: Int, sent: List<u8>? }
 
 pub type Callers {
-  listeners: List<net.Conn>,
+  listeners: List<net.Conn>,  // One for each dictionary, and then the status socket's.
   connections: conns.Conns<Caller>,
   visits: Map<Caller, Visit> = Map(),
   last_caller: Caller = 0,
@@ -32,10 +35,9 @@ pub fn Callers.listen(sockets: Path, names: [Text]) -> Callers {
     write_timeout: 1m,
   }
 
-  Callers {
-    listeners: names.map(name => net.listen_at(folder.dictionary_socket(sockets, name))),
-    connections: conns.Conns<Caller>.new(limits),
-  }
+  var listeners = names.map(name => net.listen_at(folder.dictionary_socket(sockets, name)))
+  listeners.push(net.listen_at(folder.status_socket(sockets)))
+  Callers { listeners, connections: conns.Conns<Caller>.new(limits) }
 }
 
 // Waits until `next` may have an event. Canceling it loses nothing.
@@ -46,7 +48,9 @@ pub fn Callers.wait(edit self) {
 pub fn Callers.next(edit self) -> Event? {
   while @connections.next() is some(news) {
     match take news {
-      :accepted(connection, listener) => @admit(connection, listener)
+      :accepted(connection, listener) => if @admit(connection, listener) is some(event) {
+        return event
+      }
       :data(caller, bytes) => if @receive(caller, bytes) is some(event) { return event }
       :read_closed(caller) => @check_still_there(caller)
       :closed(caller, _) => if @visits.swap_remove(caller) is some(visit) {
@@ -83,19 +87,23 @@ pub fn Callers.close(edit self) {
 
 pub fn Callers.is_empty(self) -> Bool { @connections.is_empty() }
 
-fn Callers.admit(edit self, take connection: net.Conn, listener: net.ConnId) {
+fn Callers.admit(edit self, take connection: net.Conn, listener: net.ConnId) -> Event? {
   @last_caller += 1
   caller = @last_caller
   is_owner = folder.is_same_user(connection)
   if not @connections.add(caller, connection) { panic("there's room for whoever is accepted") }
   if not is_owner {
     Log.line("refused a caller who runs as another user")
-    return @reply(caller, :error("these dictionaries belong to another user"))
+    @reply(caller, :error("these dictionaries belong to another user"))
+  } else if @is_closed {
+    @reply(caller, :error(messages.refusal(:closing)))
+  } else {
+    at = @listeners.find_where(each => each.id() == listener) else panic("it's our listener")
+    if at == @listeners.size - 1 { return :wants_status(caller) }
+    @visits[caller] = Visit { dictionary: at, sent: [] }
   }
 
-  if @is_closed { return @reply(caller, :error(messages.refusal(:closing))) }
-  dictionary = @listeners.find_where(each => each.id() == listener) else panic("it's our listener")
-  @visits[caller] = Visit { dictionary, sent: [] }
+  none
 }
 
 fn Callers.receive(edit self, caller: Caller, bytes: [u8]) -> Event? {

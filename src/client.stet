@@ -22,6 +22,9 @@ pub fn look_up(sockets: Path, dictionary: Str, words: [Text]) -> Bool {
   refused == 0
 }
 
+// Prints the daemon's report, and returns whether it gave one.
+pub fn show_status(sockets: Path) -> Bool { print(call(folder.status_socket(sockets), "")) }
+
 // Returns whether the reply was an answer.
 fn print(reply: Reply) -> Bool {
   match reply {
@@ -34,7 +37,7 @@ fn print(reply: Reply) -> Bool {
 
 fn call(socket: Path, request: [u8]) -> Reply {
   connection = net.connect_at(socket) catch e {
-    fail error.other("{e}. Is the daemon running, and does it have that dictionary?")
+    fail error.other("{e}. Either the daemon isn't running, or it has no such socket")
   }
 
   if not folder.is_same_user(connection) {

@@ -7,12 +7,15 @@ import system
 import tasks
 import ./callers { Callers }
 import ./config { Config }
+import ./desk { Caller }
 import ./folder
 import ./helper
 import ./messages
 import ./pressure
 import ./proc
 import ./station { Station }
+import ./status
+import ./wire { Reply }
 
 const memory_check_interval = 1s
 
@@ -68,10 +71,12 @@ fn Daemon.close(edit self) {
 // Every event is taken before any step. So output that a helper has already written is never read
 // as the answer to a later question.
 fn Daemon.catch_up(edit self, now: MonotonicTime) {
+  var status_callers = List<Caller>()
   while @callers.next() is some(event) {
     match take event {
       :asked(at, lookup) => @stations[at].desk.add(lookup)
       :hung_up(at, caller) => @stations[at].desk.hang_up(caller)
+      :wants_status(caller) => status_callers.push(caller)
     }
   }
 
@@ -88,6 +93,15 @@ fn Daemon.catch_up(edit self, now: MonotonicTime) {
 
   for at in 0..@stations.size { @take_steps(at, now) }
   if not @helpers.is_empty() and now >= @next_memory_check { @check_memory(now) }
+  for caller in status_callers {
+    reply = @report_status(now)
+    @callers.reply(caller, reply)
+  }
+}
+
+fn Daemon.report_status(edit self, now: MonotonicTime) -> Reply {
+  reading = @measure() catch e { return :error("can't read memory use: {e}") }
+  :answer(status.report(@stations, reading, @memory_limits, now).into_bytes())
 }
 
 fn Daemon.read_output(edit self, at: Int, bytes: [u8], now: MonotonicTime) {
@@ -112,12 +126,13 @@ fn Daemon.take_steps(edit self, at: Int, now: MonotonicTime) {
   while station.desk.next_step(now) is some(step) {
     match step {
       :start => {
-        station.log("starting")
         @next_memory_check = now
         stop = exec.StopOptions { signal: :term, grace: station.dictionary.grace.duration }
         if not @helpers.add(at, helper.start(station.dictionary), forever, stop) {
           panic("a desk starts a copy only after the last has exited")
         }
+
+        station.note_start(if @helpers.child(at) is some(child) { Exec.pid(child) } else { 0 }, now)
       }
       // If the helper has closed its input, the desk learns of it by its exit or the time limit.
       :ask(lookup) => { _ = @helpers.send(at, concat([lookup.question, "\n"])) }

@@ -16,6 +16,8 @@ pub fn find(given: cli.File?) -> Path {
 
 pub fn dictionary_socket(folder: Path, name: Str) -> Path { "{folder}/{name}.sock" }
 
+pub fn status_socket(folder: Path) -> Path { "{folder}/status" }
+
 // Makes the folder this daemon's, until the lock is dropped or the process ends.
 pub fn occupy(folder: Path) -> io.Lock {
   io.make_private_folders(folder, durable: false)

@@ -16,6 +16,7 @@ data Options {
 type Command =
   | serve(Serve)  // run the daemon
   | lookup(dictionary: Text, words: List<Text>)  // look up each word, or else each line of input
+  | status  // show what's awake, and why
   | pretend(pretend.Options)  // be a slow-starting dictionary, for trying the daemon out
 
 data Serve {
@@ -33,6 +34,7 @@ fn run(options: Options) -> u8 {
     :lookup(dictionary, words) => {
       if client.look_up(folder.find(options.sockets), dictionary, words) { 0 } else { 1 }
     }
+    :status => if client.show_status(folder.find(options.sockets)) { 0 } else { 1 }
     :pretend(habits) => pretend.run(habits)
   }
 }

@@ -15,6 +15,15 @@ pub Memory is Shown, FromText {
   }
 }
 
+pub fn rounded_size(bytes: Int) -> Text {
+  megabytes = F64(bytes) / F64(1 << 20)
+  if megabytes < 1023.5 {
+    "{megabytes.to_fixed(0)}M"
+  } else {
+    "{(megabytes / 1024.0).to_fixed(1)}G"
+  }
+}
+
 // Written as 500ms, 90s or 1h30m.
 pub data Span { duration: Duration } where duration > 0s
 
@@ -31,5 +40,6 @@ pub Span is Shown, FromText {
 
 expect Span.read("1m30s") == Span { duration: 90s }
 expect Span.read("0s") is none and Span.read("-1s") is none and Span.read("5") is none
+expect rounded_size(512 << 20) == "512M" and rounded_size((1 << 30) - 1) == "1.0G"
 expect Memory.read("1.5G") == Memory { bytes: 3 << 29 }
 expect Memory.read("-1M") is none and Memory.read("lots") is none

@@ -21,6 +21,10 @@ with daemon(de, fr, es, memory_budget="270M", keep_free="0"):
     wait_for(lambda: "fr: gone" in log())
     time.sleep(1.5)
     expect(retired(), ["fr"])
+    _, status, _ = oncall("status")
+    assert re.search(r'de +idle +\d+ +1[01]\dM +0 +woken \w+ ago for "a"', status), status
+    assert re.search(r"fr +asleep .* because memory ran short", status), status
+    assert re.search(r"Helpers use 2[0-3]\dM of a budget of 270M", status), status
 
 # Once a dictionary's size is known, room is made for it before it has taken any memory.
 de["idle_limit"] = "2500ms"

@@ -1,0 +1,72 @@
+// The report that says what's awake, and why.
+import unicode
+import ./messages { span }
+import ./pressure
+import ./station { Station }
+import ./units { rounded_size }
+
+const shown_word_bytes = 40
+
+pub fn report(
+  stations: [Station],
+  reading: pressure.Reading,
+  limits: pressure.Limits,
+  now: MonotonicTime,
+) -> Text {
+  var rows: List<List<Text>> = [["DICTIONARY", "STATE", "PID", "MEMORY", "WAITING", "WHY"]]
+  for station in stations { rows.push(row(station, now)) }
+  "{unicode.format_table(rows, [:left, :left, :right, :right, :right])}\n{memory(reading, limits)}"
+}
+
+fn row(station: Station, now: MonotonicTime) -> List<Text> {
+  (state, why) = explain(station, now)
+  (pid, size): (Text, Text) = match station.latest {
+    :woke(waking) => ("{waking.pid}", rounded_size(station.used_bytes))
+    :nothing | :went(_, _) => ("-", "-")
+  }
+
+  [station.dictionary.name, state, pid, size, "{station.desk.waiting.size}", why]
+}
+
+fn explain(station: Station, now: MonotonicTime) -> (Text, Text) {
+  desk = station.desk
+  story = latest_news(station, now)
+  match desk.phase {
+    :asleep => match desk.rest(now) {
+      some(:resting(_, left)) =>
+        ("resting", "{story}; keeps crashing, so rests for another {span(left)}")
+      else => ("asleep", story)
+    }
+    :idle(since) => {
+      left = since + desk.policy.idle_limit - now
+      ("idle", "{story}; last used {ago(since, now)}, and retires in {span(left)}")
+    }
+    :answering(_, _) => (if desk.has_answered { "answering" } else { "starting" }, story)
+    :dismissed(reason) | :leaving(reason) => ("stopping", messages.reason(reason))
+  }
+}
+
+fn latest_news(station: Station, now: MonotonicTime) -> Text {
+  match station.latest {
+    :nothing => "not needed yet"
+    :woke(waking) => {
+      word = waking.question.utf8_lossy()
+      more = if word.size > shown_word_bytes { "..." } else { "" }
+      "woken {ago(waking.time, now)} for \"{word.first_bytes(shown_word_bytes)}{more}\""
+    }
+    :went(time, reason) => "went {ago(time, now)}, because {messages.reason(reason)}"
+  }
+}
+
+fn ago(time: MonotonicTime, now: MonotonicTime) -> Text {
+  "{span((now - time).round_down(1s))} ago"
+}
+
+fn memory(reading: pressure.Reading, limits: pressure.Limits) -> Text {
+  var text = "Helpers use {rounded_size(reading.used)}"
+  if limits.budget is some(budget) { text.add(" of a budget of {rounded_size(budget)}") }
+  text.add(". The machine has {rounded_size(reading.available)} available, ")
+  text.add("and should keep {rounded_size(limits.keep_free)} free.\n")
+  if pressure.is_short(reading, limits) { text.add("Memory is short.\n") }
+  text
+}
