@@ -1,5 +1,5 @@
 import exec { Script }
-import server/scenarios { run_command, wait }
+import server/scenarios { HostProcess, run_command, wait }
 import ./rig {
   answer, dictionary, log_of, look_up, refusal, result_of, set_available_megabytes, start_lookup,
   with_daemon,
@@ -165,5 +165,39 @@ test "a second daemon, or an unknown dictionary, is an error" with scenarios {
     expect run_command("serve").stderr == "oncall: another daemon is using /run/oncall\n"
     expect look_up("xx a").stderr.contains("it has no such socket")
     expect look_up("de a") == answer("de", "a")
+  })
+}
+
+table Pause      | time: Duration {
+  no_time        | 0s
+  brief          | 250ms
+  until_retiring | 1.1s
+  long           | 6s
+}
+
+data Visitor { arrives_after: Pause, hangs_up_after: Pause? }
+
+type Visitors = List<Visitor> where it.size <= 8
+
+test "whoever stays on the line gets their own answer, whenever the others come and go" (
+  visitors: Visitors,
+  is_stubborn: Bool,
+) with scenarios {
+  habits =
+    "--load-time 200ms --answer-time 100ms --exit-time {if is_stubborn { "1h" } else { "1s" }}"
+  with_daemon([dictionary("de", habits, `"idle_limit": "500ms"`)], _ => {
+    var staying = List<(Text, HostProcess)>()
+    for number, visitor in visitors {
+      wait(visitor.arrives_after.time)
+      client = start_lookup("de word{number}")
+      if visitor.hangs_up_after is some(pause) {
+        wait(pause.time)
+        client.signal(:kill)
+      } else {
+        staying.push(("word{number}", client))
+      }
+    }
+
+    for (word, client) in staying { expect result_of(client) == answer("de", word) }
   })
 }

@@ -12,7 +12,7 @@ def retired():
 # Two of these fit in the budget. One is behind a shell, so its memory isn't the child's own.
 de, fr, es = [pretend(name, "--memory", "100M") for name in ["de", "fr", "es"]]
 fr["command"] = ["sh", "-c", '"$@"; exit', "sh", *fr["command"]]
-with daemon(de, fr, es, memory_budget="270M", keep_free="0"):
+with daemon(de, fr, es, memory_budget="270M"):
     for name in ["de", "fr", "de"]:
         expect(look_up(name, "a"), entry(name, "a"))
     time.sleep(1.5)
@@ -29,7 +29,7 @@ with daemon(de, fr, es, memory_budget="270M", keep_free="0"):
 # Once a dictionary's size is known, room is made for it before it has taken any memory.
 de["idle_limit"] = "2500ms"
 de["command"] = ["sh", "-c", 'while test -e hold; do sleep 0.05; done; exec "$@"', "sh", *de["command"]]
-with daemon(de, es, memory_budget="170M", keep_free="0"):
+with daemon(de, es, memory_budget="170M"):
     look_up("de", "a")
     wait_for(lambda: "de: gone" in log())
     look_up("es", "a")

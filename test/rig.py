@@ -50,7 +50,7 @@ def is_running(pid):
 @contextlib.contextmanager
 def daemon(*dictionaries, **settings):
     with open("config.json", "w") as file:
-        json.dump({"dictionaries": dictionaries, **settings}, file)
+        json.dump({"dictionaries": dictionaries, "keep_free": "0", **settings}, file)
     with open("log", "w") as file:
         process = subprocess.Popen([*ONCALL, "serve", "--config", "config.json"], stderr=file)
     try:
