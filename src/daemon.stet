@@ -127,8 +127,7 @@ fn Daemon.take_steps(edit self, at: Int, now: MonotonicTime) {
     match step {
       :start => {
         @next_memory_check = now
-        stop = exec.StopOptions { signal: :term, grace: station.dictionary.grace.duration }
-        if not @helpers.add(at, helper.start(station.dictionary), forever, stop) {
+        if not @helpers.add(at, helper.start(station.dictionary)) {
           panic("a desk starts a copy only after the last has exited")
         }
 
@@ -138,7 +137,7 @@ fn Daemon.take_steps(edit self, at: Int, now: MonotonicTime) {
       :ask(lookup) => { _ = @helpers.send(at, concat([lookup.question, "\n"])) }
       :stop(reason) => {
         station.log("stopping, because {messages.reason(reason)}")
-        @helpers.stop(at)
+        helper.stop(edit @helpers, at, station.dictionary.grace.duration)
       }
       :refuse(caller, why) => {
         @callers.reply(caller, :error("{station.dictionary.name}: {messages.refusal(why)}"))

@@ -1,4 +1,5 @@
-// Starts the command that the user configured, and says how it ended.
+// Starts and stops the command that the user configured, and says how it ended.
+import children
 import exec
 import ./config { Dictionary }
 import ./crashes { Fault }
@@ -29,6 +30,19 @@ fn raw_modes() -> exec.TerminalModes {
   modes
 }
 
+// Sends SIGTERM now, and has whatever is left killed after the grace period. `Children.stop` won't
+// do, since it skips the asking for a helper that hasn't read all of its question.
+pub fn stop(edit helpers: children.Children<Int>, key: Int, grace: Duration) {
+  child = helpers.child(key) else return
+
+  // SIGCONT lets a suspended helper see the SIGTERM. If either fails, the kill still comes.
+  _ = Exec.signal(child, :term, true)
+  _ = Exec.signal(child, :cont, true)
+  helpers.set_time_limit(key, grace)
+}
+
+pub fn was_forced(result: exec.RunResult) -> Bool { result.status is :timed_out }
+
 pub fn ending(result: exec.RunResult) -> Fault {
   match result.status {
     :exited(code) => :exited(code)
@@ -36,11 +50,7 @@ pub fn ending(result: exec.RunResult) -> Fault {
     :not_runnable => :cannot_start("it isn't a program")
     :failed(cause) => :cannot_start("{cause}")
     :needs_terminal => :needs_terminal
-    :canceled => match result.stop_result {
-      some(:exited(code)) => :exited(code)
-      some(:killed(signal)) => :killed(signal)
-      some(:gone | :timed_out) | none => :too_slow
-    }
-    :timed_out | :too_large => panic("a helper is started with no such limit")
+    :timed_out => :killed(9)
+    :canceled | :too_large => panic("nothing cancels a helper or limits its output")
   }
 }

@@ -39,7 +39,8 @@ pub fn Station.note_exit(edit self, result: exec.RunResult, now: MonotonicTime) 
   @reader = @dictionary.new_reader()
   reason = @desk.exited(helper.ending(result), now)
   @latest = :went(now, reason)
-  was_forced = result.stop_result is some(:killed(9))
-  @log("{if was_forced { "killed" } else { "gone" }}, because {messages.reason(reason)}")
+  @log(
+    "{if helper.was_forced(result) { "killed" } else { "gone" }}, because {messages.reason(reason)}"
+  )
   if @desk.rest(now) is some(rest) { @log(messages.refusal(rest)) }
 }

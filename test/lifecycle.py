@@ -25,7 +25,15 @@ with daemon({**wrapped, "idle_limit": "500ms", "grace": "1s"}):
     fresh = {int(receive(connection)) for connection in [send("de", word) for word in "bcd"]}
     assert len(fresh) == 1 and old not in fresh and not is_running(old)
     expect(log().count("starting"), 2)
+    assert "de: killed" in log()
 assert not is_running(fresh.pop())
+
+# A helper is asked first and given its time, even behind a wrapper and with a question unread.
+tidy = """sh -c "trap 'sleep 0.3; echo tidied >&2; exit' TERM; sleep 60 & wait"; exit"""
+with daemon(shell("de", tidy, answer_limit="1s")):
+    expect(look_up("de", "x" * 65536), "error de: the helper didn't answer in time")
+    wait_for(lambda: "de: gone" in log())
+    assert "tidied" in log()
 
 with daemon({"name": "de", "command": ["./missing"]}, shell("once", "read word; echo $word")):
     why = "couldn't start (no such file or folder)"

@@ -16,3 +16,7 @@ with daemon(
 
     expect(look_up("de", "gift"), "error de: the helper exited with code 70")
     expect(look_up("de", "Tür"), entry("de", "Tür"))
+
+with daemon(shell("de", "trap '' TERM; while read w; do echo $$; done", terminal=True, grace="200ms")):
+    stubborn = int(look_up("de", "a"))
+assert "de: killed" in log() and not is_running(stubborn)
