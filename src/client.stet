@@ -37,7 +37,7 @@ fn print(reply: Reply) -> Bool {
 
 fn call(socket: Path, request: [u8]) -> Reply {
   connection = net.connect_at(socket) catch e {
-    fail error.other("{e}. Either the daemon isn't running, or it has no such socket")
+    fail error.other("can't reach the daemon. Is it running, with a socket of this name? {e}")
   }
 
   if not folder.is_same_user(connection) {

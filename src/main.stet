@@ -15,8 +15,9 @@ data Options {
 
 type Command =
   | serve(Serve)  // run the daemon
-  | lookup(dictionary: Text, words: List<Text>)  // look up each word, or else each line of input
-  | status  // show what's awake, and why
+  // look up each word, or else each line of input
+  | lookup(dictionary: config.Name, words: List<Text>)
+  | status                    // show what's awake, and why
   | pretend(pretend.Options)  // be a slow-starting dictionary, for trying the daemon out
 
 data Serve {

@@ -163,7 +163,8 @@ test "SIGTERM tells the callers, stops the helpers and ends the daemon" with sce
 test "a second daemon, or an unknown dictionary, is an error" with scenarios {
   with_daemon([dictionary("de")], _ => {
     expect run_command("serve").stderr == "oncall: another daemon is using /run/oncall\n"
-    expect look_up("xx a").stderr.contains("it has no such socket")
+    expect look_up("xx a").stderr.contains("Is it running, with a socket of this name?")
+    expect look_up("../de a").stderr.contains("a name can only have")
     expect look_up("de a") == answer("de", "a")
   })
 }
