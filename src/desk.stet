@@ -160,6 +160,11 @@ pub fn Desk.deadline(self) -> MonotonicTime? {
 
 // Why every lookup is being turned away, if the helper is resting.
 pub fn Desk.rest(self, now: MonotonicTime) -> Refusal? {
+  claim (result is not none)
+    == (@crashes.in_a_row >= 3
+      and @crashes.last is some(last)
+      and now < last.time + @policy.rest_time)
+
   crash = try @crashes.resting_after(@policy.rest_time, now)
   :resting(crash.fault, crash.time + @policy.rest_time - now)
 }
@@ -190,6 +195,16 @@ pub fn Desk.next_step(edit self, now: MonotonicTime) -> Step? {
 
   claim if old @phase is :answering(_, _) | :dismissed(_) | :leaving(_) {
     @phase == old @phase or @phase is :dismissed(_) | :leaving(_)
+  }
+
+  // The desk never thinks that the helper was asked, or told to stop, when it wasn't.
+  claim if @phase != old @phase {
+    match @phase {
+      :answering(_, _) => result is some(:ask(_))
+      :leaving(_) => result is some(:stop(_))
+      :idle(_) => result is some(:start)
+      :asleep | :dismissed(_) => false
+    }
   }
 
   // While the helper rests it isn't started, and nobody is kept waiting.
