@@ -16,3 +16,25 @@
    chosen.
 6. A helper is asked to stop before it's killed, and one that won't stop is killed.
 7. A helper that keeps crashing is left to rest, and I'm told so at once.
+
+## Other rules
+- Root is another user, and is refused too. The client also refuses a daemon that runs as another user.
+- The daemon won't start if the sockets' folder is open to others, or another daemon is using it.
+- The config is read once, at the start. An unknown key in it is an error.
+- A caller who only closes its sending side is still waiting, and gets its answer.
+- When a caller hangs up mid-answer, the helper finishes that answer, and counts as busy until then.
+- A lookup gets a second try if its helper dies, but not if it was too slow or wrote too much.
+- A helper that exits with 0 after at least one answer hasn't crashed, and is started again as needed.
+- A run of crashes is broken by a rest, or by a minute between two crashes with an answer in it.
+- When a rest begins, the lookups in line get its error too.
+- Helpers give way one at a time, and only after a second of idleness.
+- A helper's memory is the resident size of all its processes, so shared pages may count twice.
+- A helper that's loading counts at the size that it last reached, so that room is made in advance.
+- If /proc can't be read while the daemon runs, it logs that and goes on answering.
+- A process that even SIGKILL can't end within ten seconds, as on a hung disk, is given up on. That's
+  the one exception to rule 4.
+- SIGINT, SIGTERM or SIGHUP sends the waiting callers an error, stops the helpers as usual and exits
+  with 0. If the daemon is killed, so are its helpers. The socket files stay, and the next run reuses them.
+- Beyond 10,000 callers at once, the rest wait to be accepted. One who reads none of its reply for a
+  minute is cut off.
+- The daemon's log never has the words that were looked up. The status shows the one that woke each helper.

@@ -68,8 +68,8 @@ fn Daemon.close(edit self) {
   for edit station in @stations { station.desk.close() }
 }
 
-// Every event is taken before any step. So output that a helper has already written is never read
-// as the answer to a later question.
+// Every event is taken before any step. So output that has already arrived is never taken
+// for the answer to a later question.
 fn Daemon.catch_up(edit self, now: MonotonicTime) {
   var status_callers = List<Caller>()
   while @callers.next() is some(event) {

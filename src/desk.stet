@@ -46,6 +46,7 @@ pub type Desk {
   mishap: Mishap? = none,
   is_closing: Bool = false,
 }
+  // Only `next_step` may judge a helper unused, since it checks that nobody is waiting.
   claim @phase is not :dismissed(:unused)
 
 pub fn Desk.new(policy: Policy) -> Desk { Desk { policy } }
