@@ -75,7 +75,7 @@ These are proved of the code that makes the decisions, in src/desk.stet and src/
 - A helper has one question at a time, in order. Its answer is addressed to the caller who asked it,
   or to nobody if that caller has hung up.
 - A lookup leaves the line only with an answer, an error or a hang-up. It only ever waits for the
-  helper to finish an answer or to exit, and a helper's retirement is never counted as a crash.
+  helper to finish an answer or to exit, and a retired helper's exit never counts as a crash.
 - A copy is started only when a lookup is waiting and the last copy is gone.
 - A helper with work waiting is never retired as idle, or offered up when memory is short. Of those
   offered, the one that's been idle longest is chosen.
