@@ -36,6 +36,11 @@ fn print(reply: Reply) -> Bool {
 }
 
 fn call(socket: Path, request: [u8]) -> Reply {
+  // Nothing is sent to a daemon that runs as another user, and nothing that it says is believed.
+  claim before net.Conn.add(peer, _) { last folder.is_same_user(peer) returned true }
+  claim before net.Conn.next(peer) { last folder.is_same_user(peer) returned true }
+  claim never uses network except [net.connect_at, folder.is_same_user, net.Conn.add, net.Conn.next]
+
   connection = net.connect_at(socket) catch e {
     fail error.other("can't reach the daemon. Is it running, with a socket of this name? {e}")
   }

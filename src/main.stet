@@ -7,6 +7,9 @@ import ./daemon
 import ./folder
 import ./pretend
 
+// Each end of a socket has one way to the network, whose claims say who may be at the other end.
+claim never uses network except [client.call, daemon.serve]
+
 // Keeps big dictionaries on call.
 data Options {
   sockets: cli.File?,  // the folder for the sockets ($XDG_RUNTIME_DIR/oncall by default)

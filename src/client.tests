@@ -1,0 +1,20 @@
+import sockets
+import unix
+import server/scenarios { CommandResult, run_command, wait }
+import ./rig { dictionary, log_of, with_daemon }
+
+test "the client tells nothing to a daemon that isn't known to be this user's" with scenarios {
+  with_daemon([dictionary("de")], daemon => {
+    (arguments, socket) =
+      each(("lookup de a", "de.sock"), ("lookup de", "de.sock"), ("status", "status"))
+    stranger = sockets.Credentials { process: 77, user: Process.user() + 1, group: 0 }
+    Sockets.peer_credentials.answer_next(each(:known(stranger), :unknown))
+    expect run_command(arguments, input: "a\n") == CommandResult {
+      exit_code: 2,
+      stderr: "oncall: \"/run/oncall/{socket}\" is served by another user\n",
+    }
+
+    wait(1s)
+    expect log_of(daemon) == []
+  })
+}
