@@ -10,6 +10,9 @@ import ./wire { Reply }
 // Callers beyond this many wait to be accepted.
 const max_callers = 10_000
 
+// All that another user is ever sent.
+const not_yours = "these dictionaries belong to another user"
+
 // A dictionary is named by its position in the config.
 pub type Event =
   | asked(dictionary: Int, Lookup)
@@ -25,7 +28,13 @@ pub type Callers {
   visits: Map<Caller, Visit> = Map(),
   last_caller: Caller = 0,
   is_closed: Bool = false,
+  // Every caller so far that the kernel said runs as this user.
+  pub readonly trusted: ProofOnly<SpecSet<Caller>> = proof_only(SpecSet<Caller>()),
 }
+  claim every caller, _ in @visits { @trusted.has(caller) }
+
+  // Only `admit`, which `next` calls, makes a caller trusted.
+  claim every method except [admit, next] { @trusted == old @trusted }
 
 pub fn Callers.listen(sockets: Path, names: [Text]) -> Callers {
   limits = conns.Limits {
@@ -46,6 +55,15 @@ pub fn Callers.wait(edit self) {
 }
 
 pub fn Callers.next(edit self) -> Event? {
+  // The daemon never hears from another user, on any socket.
+  claim match result {
+    some(:asked(_, lookup)) => @trusted.has(lookup.caller)
+    some(:hung_up(_, caller) | :wants_status(caller)) => @trusted.has(caller)
+    none => true
+  }
+
+  claim @trusted.has_all(old @trusted)
+
   while @connections.next() is some(news) {
     match take news {
       :accepted(connection, listener) => if @admit(connection, listener) is some(event) {
@@ -65,6 +83,10 @@ pub fn Callers.next(edit self) -> Event? {
 
 // Sends the caller its one reply, and ends the connection.
 pub fn Callers.reply(edit self, caller: Caller, reply: Reply) {
+  proved require @trusted.has(caller) or (reply is :error(message) and message == not_yours)
+  claim before conns.Conns<Caller>.send(_, to, bytes) { to == caller and bytes == reply.encode() }
+  claim conns.Conns<Caller>.send.calls.size == 1
+
   @visits.swap_remove(caller)
 
   // This can only be refused if the caller has just hung up.
@@ -88,13 +110,26 @@ pub fn Callers.close(edit self) {
 pub fn Callers.is_empty(self) -> Bool { @connections.is_empty() }
 
 fn Callers.admit(edit self, take connection: net.Conn, listener: net.ConnId) -> Event? {
+  // The caller who becomes trusted is the one on the connection that was checked.
+  claim @trusted
+    == if folder.is_same_user(old connection) returned true {
+      (old @trusted).with_key(@last_caller)
+    } else {
+      old @trusted
+    }
+
+  claim before conns.Conns<Caller>.add(_, key, added) {
+    key == old @last_caller + 1 and added.id() == (old connection).id()
+  }
+
   @last_caller += 1
   caller = @last_caller
   is_owner = folder.is_same_user(connection)
+  if is_owner { @trusted = proof_only(@trusted.with_key(caller)) }
   if not @connections.add(caller, connection) { panic("there's room for whoever is accepted") }
   if not is_owner {
     Log.line("refused a caller who runs as another user")
-    @reply(caller, :error("these dictionaries belong to another user"))
+    @reply(caller, :error(not_yours))
   } else if @is_closed {
     @reply(caller, :error(messages.refusal(:closing)))
   } else {
@@ -126,6 +161,8 @@ fn Callers.receive(edit self, caller: Caller, bytes: [u8]) -> Event? {
 // The caller has stopped sending. It may have hung up, or it may be waiting with its connection
 // half closed, as socat does. Only a write tells them apart, by failing, which gives :closed.
 fn Callers.check_still_there(edit self, caller: Caller) {
+  claim before conns.Conns<Caller>.send(_, to, _) { (old @trusted).has(to) }
+
   visit = @visits.get(caller) else return
   if visit.sent is none {
     _ = @connections.send(caller, "\n")

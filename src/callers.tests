@@ -76,11 +76,22 @@ test "a question that isn't one line is refused" with scenarios {
   })
 }
 
-test "a caller who isn't known to be this user is refused" with scenarios {
+test "this user may ask for the status" with scenarios {
+  with_callers((edit callers) => {
+    _connection = net.connect_at(folder.status_socket("run")) catch e { panic("{e}") }
+    expect callers.events() == [:wants_status(1)]
+  })
+}
+
+test "a caller who isn't known to be this user is refused, on every socket" with scenarios {
   with_callers((edit callers) => {
     stranger = sockets.Credentials { process: 77, user: Process.user() + 1, group: 0 }
     Sockets.peer_credentials.answer_next(each(:known(stranger), :unknown))
-    connection = call("de", "secret\n")
+    connection = net.connect_at("run/{each("de.sock", "fr.sock", "status")}") catch e {
+      panic("{e}")
+    }
+
+    expect Net.write(connection, each("secret\n", "", "a\nb\n")) is :sent
     expect callers.events() == []
     expect reply_on(connection) == :error("these dictionaries belong to another user")
   })

@@ -1,7 +1,9 @@
 // The event loop. It tells each desk what has happened, and carries out the steps that they ask
 // for.
 import children
+import conns
 import exec
+import net
 import sockets
 import system
 import tasks
@@ -27,9 +29,21 @@ type Daemon {
   next_memory_check: MonotonicTime = MonotonicTime.distant_past(),
   is_closing: Bool = false,
 }
+  // Every lookup in a line is this user's.
+  claim every station in @stations {
+    every lookup in station.desk.waiting { @callers.trusted.has(lookup.caller) }
+  }
 
 // Serves until a signal arrives, and every helper has then gone.
 pub fn serve(settings: Config, sockets_folder: Path) {
+  // Callers are only written to by two functions, whose claims say who may be sent what.
+  claim never uses conns.Conns.send except [Callers.reply, Callers.check_still_there]
+  claim never uses Net.write except [
+    conns.Conns.add,
+    conns.Conns.wait_and_accept,
+    children.Children.wait,
+  ]
+
   _lock = folder.occupy(sockets_folder)
   _ = proc.available_bytes()  // Without /proc, it's better not to start.
   sockets.receive_signals([:int, :term, :hup], signals => {

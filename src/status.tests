@@ -1,4 +1,7 @@
-import server/scenarios { run_command, wait }
+import net
+import sockets
+import unix
+import server/scenarios { main_host, run_command, wait }
 import ./rig { dictionary, look_up, set_available_megabytes, start_lookup, with_daemon }
 
 test "the status says what each dictionary is doing, and why" with scenarios {
@@ -39,5 +42,23 @@ test "the status says when memory is short" with scenarios {
   with_daemon([dictionary("de")], _ => {
     set_available_megabytes(100)
     expect run_command("status").stdout.ends_with("Memory is short.\n")
+  })
+}
+
+test "another user is sent the same refusal, whatever has been looked up" with scenarios {
+  with_daemon([dictionary("de")], _ => {
+    if each(false, true) { expect look_up("de Geheimnis").exit_code == 0 }
+    stranger = sockets.Credentials { process: 77, user: Process.user() + 1, group: 0 }
+    Sockets.peer_credentials.answer_next(each(:known(stranger), :unknown))
+    socket = each("status", "de.sock")
+    received = main_host().run_function(() => {
+      connection = net.connect_at("/run/oncall/{socket}") catch e { panic("{e}") }
+      expect Net.write(connection, "a\n") is :sent
+      var bytes = List<u8>()
+      while Net.read(connection, edit bytes, 4096) is :ok(_) {}
+      bytes
+    })
+
+    expect received == "error these dictionaries belong to another user\n".bytes
   })
 }
