@@ -9,7 +9,7 @@ import system
 import tasks
 import ./callers { Callers }
 import ./config { Config }
-import ./desk { Caller }
+import ./desk { Caller, Desk }
 import ./folder
 import ./helper
 import ./messages
@@ -36,6 +36,10 @@ type Daemon {
 
 // Serves until a signal arrives, and every helper has then gone.
 pub fn serve(settings: Config, sockets_folder: Path) {
+  claim before Callers.listen(at, _) { folder.occupy(at) returned _ }
+
+  claim never uses Desk.give_way except [Daemon.check_memory]
+
   // Callers are only written to by two functions, whose claims say who may be sent what.
   claim never uses conns.Conns.send except [Callers.reply, Callers.check_still_there]
   claim never uses Net.write except [
@@ -161,6 +165,29 @@ fn Daemon.take_steps(edit self, at: Int, now: MonotonicTime) {
 }
 
 fn Daemon.check_memory(edit self, now: MonotonicTime) {
+  // A helper gives way only if memory is short, it has no work, and none has been idle for longer.
+  claim before Desk.give_way(chosen) {
+    last Daemon.measure returned reading
+      and pressure.is_short(reading, old @memory_limits)
+      and chosen.waiting.is_empty()
+      and chosen.phase is :idle(since)
+      and every station in old @stations {
+        if station.desk.waiting.is_empty() and station.desk.phase is :idle(other) { since <= other }
+      }
+  }
+
+  // One does give way, unless another is still leaving or none has been idle for a second.
+  claim Desk.give_way.calls.size <= 1
+  claim Daemon.measure called
+  claim after Daemon.measure returned reading {
+    Desk.give_way called
+      or not pressure.is_short(reading, old @memory_limits)
+      or (any station in old @stations { station.desk.phase is :leaving(_) })
+      or every station in old @stations {
+        if station.desk.idle_since() is some(since) { now - since < 1s }
+      }
+  }
+
   @next_memory_check = now + memory_check_interval
 
   // The lookups matter more than the measurement, which the next check tries again.

@@ -47,7 +47,18 @@ pub type Desk {
   is_closing: Bool = false,
 }
   // Only `next_step` may judge a helper unused, since it checks that nobody is waiting.
-  claim @phase is not :dismissed(:unused)
+  claim if @phase is :dismissed(reason) { reason is :short_of_memory | :crashed(_) }
+
+  // Each reason to stop a helper has one source.
+  claim every method except [give_way, misbehaved] {
+    if @phase is :dismissed(_) { @phase == old @phase }
+  }
+
+  claim every method except [next_step] {
+    if @phase is :leaving(_) { @phase == old @phase }
+  }
+  claim every method except [close] { @is_closing == old @is_closing }
+  claim every method { @policy == old @policy }
 
 pub fn Desk.new(policy: Policy) -> Desk { Desk { policy } }
 
@@ -145,13 +156,19 @@ pub fn Desk.give_way(edit self) {
 
 // The daemon is shutting down.
 pub fn Desk.close(edit self) {
-  claim @waiting == old @waiting and @phase == old @phase
+  claim @waiting == old @waiting and @phase == old @phase and @is_closing
 
   @is_closing = true
 }
 
 // When `next_step` will have something to do, if nothing else happens first.
 pub fn Desk.deadline(self) -> MonotonicTime? {
+  claim match @phase {
+    :idle(since) => result == since + @policy.idle_limit
+    :answering(_, since) => result == since + @policy.answer_limit
+    else => result is none
+  }
+
   match @phase {
     :idle(since) => since + @policy.idle_limit
     :answering(_, since) => since + @policy.answer_limit
@@ -213,9 +230,22 @@ pub fn Desk.next_step(edit self, now: MonotonicTime) -> Step? {
     result is some(:refuse(_, _))
   }
 
-  // A helper is retired as unused only when it has had nothing to do for the whole limit.
-  claim if result is some(:stop(:unused)) {
-    @waiting.is_empty() and old @phase is :idle(since) and now >= since + @policy.idle_limit
+  // A helper is told to stop just once, and only for a reason that's true.
+  claim if result is some(:stop(reason)) {
+    old @phase is not :asleep | :leaving(_) and @phase == :leaving(reason) and match reason {
+      :unused =>
+        @waiting.is_empty() and old @phase is :idle(since) and now >= since + @policy.idle_limit
+      :short_of_memory => old @phase == :dismissed(reason)
+      :closing => @is_closing and @waiting.is_empty()
+      :finished => false
+      :crashed(fault) =>
+        old @phase == :dismissed(reason) or (fault is :too_slow and (old self).is_late(now))
+    }
+  }
+
+  // An answer is never cut off while it's in time, unless the daemon is shutting down.
+  claim if old @phase is :answering(_, _) and not (old self).is_late(now) and not @is_closing {
+    @phase == old @phase
   }
 
   // A lookup only waits for the helper to finish an answer or to exit, and nothing is overdue.
@@ -223,6 +253,8 @@ pub fn Desk.next_step(edit self, now: MonotonicTime) -> Step? {
     @phase == old @phase
       and (@waiting.is_empty() or @phase is :answering(_, _) | :leaving(_))
       and not @is_overdue(now)
+      and @phase is not :dismissed(_)
+      and (not @is_closing or @phase is :asleep | :leaving(_))
   }
 
   if @refusal(now) is some(refusal) { return :refuse(@waiting.remove(0).caller, refusal) }
@@ -246,6 +278,11 @@ pub fn Desk.next_step(edit self, now: MonotonicTime) -> Step? {
     }
     :answering(_, _) | :dismissed(_) | :leaving(_) => none
   }
+}
+
+// Whether the answer that's being written has had all the time that it's allowed.
+spec fn Desk.is_late(self, now: MonotonicTime) -> Bool {
+  @phase is :answering(_, since) and now >= since + @policy.answer_limit
 }
 
 // Why the first lookup in the line won't be answered.

@@ -167,3 +167,21 @@ test "a crash over a caller who hung up isn't held against the next" {
   expect desk.steps(1s) == [:stop(:crashed(:out_of_step))]
   expect desk.crash(2s) == [:start, :ask(lookup(2))]
 }
+
+test "a helper that gives way is stopped, and a lookup just after waits for a fresh copy" {
+  var desk = idle_desk()
+  desk.give_way()
+  desk.add(lookup(2))
+  expect desk.steps(1s) == [:stop(:short_of_memory)]
+  expect desk.exited(:killed(15), at(2s)) == :short_of_memory
+  expect desk.steps(2s) == [:start, :ask(lookup(2))] and desk.crashes.in_a_row == 0
+}
+
+test "one copy serves the longest line that there can be" {
+  var desk = desk_with(List.filled_by(10_000, caller => caller))
+  for caller in 0..10_000 {
+    expect desk.steps(1s * caller) == [] and desk.idle_since() is none
+    expect desk.answered(at(1s * caller)) == caller
+    expect desk.steps(1s * caller) == if caller < 9_999 { [:ask(lookup(caller + 1))] } else { [] }
+  }
+}

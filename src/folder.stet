@@ -20,6 +20,15 @@ pub fn status_socket(folder: Path) -> Path { "{folder}/status" }
 
 // Makes the folder this daemon's, until the lock is dropped or the process ends.
 pub fn occupy(folder: Path) -> io.Lock {
+  // The folder is this user's, gives nobody else any right, and has no other daemon in it.
+  claim if succeeds {
+    last file_details.metadata(folder, true) returned some(found)
+      and last Process.user returned user
+      and found.user == user
+      and (found.mode & 0o077) == 0
+      and io.lock returned _
+  }
+
   io.make_private_folders(folder, durable: false)
   if not (file_details.metadata(folder, true) is some(found) and is_private(found)) {
     fail error.other("{folder.display()} has to be yours, and closed to everyone else (mode 700)")
