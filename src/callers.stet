@@ -19,6 +19,13 @@ pub type Event =
   | hung_up(dictionary: Int, Caller)
   | wants_status(Caller)
 
+spec fn Event.caller(self) -> Caller {
+  match self {
+    :asked(_, lookup) => lookup.caller
+    :hung_up(_, caller) | :wants_status(caller) => caller
+  }
+}
+
 // A caller who hasn't been sent a reply. `sent` is none once its question has been passed on.
 data Visit { dictionary: Int, sent: List<u8>? }
 
@@ -30,11 +37,23 @@ pub type Callers {
   is_closed: Bool = false,
   // Every caller so far that the kernel said runs as this user.
   pub readonly trusted: ProofOnly<SpecSet<Caller>> = proof_only(SpecSet<Caller>()),
+  // Every caller that an event has named.
+  pub readonly named: ProofOnly<SpecSet<Caller>> = proof_only(SpecSet<Caller>()),
 }
+  claim every caller: Caller {
+    if @trusted.has(caller) { caller <= @last_caller }
+  }
+  claim @trusted.has_all(@named)
+  claim every caller, visit in @visits { visit.sent is none or not @named.has(caller) }
   claim every caller, _ in @visits { @trusted.has(caller) }
 
-  // Only `admit`, which `next` calls, makes a caller trusted.
-  claim every method except [admit, next] { @trusted == old @trusted }
+  // Only `admit`, which `next` calls, gives out a number or makes a caller trusted.
+  claim every method except [admit, next] {
+    identical(@trusted, old @trusted) and @last_caller == old @last_caller
+  }
+  claim every method {
+    @last_caller >= old @last_caller and @named.has_all(old @named)
+  }
 
 pub fn Callers.listen(sockets: Path, names: [Text]) -> Callers {
   limits = conns.Limits {
@@ -56,15 +75,16 @@ pub fn Callers.wait(edit self) {
 
 pub fn Callers.next(edit self) -> Event? {
   // The daemon never hears from another user, on any socket.
-  claim match result {
-    some(:asked(_, lookup)) => @trusted.has(lookup.caller)
-    some(:hung_up(_, caller) | :wants_status(caller)) => @trusted.has(caller)
-    none => true
-  }
-
+  claim if result is some(event) { @trusted.has(event.caller()) }
   claim @trusted.has_all(old @trusted)
 
+  // A lookup's number is one that the daemon has never heard before.
+  claim if result is some(:asked(_, lookup)) { not (old @named).has(lookup.caller) }
+  claim if result is some(event) { @named.has(event.caller()) }
+
   while @connections.next() is some(news) {
+    invariant @named.has_all(old @named) and @trusted.has_all(old @trusted)
+
     match take news {
       :accepted(connection, listener) => if @admit(connection, listener) is some(event) {
         return event
@@ -72,6 +92,7 @@ pub fn Callers.next(edit self) -> Event? {
       :data(caller, bytes) => if @receive(caller, bytes) is some(event) { return event }
       :read_closed(caller) => @check_still_there(caller)
       :closed(caller, _) => if @visits.swap_remove(caller) is some(visit) {
+        @named = proof_only(@named.with_key(caller))
         return :hung_up(visit.dictionary, caller)
       }
       :writable(_) => {}
@@ -122,6 +143,12 @@ fn Callers.admit(edit self, take connection: net.Conn, listener: net.ConnId) -> 
     key == old @last_caller + 1 and added.id() == (old connection).id()
   }
 
+  claim @last_caller == old @last_caller + 1
+  claim match result {
+    some(event) => event == :wants_status(@last_caller) and @named.has(@last_caller)
+    none => identical(@named, old @named)
+  }
+
   @last_caller += 1
   caller = @last_caller
   is_owner = folder.is_same_user(connection)
@@ -134,7 +161,11 @@ fn Callers.admit(edit self, take connection: net.Conn, listener: net.ConnId) -> 
     @reply(caller, :error(messages.refusal(:closing)))
   } else {
     at = @listeners.find_where(each => each.id() == listener) else panic("it's our listener")
-    if at == @listeners.size - 1 { return :wants_status(caller) }
+    if at == @listeners.size - 1 {
+      @named = proof_only(@named.with_key(caller))
+      return :wants_status(caller)
+    }
+
     @visits[caller] = Visit { dictionary: at, sent: [] }
   }
 
@@ -142,12 +173,25 @@ fn Callers.admit(edit self, take connection: net.Conn, listener: net.ConnId) -> 
 }
 
 fn Callers.receive(edit self, caller: Caller, bytes: [u8]) -> Event? {
+  // A question goes under its own connection's number, to the dictionary that it called.
+  claim if result is some(event) {
+    event is :asked(dictionary, lookup)
+      and lookup.caller == caller
+      and (old @visits).get(caller)?.dictionary == dictionary
+  }
+
+  claim match result {
+    some(_) => @named.has(caller) and not (old @named).has(caller)
+    none => identical(@named, old @named)
+  }
+
   edit visit = try @visits.get(caller)
   edit sent = try visit.sent
   sent.extend(bytes)
   match wire.read_question(sent) {
     :line(question) => {
       visit.sent = none
+      @named = proof_only(@named.with_key(caller))
       return :asked(visit.dictionary, Lookup { caller, question })
     }
     :too_long => @reply(caller, :error("a lookup can't be over {wire.max_question_bytes} bytes"))

@@ -96,3 +96,29 @@ test "a caller who isn't known to be this user is refused, on every socket" with
     expect reply_on(connection) == :error("these dictionaries belong to another user")
   })
 }
+
+test "a number isn't used again, however its caller left" with scenarios {
+  with_callers((edit callers) => {
+    first = call("de", "a\n")
+    expect callers.events() == [asked(0, 1, "a")]
+    if each(false, true) { callers.reply(1, :answer([])) }
+    Net.close(first)
+    _ = callers.events()
+    expect callers.is_empty()
+
+    second = call("de", "b\n")
+    expect callers.events() == [asked(0, 2, "b")]
+    callers.reply(1, :error("late"))
+    callers.reply(2, :error("yours"))
+    expect callers.events() == [] and reply_on(second) == :error("yours")
+  })
+}
+
+test "a connection carries one lookup, whatever is sent after it" with scenarios {
+  with_callers((edit callers) => {
+    connection = call("de", "a\n")
+    expect callers.events() == [asked(0, 1, "a")]
+    expect Net.write(connection, "b\n") is :sent
+    expect callers.events() == []
+  })
+}

@@ -29,10 +29,8 @@ type Daemon {
   next_memory_check: MonotonicTime = MonotonicTime.distant_past(),
   is_closing: Bool = false,
 }
-  // Every lookup in a line is this user's.
-  claim every station in @stations {
-    every lookup in station.desk.waiting { @callers.trusted.has(lookup.caller) }
-  }
+  // Every lookup came from `Callers.next`. So it's this user's, and the next has a new number.
+  claim every station in @stations { @callers.named.has_all(station.desk.known) }
 
 // Serves until a signal arrives, and every helper has then gone.
 pub fn serve(settings: Config, sockets_folder: Path) {
@@ -41,6 +39,7 @@ pub fn serve(settings: Config, sockets_folder: Path) {
   claim never uses Desk.give_way except [Daemon.check_memory]
 
   // Callers are only written to by two functions, whose claims say who may be sent what.
+  claim never uses conns.Conns.add except [Callers.admit]
   claim never uses conns.Conns.send except [Callers.reply, Callers.check_still_there]
   claim never uses Net.write except [
     conns.Conns.add,

@@ -45,7 +45,25 @@ pub type Desk {
   pub readonly has_answered: Bool = false,  // Whether the present copy has.
   mishap: Mishap? = none,
   is_closing: Bool = false,
+  pub readonly known: ProofOnly<SpecSet<Caller>> = proof_only(SpecSet<Caller>()),  // All so far.
+  last_asked: ProofOnly<Lookup?> = proof_only(none),
 }
+  // No caller is in the line twice.
+  claim every lookup in @waiting { @known.has(lookup.caller) }
+  claim every i in 0..@waiting.size {
+    every j in 0..i { @waiting[i].caller != @waiting[j].caller }
+  }
+
+  // The number of the caller who's being answered belongs to no other lookup, even after a hang-up.
+  claim if @phase is :answering(asker, _) {
+    @known.has(asker) and every i, lookup in @waiting {
+      if lookup.caller == asker { i == 0 and @last_asked == lookup }
+    }
+  }
+
+  claim every method except [add] { identical(@known, old @known) }
+  claim every method except [next_step] { @last_asked == old @last_asked }
+
   // Only `next_step` may judge a helper unused, since it checks that nobody is waiting.
   claim if @phase is :dismissed(reason) { reason is :short_of_memory | :crashed(_) }
 
@@ -65,8 +83,11 @@ pub fn Desk.new(policy: Policy) -> Desk { Desk { policy } }
 pub fn Desk.has_copy(self) -> Bool { @phase is not :asleep }
 
 pub fn Desk.add(edit self, take lookup: Lookup) {
+  proved require not @known.has(lookup.caller)
+  claim @known == (old @known).with_key((old lookup).caller)
   claim @waiting == old @waiting + [old lookup] and @phase == old @phase
 
+  @known = proof_only(@known.with_key(lookup.caller))
   @waiting.push(lookup)
 }
 
@@ -86,8 +107,9 @@ pub fn Desk.answered(edit self, now: MonotonicTime) -> Caller? {
   claim old @phase is :answering(asker, _) and match result {
     some(caller) => caller == asker
       and (old @waiting).first()?.caller == asker
+      and (old @waiting).first() == @last_asked
       and @waiting == (old @waiting)[1..]
-    none => (old @waiting).first()?.caller != asker and @waiting == old @waiting
+    none => @waiting == old @waiting and every lookup in @waiting { lookup.caller != asker }
   }
 
   claim @phase == :idle(now)
@@ -211,6 +233,7 @@ pub fn Desk.next_step(edit self, now: MonotonicTime) -> Step? {
     old @phase is :idle(_) and lookup == @waiting[0] and @phase == :answering(lookup.caller, now)
   }
 
+  claim @last_asked == if result is some(:ask(lookup)) { lookup } else { old @last_asked }
   claim if old @phase is :answering(_, _) | :dismissed(_) | :leaving(_) {
     @phase == old @phase or @phase is :dismissed(_) | :leaving(_)
   }
@@ -274,6 +297,7 @@ pub fn Desk.next_step(edit self, now: MonotonicTime) -> Step? {
     }
     :idle(_) => {
       @phase = :answering(first.caller, now)
+      @last_asked = proof_only(first)
       :ask(first)
     }
     :answering(_, _) | :dismissed(_) | :leaving(_) => none
