@@ -24,14 +24,48 @@ pub type Reader {
   answer: List<u8> = [],
   line: List<u8> = [],
 }
+  claim @greeting_lines == 0 or @answer.is_empty()
+
+// The output that has been fed, and neither passed on nor skipped as a greeting.
+pub spec fn Reader.held(self) -> [u8] { @answer + @line }
+
+// Whether this is what comes after an answer to end it.
+spec fn is_ending(ending: [u8], framing: Framing) -> Bool {
+  match framing {
+    :paragraph => ending == ['\n'] or ending == ['\r', '\n']
+    :line => ending.is_empty()
+    :until(marker) => ending == marker.bytes + ['\n'] or ending == marker.bytes + ['\r', '\n']
+  }
+}
 
 pub fn Reader.new(framing: Framing, greeting_lines: Size) -> Reader {
+  claim result.held().is_empty()
+
   Reader { framing, greeting_lines }
 }
 
 pub fn Reader.feed(edit self, chunk: [u8]) -> Progress {
+  // Nothing of one answer is kept for the next.
+  claim if result is :finished(_) { @held().is_empty() and @greeting_lines == 0 }
+
+  // Once the greeting is over, an answer and its ending are exactly what was fed since the last.
+  spec output = (old @held()) + chunk
+  claim if old @greeting_lines == 0 {
+    match result {
+      :finished(answer) => answer.size <= output.size
+        and output[..answer.size] == answer
+        and is_ending(output[answer.size..], @framing)
+      :unfinished => @held() == output
+      :overran | :too_long => true
+    }
+  }
+
   var rest = chunk
   while rest.find('\n') is some(end) {
+    invariant if old @greeting_lines == 0 {
+      @greeting_lines == 0 and @answer + @line + rest == output
+    }
+
     @line.extend(rest[..end + 1])
     rest = rest[end + 1..]
     is_last = @end_line()

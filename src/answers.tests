@@ -40,3 +40,52 @@ test "answers come out whole, however the output is cut up" (entries: List<List<
     expect seen.pop() == finished(answer) and seen.all(earlier => earlier is :unfinished)
   }
 }
+
+table Style | framing: Framing | markers: List<Text> {
+  paragraph | :paragraph       | ["\n", "\r\n"]
+  line      | :line            | []
+  dot       | :until(".")      | [".\n", ".\r\n"]
+}
+
+table Piece | text: Str {
+  newline   | "\n"
+  carriage  | "\r"
+  dot       | "."
+  letter    | "a"
+}
+
+// A plain version of the reader, which is given all the output since the last answer at once.
+fn plain_progress(output: Str, style: Style, greeting_lines: Int) -> Progress {
+  parts = output.split('\n').list()
+  var answer = ""
+  for at in greeting_lines..parts.size - 1 {
+    line = "{parts[at]}\n"
+    if not style.markers.has(line) { answer.add(line) }
+    if style is :line or style.markers.has(line) {
+      return if parts[at + 1..] == [""] { finished(answer) } else { :overran }
+    }
+  }
+
+  :unfinished
+}
+
+type Greeting = Int where 0 <= it <= 2
+
+test "the reader agrees with a plain version that starts afresh after each answer" (
+  chunks: List<List<Piece>>,
+  style: Style,
+  greeting: Greeting,
+) {
+  var reader = Reader.new(style.framing, greeting), output = "", to_skip: Int = greeting
+  for pieces in chunks {
+    chunk = pieces.first_items(3).map(piece => piece.text).join("")
+    output.add(chunk)
+    expected = plain_progress(output, style, to_skip)
+    expect reader.feed(chunk) == expected
+    if expected is :overran { reader = Reader.new(style.framing, 0) }
+    if expected is not :unfinished {
+      output = ""
+      to_skip = 0
+    }
+  }
+}

@@ -32,6 +32,12 @@ type Daemon {
   // Every lookup came from `Callers.next`. So it's this user's, and the next has a new number.
   claim every station in @stations { @callers.named.has_all(station.desk.known) }
 
+  // Each question meets an empty reader, so its answer has nothing that was read before it was
+  // sent.
+  claim every station in @stations {
+    if station.desk.phase is :asleep | :idle(_) { station.reader.held().is_empty() }
+  }
+
 // Serves until a signal arrives, and every helper has then gone.
 pub fn serve(settings: Config, sockets_folder: Path) {
   claim before Callers.listen(at, _) { folder.occupy(at) returned _ }
