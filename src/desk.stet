@@ -78,14 +78,40 @@ pub type Desk {
   claim every method except [close] { @is_closing == old @is_closing }
   claim every method { @policy == old @policy }
 
-pub fn Desk.new(policy: Policy) -> Desk { Desk { policy } }
+  // Only the first in the line can have been through a crash, so no lookup ever gets a try back.
+  claim if @mishap is some(mishap) {
+    @known.has(mishap.caller) and every i, lookup in @waiting {
+      if lookup.caller == mishap.caller {
+        i == 0 and if @phase is :answering(asker, _) { asker == mishap.caller }
+      }
+    }
+  }
 
-pub fn Desk.has_copy(self) -> Bool { @phase is not :asleep }
+  claim every method except [add, note_crash] {
+    every lookup in @waiting {
+      @tries_left(lookup.caller) <= (old self).tries_left(lookup.caller)
+    }
+  }
+
+  claim every method except [answered, misbehaved, exited, note_crash, next_step] {
+    @crashes == old @crashes and @mishap == old @mishap and @has_answered == old @has_answered
+  }
+
+// How many more copies may crash over this caller's lookup.
+spec fn Desk.tries_left(self, caller: Caller) -> Int {
+  match @mishap {
+    some(mishap) if mishap.caller == caller => if mishap.may_retry { 1 } else { 0 }
+    else => 2
+  }
+}
+
+pub fn Desk.new(policy: Policy) -> Desk { Desk { policy } }
 
 pub fn Desk.add(edit self, take lookup: Lookup) {
   proved require not @known.has(lookup.caller)
   claim @known == (old @known).with_key((old lookup).caller)
   claim @waiting == old @waiting + [old lookup] and @phase == old @phase
+  claim @tries_left((old lookup).caller) == 2
 
   @known = proof_only(@known.with_key(lookup.caller))
   @waiting.push(lookup)
@@ -112,7 +138,8 @@ pub fn Desk.answered(edit self, now: MonotonicTime) -> Caller? {
     none => @waiting == old @waiting and every lookup in @waiting { lookup.caller != asker }
   }
 
-  claim @phase == :idle(now)
+  claim @phase == :idle(now) and @has_answered
+  claim @crashes.adds_answer(old @crashes) and @mishap == old @mishap
 
   is_still_there = @phase is :answering(asker, _) and @waiting.first()?.caller == asker
   @phase = :idle(now)
@@ -126,6 +153,14 @@ pub fn Desk.misbehaved(edit self, fault: Fault, now: MonotonicTime) {
   require @phase is :idle(_) | :answering(_, _)
   claim @phase == :dismissed(:crashed(fault)) and @waiting == old @waiting
 
+  // It counts as a crash, and the lookup isn't tried again.
+  claim @crashes.adds_crash(old @crashes, fault, now) and @has_answered == old @has_answered
+  claim if old @phase is :answering(caller, _) {
+    @mishap == Mishap { caller, fault, may_retry: false }
+  } else {
+    @mishap == old @mishap
+  }
+
   @note_crash(fault, may_retry: false, now)
   @phase = :dismissed(:crashed(fault))
 }
@@ -133,10 +168,23 @@ pub fn Desk.misbehaved(edit self, fault: Fault, now: MonotonicTime) {
 // The helper, and every process that it started, is gone. `ending` says how it went, which is only
 // held against it if it wasn't meant to go.
 pub fn Desk.exited(edit self, ending: Fault, now: MonotonicTime) -> Reason {
-  claim @phase is :asleep and @waiting == old @waiting
+  claim @phase is :asleep and @waiting == old @waiting and not @has_answered
 
-  // Being retired is no crash, and costs no caller its lookup.
-  claim if old @phase is :leaving(_) { @crashes == old @crashes and @mishap == old @mishap }
+  // Being retired is no crash, and nor is a clean exit after an answer. Every other exit is.
+  spec is_crash = old @phase is not :dismissed(_) | :leaving(_)
+    and not (old @has_answered and ending is :exited(0))
+  claim if is_crash {
+    @crashes.adds_crash(old @crashes, ending, now)
+  } else {
+    @crashes == old @crashes
+  }
+
+  // A crash uses one try of the lookup that was being answered, and costs nobody else.
+  claim if is_crash and old @phase is :answering(asker, _) {
+    @tries_left(asker) == max((old self).tries_left(asker) - 1, 0) and @mishap?.fault == ending
+  } else {
+    @mishap == old @mishap
+  }
 
   reason: Reason = match @phase {
     :dismissed(given) | :leaving(given) => given
@@ -204,6 +252,10 @@ pub fn Desk.rest(self, now: MonotonicTime) -> Refusal? {
     == (@crashes.in_a_row >= 3
       and @crashes.last is some(last)
       and now < last.time + @policy.rest_time)
+  claim if result is some(refusal) {
+    @crashes.last is some(last)
+      and refusal == :resting(last.fault, last.time + @policy.rest_time - now)
+  }
 
   crash = try @crashes.resting_after(@policy.rest_time, now)
   :resting(crash.fault, crash.time + @policy.rest_time - now)
@@ -215,9 +267,8 @@ pub fn Desk.next_step(edit self, now: MonotonicTime) -> Step? {
   claim if result is some(:refuse(caller, refusal)) {
     (old @waiting).first()?.caller == caller and @waiting == (old @waiting)[1..] and match refusal {
       :closing => old @is_closing
-      :crashed(_) =>
-        old @mishap is some(mishap) and mishap.caller == caller and not mishap.may_retry
-      :resting(_, _) => (old self).rest(now) is not none
+      :crashed(fault) => (old self).tries_left(caller) == 0 and (old @mishap)?.fault == fault
+      :resting(_, _) => (old self).rest(now) == refusal
     }
   } else {
     @waiting == old @waiting
@@ -247,6 +298,22 @@ pub fn Desk.next_step(edit self, now: MonotonicTime) -> Step? {
       :asleep | :dismissed(_) => false
     }
   }
+
+  // A lookup with no tries left is never asked again, and gets its error at once.
+  claim if (old @waiting).first() is some(first) and (old self).tries_left(first.caller) == 0 {
+    result is some(:refuse(_, _))
+  }
+
+  // A late answer is a crash, with no second try. No other step counts as one.
+  claim if result is some(:stop(_)) and (old self).is_late(now) {
+    @crashes.adds_crash(old @crashes, :too_slow, now)
+      and old @phase is :answering(asker, _)
+      and @tries_left(asker) == 0
+  } else {
+    @crashes == old @crashes and @mishap == old @mishap
+  }
+
+  claim @has_answered == old @has_answered
 
   // While the helper rests it isn't started, and nobody is kept waiting.
   claim if (old self).rest(now) is not none and not (old @waiting).is_empty() {
