@@ -1,15 +1,16 @@
 // The event loop. It tells each desk what has happened, and carries out the steps that they ask
 // for.
-import children
+import children { Children }
 import conns
 import exec
 import net
 import sockets
 import system
 import tasks
+import ./answers { Reader }
 import ./callers { Callers }
 import ./config { Config }
-import ./desk { Caller, Desk }
+import ./desk { Caller, Desk, Step }
 import ./folder
 import ./helper
 import ./messages
@@ -24,7 +25,7 @@ const memory_check_interval = 1s
 type Daemon {
   stations: List<Station>,
   callers: Callers,
-  helpers: children.Children<Int>,  // Each has its station's position as its key.
+  helpers: Children<Int>,  // Each has its station's position as its key.
   memory_limits: pressure.Limits,
   next_memory_check: MonotonicTime = MonotonicTime.distant_past(),
   is_closing: Bool = false,
@@ -42,16 +43,23 @@ type Daemon {
 pub fn serve(settings: Config, sockets_folder: Path) {
   claim before Callers.listen(at, _) { folder.occupy(at) returned _ }
 
+  // Each of these is only done by a function whose claims say when it may be.
   claim never uses Desk.give_way except [Daemon.check_memory]
+  claim never uses Desk.hang_up except [Daemon.catch_up]
+  claim never uses Desk.answered except [Daemon.read_output]
+  claim never uses Desk.exited except [Station.note_exit]
+  claim never uses Desk.next_step except [Daemon.take_steps]
+  claim never uses Daemon.carry_out except [Daemon.take_steps]
+  claim never uses exec.start except [Daemon.carry_out]
+  claim never uses helper.stop except [Daemon.carry_out]
+  claim never uses Children.send except [Daemon.carry_out]
+  claim never uses Children.set_time_limit except [helper.stop]
+  claim never uses Exec.signal except [helper.stop, Children.add, Children.wait]
 
   // Callers are only written to by two functions, whose claims say who may be sent what.
   claim never uses conns.Conns.add except [Callers.admit]
   claim never uses conns.Conns.send except [Callers.reply, Callers.check_still_there]
-  claim never uses Net.write except [
-    conns.Conns.add,
-    conns.Conns.wait_and_accept,
-    children.Children.wait,
-  ]
+  claim never uses Net.write except [conns.Conns.add, conns.Conns.wait_and_accept, Children.wait]
 
   _lock = folder.occupy(sockets_folder)
   _ = proc.available_bytes()  // Without /proc, it's better not to start.
@@ -59,7 +67,7 @@ pub fn serve(settings: Config, sockets_folder: Path) {
     var daemon = Daemon {
       stations: settings.dictionaries.map(Station.new),
       callers: Callers.listen(sockets_folder, settings.dictionaries.map(each => each.name)),
-      helpers: children.Children<Int>.new(system.no_limit),
+      helpers: Children<Int>.new(system.no_limit),
       memory_limits: settings.memory_limits(),
     }
 
@@ -94,6 +102,17 @@ fn Daemon.close(edit self) {
 // Every event is taken before any step. So output that has already arrived is never taken
 // for the answer to a later question.
 fn Daemon.catch_up(edit self, now: MonotonicTime) {
+  // A lookup is withdrawn only when its caller hangs up, and a copy is gone only when it has
+  // exited.
+  claim before Desk.hang_up(_, caller) {
+    last Callers.next returned some(:hung_up(_, gone)) and gone == caller
+  }
+
+  claim before Station.note_exit(_, _, _) { last Children<Int>.next returned some(:exited(_, _)) }
+
+  claim after Callers.next returned some(:asked(_, _)) { Desk.add called }
+  claim after Callers.next returned some(:hung_up(_, _)) { Desk.hang_up called }
+
   var status_callers = List<Caller>()
   while @callers.next() is some(event) {
     match take event {
@@ -128,6 +147,25 @@ fn Daemon.report_status(edit self, now: MonotonicTime) -> Reply {
 }
 
 fn Daemon.read_output(edit self, at: Int, bytes: [u8], now: MonotonicTime) {
+  // What this helper's reader finished goes, unchanged, to the caller that this helper's desk
+  // names.
+  claim before Reader.feed(reader, chunk) {
+    reader == (old @stations)[at].reader and chunk == bytes
+  }
+
+  claim before Desk.answered(desk, _) { identical(desk, (old @stations)[at].desk) }
+  claim before Callers.reply(_, caller, reply) {
+    last Reader.feed returned :finished(answer)
+      and reply == :answer(answer)
+      and last Desk.answered returned some(asker)
+      and caller == asker
+  }
+
+  // No answer is lost on the way.
+  claim if (old @stations)[at].desk.phase is :answering(_, _) { Reader.feed.calls.size == 1 }
+  claim after Reader.feed returned :finished(_) { Desk.answered called }
+  claim after Desk.answered returned some(_) { Callers.reply called }
+
   edit station = @stations[at]
   match station.desk.phase {
     :answering(_, _) => match take station.reader.feed(bytes) {
@@ -145,26 +183,61 @@ fn Daemon.read_output(edit self, at: Int, bytes: [u8], now: MonotonicTime) {
 }
 
 fn Daemon.take_steps(edit self, at: Int, now: MonotonicTime) {
-  edit station = @stations[at]
-  while station.desk.next_step(now) is some(step) {
-    match step {
-      :start => {
-        @next_memory_check = now
-        if not @helpers.add(at, helper.start(station.dictionary)) {
-          panic("a desk starts a copy only after the last has exited")
-        }
+  // It does what the desk asks for, and nothing else, until the desk has no more to ask.
+  claim before Daemon.carry_out(_, key, step, _) {
+    key == at and last Desk.next_step returned some(asked) and asked == step
+  }
 
-        station.note_start(if @helpers.child(at) is some(child) { Exec.pid(child) } else { 0 }, now)
+  claim Daemon.carry_out.calls.size == Desk.next_step.calls.size - 1
+  claim last Desk.next_step returned none
+
+  while @stations[at].desk.next_step(now) is some(step) {
+    invariant Daemon.carry_out.calls.size == Desk.next_step.calls.size
+
+    @carry_out(at, step, now)
+  }
+}
+
+fn Daemon.carry_out(edit self, at: Int, step: Step, now: MonotonicTime) {
+  proved require if step is :refuse(caller, _) { @callers.trusted.has(caller) }
+
+  // Each step is done once, to this dictionary's helper or to the caller that it names.
+  claim helper.start.calls.size == if step is :start { 1 } else { 0 }
+  claim Children<Int>.send.calls.size == if step is :ask(_) { 1 } else { 0 }
+  claim helper.stop.calls.size == if step is :stop(_) { 1 } else { 0 }
+  claim Callers.reply.calls.size == if step is :refuse(_, _) { 1 } else { 0 }
+  claim before helper.start(dictionary) { dictionary == (old @stations)[at].dictionary }
+  claim before Children<Int>.add(_, key, _, time_limit, _) { key == at and time_limit == forever }
+  claim before Children<Int>.send(_, key, bytes) {
+    key == at and step is :ask(lookup) and bytes == lookup.question + ['\n']
+  }
+
+  claim before helper.stop(_, key, grace) {
+    key == at and grace == (old @stations)[at].dictionary.grace.duration
+  }
+
+  claim before Callers.reply(_, caller, reply) {
+    step is :refuse(refused, _) and caller == refused and reply is :error(_)
+  }
+
+  edit station = @stations[at]
+  match step {
+    :start => {
+      @next_memory_check = now
+      if not @helpers.add(at, helper.start(station.dictionary)) {
+        panic("a desk starts a copy only after the last has exited")
       }
-      // If the helper has closed its input, the desk learns of it by its exit or the time limit.
-      :ask(lookup) => { _ = @helpers.send(at, concat([lookup.question, "\n"])) }
-      :stop(reason) => {
-        station.log("stopping, because {messages.reason(reason)}")
-        helper.stop(edit @helpers, at, station.dictionary.grace.duration)
-      }
-      :refuse(caller, why) => {
-        @callers.reply(caller, :error("{station.dictionary.name}: {messages.refusal(why)}"))
-      }
+
+      station.note_start(if @helpers.child(at) is some(child) { Exec.pid(child) } else { 0 }, now)
+    }
+    // If the helper has closed its input, the desk learns of it by its exit or the time limit.
+    :ask(lookup) => { _ = @helpers.send(at, concat([lookup.question, "\n"])) }
+    :stop(reason) => {
+      station.log("stopping, because {messages.reason(reason)}")
+      helper.stop(edit @helpers, at, station.dictionary.grace.duration)
+    }
+    :refuse(caller, why) => {
+      @callers.reply(caller, :error("{station.dictionary.name}: {messages.refusal(why)}"))
     }
   }
 }

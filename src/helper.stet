@@ -33,6 +33,15 @@ fn raw_modes() -> exec.TerminalModes {
 // Sends SIGTERM now, and has whatever is left killed after the grace period. `Children.stop` won't
 // do, since it skips the asking for a helper that hasn't read all of its question.
 pub fn stop(edit helpers: children.Children<Int>, key: Int, grace: Duration) {
+  // It's asked first, and isn't killed here. The time limit is set whether or not the asking
+  // worked.
+  claim before Exec.signal(_, kind, is_for_group) { kind is :term | :cont and is_for_group }
+  claim before children.Children<Int>.set_time_limit(_, limited, time) {
+    limited == key and time == grace and Exec.signal(kind: :term) called
+  }
+
+  claim if (old helpers).child(key) is not none { children.Children<Int>.set_time_limit called }
+
   child = helpers.child(key) else return
 
   // SIGCONT lets a suspended helper see the SIGTERM. If either fails, the kill still comes.
