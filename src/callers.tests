@@ -122,3 +122,19 @@ test "a connection carries one lookup, whatever is sent after it" with scenarios
     expect callers.events() == []
   })
 }
+
+test "a caller may wait for hours, but is cut off if it reads none of its reply for a minute"
+    with scenarios {
+  with_callers((edit callers) => {
+    _connection = call("de", "a\n")
+    expect callers.events() == [asked(0, 1, "a")]
+    tasks.limit_waits(10h, () => callers.wait())
+    expect callers.events() == []
+
+    callers.reply(1, :answer(List.filled(16 << 20, u8(0))))
+    tasks.limit_waits(58s, () => callers.wait())
+    expect callers.events() == [] and not callers.is_empty()
+    tasks.limit_waits(2s, () => callers.wait())
+    expect callers.events() == [] and callers.is_empty()
+  })
+}

@@ -1,5 +1,7 @@
 import exec { Script }
-import server/scenarios { HostProcess, run_command, wait }
+import net
+import unix
+import server/scenarios { HostProcess, main_host, run_command, wait, write_file }
 import ./rig {
   answer, dictionary, log_of, look_up, refusal, result_of, set_available_megabytes, start_lookup,
   with_daemon,
@@ -23,6 +25,24 @@ test "the next caller doesn't get the answer of one who hung up" with scenarios 
     impatient.signal(:kill)
     expect look_up("de second") == answer("de", "second") and Exec.calls.size == 1
   })
+}
+
+test "a hang-up withdraws that lookup, and no other" with scenarios {
+  with_daemon(
+    [dictionary("de", "--answer-time 10s"), dictionary("fr", "--answer-time 10s --crash-on gone")],
+    daemon => {
+      clients = ["de a", "fr b", "fr gone", "fr c", "de d"].map(arguments => {
+        wait(100ms)
+        start_lookup(arguments)
+      })
+
+      wait(1s)
+      clients[2].signal(:kill)
+      expect [0, 1, 3, 4].map(at => result_of(clients[at]))
+        == [answer("de", "a"), answer("fr", "b"), answer("fr", "c"), answer("de", "d")]
+      expect log_of(daemon) == ["de: starting", "fr: starting"]
+    },
+  )
 }
 
 test "lookups during a slow shutdown are answered by one fresh copy" with scenarios {
@@ -62,6 +82,16 @@ test "a helper that keeps crashing rests, and then works again" with scenarios {
     expect look_up("de gift") == resting and look_up("de brot") == resting
     expect Exec.calls.size == 3 and look_up("fr pain") == answer("fr", "pain")
     wait(30s)
+    expect look_up("de brot") == answer("de", "brot")
+  })
+}
+
+test "a resting helper's callers are told at once, for as long as the config says" with scenarios {
+  with_daemon([dictionary("de", "--crash-on gift", `"rest": "5m"`)], _ => {
+    _ = look_up("de gift gift")
+    wait(299s)
+    expect start_lookup("de brot").wait_for_exit(10ms) == 1 and Exec.calls.size == 3
+    wait(1s)
     expect look_up("de brot") == answer("de", "brot")
   })
 }
@@ -113,6 +143,21 @@ test "when memory is short, helpers go in the order that they fell idle" with sc
   })
 }
 
+test "lookups are answered while /proc can't be read, and memory is watched again after"
+    with scenarios {
+  with_daemon([dictionary("de")], daemon => {
+    write_file("/proc/meminfo", "")
+    expect look_up("de a") == answer("de", "a")
+    problem = "can't read memory use: /proc/meminfo has no MemAvailable"
+    expect run_command("status") == refusal(problem)
+    expect log_of(daemon).last()?.starts_with("can't read memory use") == true
+
+    set_available_megabytes(0)
+    wait(3s)
+    expect stopped(log_of(daemon)) == ["de"]
+  })
+}
+
 const scripted = `{"name": "de", "command": ["scripted"]}`
 
 test "half an answer from a copy that crashed isn't passed on" with scenarios {
@@ -127,6 +172,35 @@ test "half an answer from a copy that crashed isn't passed on" with scenarios {
     })
 
     expect look_up("de a").stdout == "whole\n"
+  })
+}
+
+test "each copy's greeting is skipped" with scenarios {
+  config = `{"name": "de", "command": ["scripted"], "answers": "line", "greeting_lines": 1}`
+  with_daemon([config], _ => {
+    Exec.register("scripted", Script {
+      steps: [:stdout("hello\n"), :read_until("\n"), :stdout("entry\n")],
+    })
+
+    expect look_up("de a b").stdout == "entry\nentry\n" and Exec.calls.size == 2
+  })
+}
+
+test "an answer that comes too late isn't given to the next caller" with scenarios {
+  with_daemon([scripted], _ => {
+    Exec.register_once("scripted", Script {
+      steps: [:read_until("\n"), :sleep(2m + 1s), :stdout("late\n\n"), :sleep(1h)],
+      ignores_signals: true,
+    })
+
+    Exec.register("scripted", Script {
+      steps: [:read_until("\n"), :stdout("mine\n\n"), :sleep(1h)],
+    })
+
+    first = start_lookup("de a")
+    wait(1s)
+    expect result_of(start_lookup("de b")).stdout == "mine\n"
+    expect result_of(first) == refusal("de: the helper didn't answer in time")
   })
 }
 
@@ -157,6 +231,30 @@ test "SIGTERM tells the callers, stops the helpers and ends the daemon" with sce
     expect daemon.wait_for_exit(1s) == 0
     expect log_of(daemon).last() == "de: gone, because the daemon is shutting down"
     expect look_up("de a").exit_code == 2
+  })
+}
+
+test "any of the signals, even twice, tells a caller who's still asking, and gives helpers their time"
+    with scenarios {
+  with_daemon([dictionary("de", "--exit-time 3s")], daemon => {
+    _ = look_up("de a")
+    signal = each(unix.SignalKind.int, :term, :hup)
+    received = main_host().run_function(() => {
+      connection = net.connect_at("/run/oncall/de.sock") catch e { panic("{e}") }
+      expect Net.write(connection, "unfinis") is :sent
+      for _ in 0..2 {
+        wait(1s)
+        daemon.signal(signal)
+      }
+
+      var bytes = List<u8>()
+      while Net.read(connection, edit bytes, 4096) is :ok(_) {}
+      bytes
+    })
+
+    expect received == "error the daemon is shutting down\n".bytes
+    expect daemon.wait_for_exit(3s) == 0
+    expect log_of(daemon).last() == "de: gone, because the daemon is shutting down"
   })
 }
 
