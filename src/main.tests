@@ -300,3 +300,86 @@ test "whoever stays on the line gets their own answer, whenever the others come 
     for (word, client) in staying { expect result_of(client) == answer("de", word) }
   })
 }
+
+type Language = de | fr
+
+type Happening =
+  | look_up(Language)
+  | look_up_poison(Language)
+  | hang_up(u8)
+  | pause(Pause)
+  | memory_short
+  | memory_free
+
+type Day = List<Happening> where it.size <= 14
+
+data Call { client: HostProcess, name: Text, word: Text }
+
+// Expects that the log has one copy's whole life after another, with no two at once.
+fn expect_one_copy_at_a_time(log: [Text], name: Str) {
+  var is_running = false
+  for line in log {
+    if line == "{name}: starting" {
+      expect not is_running
+      is_running = true
+    } else if line.starts_with("{name}: gone") or line.starts_with("{name}: killed") {
+      expect is_running
+      is_running = false
+    }
+  }
+
+  expect not is_running
+}
+
+test "the rules hold together, through crashes, hang-ups, shortages and a shutdown" (
+  day: Day,
+  ends_early: Bool,
+) with scenarios {
+  habits = "--load-time 200ms --answer-time 100ms --crash-on poison"
+  dictionaries = [
+    dictionary("de", "{habits} --exit-time 1s", `"idle_limit": "5s", "rest": "3s"`),
+    dictionary("fr", "{habits} --exit-time 1h", `"idle_limit": "1s", "grace": "2s"`),
+  ]
+
+  with_daemon(dictionaries, daemon => {
+    var calls = List<Call>(), poisoned = Set<Text>()
+    for number, happening in day {
+      match happening {
+        :look_up(language) | :look_up_poison(language) => {
+          word: Text = if happening is :look_up(_) { "secret{number}" } else { "poison" }
+          if word == "poison" { poisoned.add(language.name) }
+          calls.push(Call {
+            client: start_lookup("{language.name} {word}"),
+            name: language.name,
+            word,
+          })
+        }
+        :hang_up(which) => if not calls.is_empty() {
+          calls.remove(Int(which) % calls.size).client.signal(:kill)
+        }
+        :pause(pause) => wait(pause.time)
+        :memory_short => set_available_megabytes(0)
+        :memory_free => set_available_megabytes(8000)
+      }
+    }
+
+    wait(if ends_early { 250ms } else { 1m })
+    daemon.signal(:term)
+    for call in calls {
+      result = result_of(call.client)
+      if call.word != "poison" and result == answer(call.name, call.word) { continue }
+
+      // Each error needs a cause.
+      expect result.exit_code == 1 and result.stdout == ""
+      expect (ends_early and result == refusal("{call.name}: the daemon is shutting down"))
+        or (call.word == "poison"
+          and result == refusal("{call.name}: the helper exited with code 70"))
+        or (poisoned.has(call.name)
+          and result.stderr.starts_with("oncall: {call.name}: the helper keeps crashing"))
+    }
+
+    expect daemon.wait_for_exit(5s) == 0
+    for name in ["de", "fr"] { expect_one_copy_at_a_time(log_of(daemon), name) }
+    expect not daemon.stderr().contains("secret") and not daemon.stderr().contains("poison")
+  })
+}
