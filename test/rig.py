@@ -39,12 +39,17 @@ def log():
         return file.read()
 
 
-def is_running(pid):
+def state_of(pid):
+    """Returns the kernel's letter for what the process is doing, or None if it's gone."""
     try:
         with open(f"/proc/{pid}/stat") as file:
-            return file.read().rpartition(") ")[2][0] != "Z"
+            return file.read().rpartition(") ")[2][0]
     except (FileNotFoundError, ProcessLookupError):
-        return False
+        return None
+
+
+def is_running(pid):
+    return state_of(pid) not in (None, "Z")
 
 
 @contextlib.contextmanager
