@@ -5,6 +5,10 @@ import ./config { Dictionary }
 import ./crashes { Fault }
 
 pub fn start(dictionary: Dictionary) -> exec.StartResult {
+  claim before exec.start(_, options) {
+    options.group is :tree(_) and options.ends_group == :after(dictionary.grace.duration)
+  }
+
   options = exec.Start {
     input: stream(dictionary),
     output: stream(dictionary),
@@ -13,6 +17,8 @@ pub fn start(dictionary: Dictionary) -> exec.StartResult {
     // A tree has only ended once all its processes have. Otherwise the program behind a wrapper
     // script could still be running when the next copy starts.
     group: :tree(0s),
+    // If the wrapper dies by itself, what it leaves behind is still asked before it's killed.
+    ends_group: :after(dictionary.grace.duration),
   }
 
   exec.start(exec.any_program(dictionary.command[0], dictionary.command[1..]), options)

@@ -36,6 +36,18 @@ with daemon(shell("de", tidy, answer_limit="1s")):
     wait_for(lambda: "de: gone" in log())
     assert "tidied" in log()
 
+# When a wrapper dies, what it leaves behind is asked first too. If that won't stop it's killed, and
+# only then does the next copy start.
+left_behind = """trap 'sleep 0.2; echo asked >&2' TERM; echo $$; while :; do sleep 0.05; done"""
+dying = """read word; flock -n left.lock sh -c "$1" & until test -e "$word"; do sleep 0.02; done; exit 1"""
+with daemon({**wrapped, "command": ["sh", "-c", dying, "sh", left_behind], "grace": "2s"}):
+    old = int(look_up("de", "die"))
+    open("die", "w").close()
+    wait_for(lambda: "asked" in log() or "de: gone" in log())
+    assert "asked" in log()
+    fresh = int(look_up("de", "live"))
+    assert fresh != old and not is_running(old)
+
 with daemon({"name": "de", "command": ["./missing"]}, shell("once", "read word; echo $word")):
     why = "couldn't start (no such file or folder)"
     expect(oncall("lookup", "de", "a"), (1, "", f"oncall: de: the helper {why}\n"))
@@ -62,13 +74,13 @@ with daemon(shell("de", f"test -e said && exec cat; {stray}")) as process:
     assert "de: gone, because it wrote more than it was asked for" in log()
 
 # A daemon that's killed takes its helpers with it, and the next one takes over its sockets.
-reports_pid = shell("de", "while read word; do echo $$; done; sleep 60")
+reports_pid = shell("de", "trap '' TERM; while read word; do echo $$; done; sleep 60", grace="1h")
 with daemon(reports_pid) as process:
     helper = int(look_up("de", "a"))
     process.kill()
     process.wait()
     wait_for(lambda: not is_running(helper))
-with daemon(reports_pid):
+with daemon({**reports_pid, "grace": "100ms"}):
     assert is_running(int(look_up("de", "a")))
 
 os.chmod("run", 0o755)
