@@ -138,3 +138,15 @@ test "a caller may wait for hours, but is cut off if it reads none of its reply 
     expect callers.events() == [] and callers.is_empty()
   })
 }
+
+test "a caller who connects just as the daemon closes is told, and doesn't hold it up"
+    with scenarios {
+  with_callers((edit callers) => {
+    silent = call("de", "")
+    callers.wait()
+    callers.close()
+    expect callers.events() == [] and reply_on(silent) == :error("the daemon is shutting down")
+    tasks.limit_waits(3s, () => callers.wait())
+    expect callers.events() == [] and callers.is_empty()
+  })
+}

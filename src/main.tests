@@ -102,6 +102,25 @@ test "a helper that never answers is given up on" with scenarios {
   })
 }
 
+test "time limits are kept exactly, and not only when memory is next checked" with scenarios {
+  with_daemon(
+    [
+      dictionary("de", "", `"answer_limit": "300ms"`),
+      dictionary("fr", "--load-time 0s", `"idle_limit": "300ms"`),
+    ],
+    daemon => {
+      client = start_lookup("de a")
+      expect client.wait_for_exit(290ms) is none and client.wait_for_exit(20ms) == 1
+
+      _ = look_up("fr a")
+      wait(290ms)
+      expect log_of(daemon).last() == "fr: starting"
+      wait(20ms)
+      expect log_of(daemon).last() == "fr: gone, because it was idle for too long"
+    },
+  )
+}
+
 // A simulated child can't tell that it has a terminal, so test/terminal.py has the one that
 // buffers.
 test "a helper can be given a terminal" with scenarios {
