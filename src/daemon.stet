@@ -191,11 +191,7 @@ fn Daemon.take_steps(edit self, at: Int, now: MonotonicTime) {
   claim Daemon.carry_out.calls.size == Desk.next_step.calls.size - 1
   claim last Desk.next_step returned none
 
-  while @stations[at].desk.next_step(now) is some(step) {
-    invariant Daemon.carry_out.calls.size == Desk.next_step.calls.size
-
-    @carry_out(at, step, now)
-  }
+  while @stations[at].desk.next_step(now) is some(step) { @carry_out(at, step, now) }
 }
 
 fn Daemon.carry_out(edit self, at: Int, step: Step, now: MonotonicTime) {
