@@ -386,6 +386,8 @@ fn Desk.refusal(self, now: MonotonicTime) -> Refusal? {
 }
 
 fn Desk.is_overdue(self, now: MonotonicTime) -> Bool {
+  claim result == (@is_late(now) or (@phase is :idle(since) and now >= since + @policy.idle_limit))
+
   @deadline() is some(deadline) and now >= deadline
 }
 
