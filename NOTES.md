@@ -5,6 +5,9 @@
   less available than `keep_free`, or the helpers together use more than `memory_budget`.
 - **Should a lookup be refused when memory is short and every helper has work?** Here it isn't: its
   helper starts anyway, since the brief says never to drop a lookup.
+- **Must a helper mark which question it's answering?** Here it needn't, so that ordinary programs
+  work. But then rule 2 depends on the helper: stray output that only comes after the next question
+  was sent is taken for that question's answer.
 
 ## Rules that must always hold
 1. Nobody but me can use my dictionaries.
@@ -21,7 +24,8 @@
 - Root is another user, and is refused too. The client also refuses a daemon that runs as another user.
 - The daemon won't start if the sockets' folder is open to others, or another daemon is using it.
 - The config is read once, at the start. An unknown key in it is an error.
-- A caller who only closes its sending side is still waiting, and gets its answer.
+- A caller who only closes its sending side is still waiting, and gets its answer. If it hangs up
+  later, that isn't noticed, so its lookup still takes its turn and the answer goes to nobody.
 - When a caller hangs up mid-answer, the helper finishes that answer, and counts as busy until then.
 - A lookup gets a second try if its helper dies, but not if it was too slow or wrote too much.
 - A helper that exits with 0 after at least one answer hasn't crashed, and is started again as needed.
@@ -31,10 +35,15 @@
 - A helper's memory is the resident size of all its processes, so shared pages may count twice.
 - A helper that's loading counts at the size that it last reached, so that room is made in advance.
 - If /proc can't be read while the daemon runs, it logs that and goes on answering.
-- A process that even SIGKILL can't end within ten seconds, as on a hung disk, is given up on. That's
-  the one exception to rule 4.
+- If a helper's first process exits by itself, the others get SIGTERM and then `grace`. The next copy
+  waits for them.
+- Rule 4 can't be kept in two cases. A process that even SIGKILL can't end within ten seconds, as on a
+  hung disk, is given up on. And if someone kills a helper's watcher, named stet-exec, the helper's
+  own children are left running.
 - SIGINT, SIGTERM or SIGHUP sends the waiting callers an error, stops the helpers as usual and exits
   with 0. If the daemon is killed, so are its helpers. The socket files stay, and the next run reuses them.
 - Beyond 10,000 callers at once, the rest wait to be accepted. One who reads none of its reply for a
-  minute is cut off.
-- The daemon's log never has the words that were looked up. The status shows the one that woke each helper.
+  minute is cut off. If the hard limit on open files is lower, a crowd can keep a helper from
+  starting, which counts as a crash.
+- The daemon never logs the words that were looked up, though a helper's own errors may have them. The
+  status shows the one that woke each helper.

@@ -66,27 +66,50 @@ question has been sent can't be told from that question's answer.
 
 Connect to NAME.sock, and send one line of up to 64 KiB. The reply is `ok SIZE`, a newline and that
 many bytes, or else one line, `error MESSAGE`. Skip any empty lines before it. Each connection
-carries one lookup, and closing it withdraws the lookup. The socket named `status` replies in the
-same way, without being asked.
+carries one lookup, and closing it withdraws the lookup, unless you had closed its sending side
+earlier. The socket named `status` replies in the same way, without being asked.
 
 ## What's proved, and what's tested
 
-These are proved of the code that makes the decisions, in src/desk.stet and src/pressure.stet:
-- A helper has one question at a time, in order. Its answer is addressed to the caller who asked it,
-  or to nobody if that caller has hung up.
-- A lookup leaves the line only with an answer, an error or a hang-up. It only ever waits for the
-  helper to finish an answer or to exit, and a retired helper's exit never counts as a crash.
-- A copy is started only when a lookup is waiting and the last copy is gone.
-- A helper with work waiting is never retired as idle, or offered up when memory is short. Of those
-  offered, the one that's been idle longest is chosen.
-- During a rest the helper isn't started, and callers get an error at once. Counting the crashes
-  that lead to one is only tested.
+The numbers are those of the rules in NOTES.md.
 
-It's also proved that a question is passed on only if it's a single line, and that the check on a
-caller passes only if the kernel gave the daemon's own user for it.
+1. **Only you.** Proved: on every socket, the status included, a caller is sent nothing but one fixed
+   refusal unless the kernel gave the daemon's own user for it, and no such caller's lookup is
+   taken. The client neither writes nor reads until it has made the same check. The sockets are only
+   opened in a folder that was found to be yours and closed to others. The tests of this use
+   simulated credentials, and never a real second user.
+2. **Your own answer.** Proved: no caller's number is used twice. A helper has one question at a time,
+   in order, and its answer goes unchanged to the caller who asked, or to nobody if the desk was told
+   of a hang-up. An answer is made only of output that was read since its question was sent, and
+   after any greeting it's all of that output but the ending. Only tested: that the first ending is
+   the one found, noticing hang-ups, and the reply's format.
+3. **No lookup dropped.** Proved: a lookup leaves the line only with an answer, an error or a hang-up,
+   and the daemon hands each answer and error to that caller's connection. A lookup only waits for
+   the helper to finish an answer or to exit. Only tested: that the daemon wakes for each event and
+   time limit, and takes each to the right dictionary.
+4. **One copy.** Proved: a copy is started only when a lookup is waiting and the desk has been told
+   that the last one exited, which it's told only after the system reports an exit. Only tested: that
+   by then all of that copy's processes are gone. The daemon also checks at run time that it holds no
+   other copy.
+5. **Who gives way.** Proved: a helper is chosen only if memory was found short, it has no work, and
+   none has been idle for longer. A check that finds memory short does choose one, unless another is
+   still leaving or none has been idle for a second. The only other reasons to stop a helper are
+   that it has had no work for its idle limit, it was late or misbehaved, or the daemon is closing.
+   Only tested: reading /proc, what counts as short, how often that's checked, and that helpers go
+   one at a time.
+6. **Asked, then killed.** Proved: to stop a helper the daemon sends SIGTERM, and only then sets the
+   time limit that kills it, to its `grace`. Only tested: that the signals and the kill arrive, also
+   for what a wrapper leaves behind.
+7. **Rests.** Proved: every exit counts as a crash, except a retired helper's and a clean one after
+   an answer, and so does being late or misbehaving. Only a rest breaks a run, or a minute between
+   two crashes with an answer in it. From the third crash until the rest is over the helper isn't
+   started, and every lookup is refused at once. A lookup has two tries, loses one to each crash
+   over it or both if the helper was late or misbehaved, and is refused when it has none.
 
-Everything that joins those decisions to the system is only tested: checking each caller, noticing
-hang-ups, finding where answers end, signals, terminals, reading /proc and the status. The tests in
-src/ run the daemon, clients and helpers together on a simulated machine, and the scripts in test/
-use real processes and memory. Refusing another user is tested only with simulated credentials.
-That a helper has no work when it gives way is also checked at run time.
+It's also proved that a question is passed on only if it's a single line. The proofs don't rule out a
+panic, and they take on trust what the kernel and Stet's libraries do with the calls that they're given.
+
+The config, terminals, the status, the log and shutting down are only tested. The tests in src/ run
+the daemon, clients and helpers together on a simulated machine, including on generated days of
+crashes, hang-ups and shortages. The scripts in test/ use real processes and memory, and over 10,000
+callers at once.
