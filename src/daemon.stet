@@ -48,6 +48,9 @@ pub fn serve(settings: Config, sockets_folder: Path) {
   claim never uses Desk.hang_up except [Daemon.catch_up]
   claim never uses Desk.answered except [Daemon.read_output]
   claim never uses Desk.exited except [Station.note_exit]
+  claim never uses Station.note_exit except [Daemon.catch_up]
+  claim never uses Desk.misbehaved except [Daemon.read_output, Desk.next_step]
+  claim never uses Desk.close except [Daemon.close]
   claim never uses Desk.next_step except [Daemon.take_steps]
   claim never uses Daemon.carry_out except [Daemon.take_steps]
   claim never uses exec.start except [Daemon.carry_out]
@@ -110,6 +113,9 @@ fn Daemon.catch_up(edit self, now: MonotonicTime) {
 
   claim before Station.note_exit(_, _, _) { last Children<Int>.next returned some(:exited(_, _)) }
 
+  // A desk is never replaced, which would lose its line and its count of crashes.
+  claim never uses Desk.new
+
   claim after Callers.next returned some(:asked(_, _)) { Desk.add called }
   claim after Callers.next returned some(:hung_up(_, _)) { Desk.hang_up called }
 
@@ -160,6 +166,15 @@ fn Daemon.read_output(edit self, at: Int, bytes: [u8], now: MonotonicTime) {
       and last Desk.answered returned some(asker)
       and caller == asker
   }
+
+  // A helper has misbehaved if it wrote when it wasn't asked, or too much, and not otherwise.
+  spec was_idle = (old @stations)[at].desk.phase is :idle(_)
+  claim before Desk.misbehaved(_, _, _) {
+    was_idle or last Reader.feed returned :overran | :too_long
+  }
+
+  claim if was_idle { Desk.misbehaved called }
+  claim after Reader.feed returned :overran | :too_long { Desk.misbehaved called }
 
   // No answer is lost on the way.
   claim if (old @stations)[at].desk.phase is :answering(_, _) { Reader.feed.calls.size == 1 }

@@ -67,6 +67,10 @@ pub type Desk {
   // Only `next_step` may judge a helper unused, since it checks that nobody is waiting.
   claim if @phase is :dismissed(reason) { reason is :short_of_memory | :crashed(_) }
 
+  // A method that's added later can't drop a lookup, or forget a copy that's running.
+  claim every method except [add, hang_up, answered, next_step] { @waiting == old @waiting }
+  claim every method except [exited] { old @phase is :asleep or @phase is not :asleep }
+
   // Each reason to stop a helper has one source.
   claim every method except [give_way, misbehaved] {
     if @phase is :dismissed(_) { @phase == old @phase }
