@@ -75,14 +75,14 @@ The numbers are those of the rules in NOTES.md.
 
 1. **Only you.** Proved: on every socket, the status included, a caller is sent nothing but one fixed
    refusal unless the kernel gave the daemon's own user for it, and no such caller's lookup is
-   taken. The client neither writes nor reads until it has made the same check. The sockets are only
-   opened in a folder that was found to be yours and closed to others. The tests of this use
+   taken. The client neither writes nor reads until it has made the same check. The daemon only
+   listens once it has found its folder to be yours and closed to others. The tests of this use
    simulated credentials, and never a real second user.
 2. **Your own answer.** Proved: no caller's number is used twice. A helper has one question at a time,
    in order, and its answer goes unchanged to the caller who asked, or to nobody if the desk was told
-   of a hang-up. An answer is made only of output that was read since its question was sent, and
-   after any greeting it's all of that output but the ending. Only tested: that the first ending is
-   the one found, noticing hang-ups, and the reply's format.
+   of a hang-up. No earlier output is held when a question is sent, and once any greeting is over,
+   an answer is exactly what was read since, less its ending. Only tested: skipping the greeting,
+   finding the first ending, noticing hang-ups, and the reply's format.
 3. **No lookup dropped.** Proved: a lookup leaves the line only with an answer, an error or a hang-up,
    and the daemon hands each answer and error to that caller's connection. A lookup only waits for
    the helper to finish an answer or to exit. Only tested: that the daemon wakes for each event and
