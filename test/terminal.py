@@ -20,3 +20,10 @@ with daemon(
 with daemon(shell("de", "trap '' TERM; while read w; do echo $$; done", terminal=True, grace="200ms")):
     stubborn = int(look_up("de", "a"))
 assert "de: killed" in log() and not is_running(stubborn)
+
+# A dictionary behind a wrapper is asked, and gets its time, though the wrapper exits first.
+tidy = """sh -c "trap 'sleep 0.3; echo tidied >&2; exit' TERM; read w; echo ok; sleep 60 & wait"; exit"""
+with daemon(shell("de", tidy, terminal=True, idle_limit="300ms")):
+    expect(look_up("de", "a"), "ok\n")
+    wait_for(lambda: "de: gone" in log())
+    assert "tidied" in log()
