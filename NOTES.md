@@ -37,6 +37,7 @@
 - If /proc can't be read while the daemon runs, it logs that and goes on answering.
 - If a helper's first process exits by itself, the others get SIGTERM and then `grace`. The next copy
   waits for them.
+- A helper's pseudo-terminal is its input and output, but isn't its /dev/tty. So no signal comes from it.
 - Rule 4 can't be kept in two cases. A process that even SIGKILL can't end within ten seconds, as on a
   hung disk, is given up on. And if someone kills a helper's watcher, named stet-exec, the helper's
   own children are left running.

@@ -5,14 +5,13 @@ import conns
 import exec
 import net
 import sockets
-import system
 import tasks
 import ./answers { Reader }
 import ./callers { Callers }
 import ./config { Config }
 import ./desk { Caller, Desk, Step }
 import ./folder
-import ./helper
+import ./helper { Helpers }
 import ./messages
 import ./pressure
 import ./proc
@@ -25,7 +24,7 @@ const memory_check_interval = 1s
 type Daemon {
   stations: List<Station>,
   callers: Callers,
-  helpers: Children<Int>,  // Each has its station's position as its key.
+  helpers: Helpers,
   memory_limits: pressure.Limits,
   next_memory_check: MonotonicTime = MonotonicTime.distant_past(),
   is_closing: Bool = false,
@@ -53,16 +52,24 @@ pub fn serve(settings: Config, sockets_folder: Path) {
   claim never uses Desk.close except [Daemon.close]
   claim never uses Desk.next_step except [Daemon.take_steps]
   claim never uses Daemon.carry_out except [Daemon.take_steps]
-  claim never uses exec.start except [Daemon.carry_out]
-  claim never uses helper.stop except [Daemon.carry_out]
-  claim never uses Children.send except [Daemon.carry_out]
-  claim never uses Children.set_time_limit except [helper.stop]
-  claim never uses Exec.signal except [helper.stop, Children.add, Children.wait]
+  claim never uses Helpers.start except [Daemon.carry_out]
+  claim never uses Helpers.stop except [Daemon.carry_out]
+  claim never uses Helpers.send except [Daemon.carry_out]
+  claim never uses exec.start except [Helpers.start]
+  claim never uses Children.send except [Helpers.send]
+  claim never uses Children.set_time_limit except [Helpers.stop]
+  claim never uses Exec.signal except [Helpers.stop, Children.add, Children.wait]
 
   // Callers are only written to by two functions, whose claims say who may be sent what.
-  claim never uses conns.Conns.add except [Callers.admit]
-  claim never uses conns.Conns.send except [Callers.reply, Callers.check_still_there]
-  claim never uses Net.write except [conns.Conns.add, conns.Conns.wait_and_accept, Children.wait]
+  // `Helpers` has connections too, but those are terminals.
+  claim never uses conns.Conns.add except [Callers.admit, Helpers.start]
+  claim never uses conns.Conns.send except [Callers.reply, Callers.check_still_there, Helpers.send]
+  claim never uses Net.write except [
+    conns.Conns.add,
+    conns.Conns.wait,
+    conns.Conns.wait_and_accept,
+    Children.wait,
+  ]
 
   _lock = folder.occupy(sockets_folder)
   _ = proc.available_bytes()  // Without /proc, it's better not to start.
@@ -70,7 +77,7 @@ pub fn serve(settings: Config, sockets_folder: Path) {
     var daemon = Daemon {
       stations: settings.dictionaries.map(Station.new),
       callers: Callers.listen(sockets_folder, settings.dictionaries.map(each => each.name)),
-      helpers: Children<Int>.new(system.no_limit),
+      helpers: Helpers.new(),
       memory_limits: settings.memory_limits(),
     }
 
@@ -111,7 +118,7 @@ fn Daemon.catch_up(edit self, now: MonotonicTime) {
     last Callers.next returned some(:hung_up(_, gone)) and gone == caller
   }
 
-  claim before Station.note_exit(_, _, _) { last Children<Int>.next returned some(:exited(_, _)) }
+  claim before Station.note_exit(_, _, _) { last Helpers.next returned some(:exited(_, _, _)) }
 
   // A desk is never replaced, which would lose its line and its count of crashes.
   claim never uses Desk.new
@@ -131,11 +138,11 @@ fn Daemon.catch_up(edit self, now: MonotonicTime) {
   while @helpers.next() is some(event) {
     match event {
       :output(at, bytes) => @read_output(at, bytes, now)
-      :exited(at, result) => {
+      :exited(at, last_output, result) => {
+        if last_output is some(bytes) { @read_output(at, bytes, now) }
         @stations[at].note_exit(result, now)
         @next_memory_check = now
       }
-      :error(_, _) | :writable(_) => {}
     }
   }
 
@@ -213,17 +220,19 @@ fn Daemon.carry_out(edit self, at: Int, step: Step, now: MonotonicTime) {
   proved require if step is :refuse(caller, _) { @callers.trusted.has(caller) }
 
   // Each step is done once, to this dictionary's helper or to the caller that it names.
-  claim helper.start.calls.size == if step is :start { 1 } else { 0 }
-  claim Children<Int>.send.calls.size == if step is :ask(_) { 1 } else { 0 }
-  claim helper.stop.calls.size == if step is :stop(_) { 1 } else { 0 }
+  claim Helpers.start.calls.size == if step is :start { 1 } else { 0 }
+  claim Helpers.send.calls.size == if step is :ask(_) { 1 } else { 0 }
+  claim Helpers.stop.calls.size == if step is :stop(_) { 1 } else { 0 }
   claim Callers.reply.calls.size == if step is :refuse(_, _) { 1 } else { 0 }
-  claim before helper.start(dictionary) { dictionary == (old @stations)[at].dictionary }
-  claim before Children<Int>.add(_, key, _, time_limit, _) { key == at and time_limit == forever }
-  claim before Children<Int>.send(_, key, bytes) {
+  claim before Helpers.start(_, key, dictionary) {
+    key == at and dictionary == (old @stations)[at].dictionary
+  }
+
+  claim before Helpers.send(_, key, bytes) {
     key == at and step is :ask(lookup) and bytes == lookup.question + ['\n']
   }
 
-  claim before helper.stop(_, key, grace) {
+  claim before Helpers.stop(_, key, grace) {
     key == at and grace == (old @stations)[at].dictionary.grace.duration
   }
 
@@ -235,17 +244,13 @@ fn Daemon.carry_out(edit self, at: Int, step: Step, now: MonotonicTime) {
   match step {
     :start => {
       @next_memory_check = now
-      if not @helpers.add(at, helper.start(station.dictionary)) {
-        panic("a desk starts a copy only after the last has exited")
-      }
-
-      station.note_start(if @helpers.child(at) is some(child) { Exec.pid(child) } else { 0 }, now)
+      @helpers.start(at, station.dictionary)
+      station.note_start(@helpers.pid(at) else 0, now)
     }
-    // If the helper has closed its input, the desk learns of it by its exit or the time limit.
-    :ask(lookup) => { _ = @helpers.send(at, concat([lookup.question, "\n"])) }
+    :ask(lookup) => @helpers.send(at, concat([lookup.question, "\n"]))
     :stop(reason) => {
       station.log("stopping, because {messages.reason(reason)}")
-      helper.stop(edit @helpers, at, station.dictionary.grace.duration)
+      @helpers.stop(at, station.dictionary.grace.duration)
     }
     :refuse(caller, why) => {
       @callers.reply(caller, :error("{station.dictionary.name}: {messages.refusal(why)}"))
@@ -298,12 +303,7 @@ fn Daemon.measure(edit self) -> pressure.Reading {
   var reading = pressure.Reading { available: proc.available_bytes() }
   for at in 0..@stations.size {
     edit station = @stations[at]
-    station.used_bytes = if @helpers.child(at) is some(child) {
-      processes.family_bytes(Exec.pid(child))
-    } else {
-      0
-    }
-
+    station.used_bytes = if @helpers.pid(at) is some(pid) { processes.family_bytes(pid) } else { 0 }
     reading.used += station.used_bytes
     if station.desk.phase is not :idle(_) | :answering(_, _) { continue }
     if station.desk.has_answered { station.loaded_bytes = station.used_bytes }

@@ -1,18 +1,82 @@
-// Starts and stops the command that the user configured, and says how it ended.
-import children
+// Starts and stops the commands that the user configured, talks to them, and says how they ended.
+import children { Children }
+import conns { Conns }
 import exec
+import system
+import tasks
 import ./config { Dictionary }
 import ./crashes { Fault }
 
-pub fn start(dictionary: Dictionary) -> exec.StartResult {
+// A terminal ends just after its helper, unless a process that got away still has it open.
+const last_output_time = 200ms
+
+// A copy's exit is its last event.
+pub type Event =
+  | output(key: Int, List<u8>)
+  | exited(key: Int, last_output: List<u8>?, exec.RunResult)
+
+// The copies that are running. Each has its dictionary's position in the config as its key.
+pub type Helpers {
+  processes: Children<Int>,
+  terminals: Conns<Int>,               // The daemon's end of each.
+  unread: Map<Int, List<u8>> = Map(),  // What has come from them, until `next` returns it.
+}
+
+pub fn Helpers.new() -> Helpers {
+  limits = conns.Limits {
+    max_unsent_bytes: system.no_limit,
+    max_connections: system.no_limit,
+    idle_timeout: forever,
+    write_timeout: forever,
+  }
+
+  Helpers { processes: Children<Int>.new(system.no_limit), terminals: Conns<Int>.new(limits) }
+}
+
+pub fn Helpers.is_empty(self) -> Bool { @processes.is_empty() }
+
+pub fn Helpers.pid(self, key: Int) -> Int? { Exec.pid(try @processes.child(key)) }
+
+// If the copy can't be started, `next` reports that as its exit.
+pub fn Helpers.start(edit self, key: Int, dictionary: Dictionary) {
+  claim run.calls.size <= 1
+  claim before run(started, _) { started == dictionary }
+  claim before Children<Int>.add(_, added, _, time_limit, _) {
+    added == key and time_limit == forever
+  }
+
+  started = if dictionary.terminal {
+    @run_on_terminal(key, dictionary)
+  } else {
+    run(dictionary, :pipe)
+  }
+
+  if not @processes.add(key, started) {
+    panic("a desk starts a copy only after the last has exited")
+  }
+}
+
+// `Stdio.terminal` won't do, since it makes a controlling terminal. When a wrapper script exited,
+// the kernel would then end the dictionary behind it with SIGHUP, and no grace period.
+fn Helpers.run_on_terminal(edit self, key: Int, dictionary: Dictionary) -> exec.StartResult {
+  (ours, theirs) = match Exec.open_terminal(0, 0) {
+    :ok(master, other) => (master, other)
+    :failed(cause) => return :failed(cause)
+  }
+
+  if Exec.set_modes(ours, raw_modes()) is :failed(cause) { return :failed(cause) }
+  if not @terminals.add(key, ours) { panic("the last copy's terminal was closed at its exit") }
+  run(dictionary, :conn(theirs.id()))
+}
+
+fn run(dictionary: Dictionary, stream: exec.Stdio) -> exec.StartResult {
   claim before exec.start(_, options) {
     options.group is :tree(_) and options.ends_group == :after(dictionary.grace.duration)
   }
 
   options = exec.Start {
-    input: stream(dictionary),
-    output: stream(dictionary),
-    terminal_modes: if dictionary.terminal { raw_modes() } else { none },
+    input: stream,
+    output: stream,
     error: :inherit,
     // A tree has only ended once all its processes have. Otherwise the program behind a wrapper
     // script could still be running when the next copy starts.
@@ -24,10 +88,6 @@ pub fn start(dictionary: Dictionary) -> exec.StartResult {
   exec.start(exec.any_program(dictionary.command[0], dictionary.command[1..]), options)
 }
 
-fn stream(dictionary: Dictionary) -> exec.Stdio {
-  if dictionary.terminal { :terminal } else { :pipe }
-}
-
 // The terminal has to pass bytes through as a pipe does. Otherwise it would echo each question into
 // its answer, cut long ones short, and turn a Ctrl-C in one into a signal.
 fn raw_modes() -> exec.TerminalModes {
@@ -36,24 +96,85 @@ fn raw_modes() -> exec.TerminalModes {
   modes
 }
 
+// If the helper has closed its input, the desk learns of it by its exit or the time limit.
+pub fn Helpers.send(edit self, key: Int, bytes: [u8]) {
+  claim Children<Int>.send.calls.size + Conns<Int>.send.calls.size == 1
+  claim before Children<Int>.send(_, to, sent) { to == key and sent == bytes }
+  claim before Conns<Int>.send(_, to, sent) { to == key and sent == bytes }
+
+  if @terminals.has(key) {
+    _ = @terminals.send(key, bytes)
+  } else {
+    _ = @processes.send(key, bytes)
+  }
+}
+
+// Waits until `next` may have an event. Canceling it loses nothing.
+pub fn Helpers.wait(edit self) {
+  tasks.cancel_when_with(edit @terminals, () => @processes.wait(), (edit all) => all.wait())
+}
+
+pub fn Helpers.next(edit self) -> Event? {
+  claim if result is some(:exited(key, _, _)) {
+    last Children<Int>.next returned some(:exited(reported, _)) and reported == key
+  }
+
+  @read_terminals()
+  if @unread.keys().first() is some(key) { return :output(key, try @unread.swap_remove(key)) }
+  while @processes.next() is some(event) {
+    match take event {
+      :output(key, bytes) => return :output(key, bytes)
+      :exited(key, result) => return :exited(key, @close_terminal(key), result)
+      :error(_, _) | :writable(_) => {}
+    }
+  }
+
+  none
+}
+
+fn Helpers.read_terminals(edit self) {
+  while @terminals.next() is some(news) {
+    match take news {
+      :data(key, bytes) => @unread.get_or_insert(key, []).append(bytes)
+      :read_closed(key) => @terminals.abort(key)
+      :accepted(_, _) | :writable(_) | :closed(_, _) => {}
+    }
+  }
+}
+
+// Returns what a copy that has exited left on its terminal, if it had one.
+fn Helpers.close_terminal(edit self, key: Int) -> List<u8>? {
+  tasks.limit_waits(
+    last_output_time,
+    () => while @terminals.has(key) and not tasks.is_canceled() {
+      @terminals.wait()
+      @read_terminals()
+    },
+  )
+
+  @terminals.abort(key)
+  @read_terminals()
+  @unread.swap_remove(key)
+}
+
 // Sends SIGTERM now, and has whatever is left killed after the grace period. `Children.stop` won't
 // do, since it skips the asking for a helper that hasn't read all of its question.
-pub fn stop(edit helpers: children.Children<Int>, key: Int, grace: Duration) {
+pub fn Helpers.stop(edit self, key: Int, grace: Duration) {
   // It's asked first, and isn't killed here. The time limit is set whether or not the asking
   // worked.
   claim before Exec.signal(_, kind, is_for_group) { kind is :term | :cont and is_for_group }
-  claim before children.Children<Int>.set_time_limit(_, limited, time) {
+  claim before Children<Int>.set_time_limit(_, limited, time) {
     limited == key and time == grace and Exec.signal(kind: :term) called
   }
 
-  claim if (old helpers).child(key) is not none { children.Children<Int>.set_time_limit called }
+  claim if (old @processes).child(key) is not none { Children<Int>.set_time_limit called }
 
-  child = helpers.child(key) else return
+  child = @processes.child(key) else return
 
   // SIGCONT lets a suspended helper see the SIGTERM. If either fails, the kill still comes.
   _ = Exec.signal(child, :term, true)
   _ = Exec.signal(child, :cont, true)
-  helpers.set_time_limit(key, grace)
+  @processes.set_time_limit(key, grace)
 }
 
 pub fn was_forced(result: exec.RunResult) -> Bool { result.status is :timed_out }

@@ -58,20 +58,23 @@ with daemon({"name": "de", "command": ["./missing"]}, shell("once", "read word; 
 # Stray output and the next lookup both arrive while the daemon is held up. The output isn't taken
 # for that lookup's answer.
 stray = "read word; echo $word; until test -e go; do sleep 0.02; done; echo stray; touch said; cat"
-with daemon(shell("de", f"test -e said && exec cat; {stray}")) as process:
-    expect(look_up("de", "a"), "a\n")
-    with socket.socket(socket.AF_UNIX) as connection:
-        connection.connect("run/de.sock")
-        connection.settimeout(60)
-        oncall("status")  # By the time this is answered, the connection has been accepted.
-        process.send_signal(signal.SIGSTOP)
-        wait_for(lambda: state_of(process.pid) == "T")
-        open("go", "w").close()
-        wait_for(lambda: os.path.exists("said"))
-        connection.sendall(b"b\n")
-        process.send_signal(signal.SIGCONT)
-        expect(receive(connection), "b\n")
-    assert "de: gone, because it wrote more than it was asked for" in log()
+for terminal in [False, True]:
+    with daemon(shell("de", f"test -e said && exec cat; {stray}", terminal=terminal)) as process:
+        expect(look_up("de", "a"), "a\n")
+        with socket.socket(socket.AF_UNIX) as connection:
+            connection.connect("run/de.sock")
+            connection.settimeout(60)
+            oncall("status")  # By the time this is answered, the connection has been accepted.
+            process.send_signal(signal.SIGSTOP)
+            wait_for(lambda: state_of(process.pid) == "T")
+            open("go", "w").close()
+            wait_for(lambda: os.path.exists("said"))
+            connection.sendall(b"b\n")
+            process.send_signal(signal.SIGCONT)
+            expect(receive(connection), "b\n")
+        assert "de: gone, because it wrote more than it was asked for" in log()
+    os.remove("go")
+    os.remove("said")
 
 # A daemon that's killed takes its helpers with it, and the next one takes over its sockets.
 reports_pid = shell("de", "trap '' TERM; while read word; do echo $$; done; sleep 60", grace="1h")

@@ -27,3 +27,13 @@ with daemon(shell("de", tidy, terminal=True, idle_limit="300ms")):
     expect(look_up("de", "a"), "ok\n")
     wait_for(lambda: "de: gone" in log())
     assert "tidied" in log()
+
+# All of a copy's last answer is read, however soon it exits, and its terminal is then closed.
+once = shell("once", "read size; head -c $size /dev/zero; echo", terminal=True)
+with daemon(once, {"name": "missing", "command": ["./missing"], "terminal": True}) as process:
+    for size in [0, 4095, 60_000, 1_000_000] * 25:
+        expect(look_up("once", size), "\0" * size + "\n")
+    expect(look_up("missing", "a"), "error missing: the helper couldn't start (no such file or folder)")
+    wait_for(lambda: log().count("once: gone, because it exited by itself") == 100)
+    files = subprocess.run(["ls", "-l", f"/proc/{process.pid}/fd"], capture_output=True, text=True)
+    assert "ptmx" not in files.stdout and "/pts/" not in files.stdout, files.stdout
