@@ -1,6 +1,7 @@
 #!/usr/bin/env python3
 """Fills real memory, and sees which helper gives way."""
 import re
+import signal
 
 from rig import *
 
@@ -45,3 +46,16 @@ with daemon(pretend("de", "--answer-time", "1s"), keep_free="1000T"):
         expect(receive(connection), entry("de", "a"))
     wait_for(lambda: retired() == ["de"])
     expect(log().count("starting"), 1)
+
+# A machine that's short of memory may hold the daemon up. A lookup that was sent meanwhile is work
+# waiting, though the daemon has yet to accept it.
+with daemon(shell("de", "exec cat"), keep_free="1000T") as process:
+    expect(look_up("de", "a"), "a\n")
+    process.send_signal(signal.SIGSTOP)
+    wait_for(lambda: state_of(process.pid) == "T")
+    retired_before = len(retired())  # None, unless this script was itself held up for a second.
+    waiting = send("de", "b")
+    time.sleep(2.1)
+    process.send_signal(signal.SIGCONT)
+    expect(receive(waiting), "b\n")
+    expect(log().count("starting"), 1 + retired_before)
