@@ -207,6 +207,40 @@ test "when memory is short, helpers go in the order that they fell idle" with sc
   })
 }
 
+type Conduct = asks | stays_silent | leaves
+
+// A caller who connects while the daemon is held up.
+data Arrival { language: Language, does: Conduct }
+
+type Arrivals = List<Arrival> where it.size <= 12
+
+test "a lookup that was sent before memory was measured keeps its helper" (arrivals: Arrivals)
+    with scenarios {
+  with_daemon([dictionary("de"), dictionary("fr")], daemon => {
+    for name in ["de", "fr"] { _ = look_up("{name} a") }
+    daemon.signal(:stop)
+    set_available_megabytes(0)
+    main_host().run_function(() => {
+      var connections = List<net.Conn>()
+      for arrival in arrivals {
+        connection = net.connect_at("/run/oncall/{arrival.language.name}.sock") catch e {
+          panic("{e}")
+        }
+
+        if arrival.does is :asks { expect Net.write(connection, "b\n") is :sent }
+        if arrival.does is not :leaves { connections.push(connection) }
+      }
+
+      wait(2s)
+      daemon.signal(:cont)
+      wait(500ms)
+    })
+
+    unwanted = Language.all.filter(language => not arrivals.has(Arrival { language, does: :asks }))
+    expect stopped(log_of(daemon)) == unwanted.map(language => "{language.name}")
+  })
+}
+
 test "lookups are answered while /proc can't be read, and memory is watched again after"
     with scenarios {
   with_daemon([dictionary("de")], daemon => {
