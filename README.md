@@ -91,12 +91,12 @@ The numbers are those of the rules in NOTES.md.
    that the last one exited, which it's told only after the system reports an exit. Only tested: that
    by then all of that copy's processes are gone. The daemon also checks at run time that it holds no
    other copy.
-5. **Who gives way.** Proved: a helper is chosen only if memory was found short, it has no work, and
-   none has been idle for longer. A check that finds memory short does choose one, unless another is
-   still leaving or none has been idle for a second. The only other reasons to stop a helper are
-   that it has had no work for its idle limit, it was late or misbehaved, or the daemon is closing.
-   Only tested: reading /proc, what counts as short, how often that's checked, and that helpers go
-   one at a time.
+5. **Who gives way.** Proved: a helper is chosen only if memory was found short, no lookup that the
+   daemon has read is waiting for it, and none has been idle for longer. A check that finds memory
+   short does choose one, unless another is still leaving or none has been idle for a second. The
+   only other reasons to stop a helper are that it has had no work for its idle limit, it was late or
+   misbehaved, or the daemon is closing. Only tested: that every lookup sent by then has been read,
+   reading /proc, what counts as short, how often that's checked, and that helpers go one at a time.
 6. **Asked, then killed.** Proved: to stop a helper the daemon sends SIGTERM, and only then sets the
    time limit that kills it, to its `grace`. Only tested: that the signals and the kill arrive, also
    for what a wrapper leaves behind.

@@ -35,6 +35,9 @@ pub type Callers {
   visits: Map<Caller, Visit> = Map(),
   last_caller: Caller = 0,
   is_closed: Bool = false,
+  // The dictionaries that the last `wait` accepted a caller for. Its question hasn't been read yet,
+  // and more callers may be behind it.
+  pub readonly just_called: List<Int> = [],
   // Every caller so far that the kernel said runs as this user.
   pub readonly trusted: ProofOnly<SpecSet<Caller>> = proof_only(SpecSet<Caller>()),
   // Every caller that an event has named.
@@ -70,6 +73,7 @@ pub fn Callers.listen(sockets: Path, names: [Text]) -> Callers {
 
 // Waits until `next` may have an event. Canceling it loses nothing.
 pub fn Callers.wait(edit self) {
+  @just_called.clear()
   @connections.wait_and_accept(@listeners.map(listener => listener.id()))
 }
 
@@ -166,6 +170,7 @@ fn Callers.admit(edit self, take connection: net.Conn, listener: net.ConnId) -> 
       return :wants_status(caller)
     }
 
+    @just_called.push(at)
     @visits[caller] = Visit { dictionary: at, sent: [] }
   }
 

@@ -43,7 +43,8 @@ pub fn serve(settings: Config, sockets_folder: Path) {
   claim before Callers.listen(at, _) { folder.occupy(at) returned _ }
 
   // Each of these is only done by a function whose claims say when it may be.
-  claim never uses Desk.give_way except [Daemon.check_memory]
+  claim never uses Desk.give_way except [Daemon.make_room]
+  claim never uses Daemon.make_room except [Daemon.check_memory]
   claim never uses Desk.hang_up except [Daemon.catch_up]
   claim never uses Desk.answered except [Daemon.read_output]
   claim never uses Desk.exited except [Station.note_exit]
@@ -83,21 +84,26 @@ pub fn serve(settings: Config, sockets_folder: Path) {
 
     Log.line("ready, with sockets in {sockets_folder.display()}")
     while not daemon.is_finished() and not tasks.is_canceled() {
-      daemon.wait(signals)
+      daemon.wait(signals, at_most: forever)
       daemon.catch_up(Clock.monotonic())
+      if daemon.is_memory_check_due() { daemon.check_memory(signals) }
     }
   })
 }
 
 fn Daemon.is_finished(self) -> Bool { @is_closing and @helpers.is_empty() and @callers.is_empty() }
 
-fn Daemon.wait(edit self, signals: sockets.SignalQueue) {
+fn Daemon.is_memory_check_due(self) -> Bool {
+  not @helpers.is_empty() and Clock.monotonic() >= @next_memory_check
+}
+
+fn Daemon.wait(edit self, signals: sockets.SignalQueue, at_most: Duration) {
   var deadlines = @stations.filter_map(station => station.desk.deadline())
   if not @helpers.is_empty() { deadlines.push(@next_memory_check) }
   time_left = if deadlines.min() is some(time) { time - Clock.monotonic() } else { forever }
   (_, signal) = tasks.race(
     () => tasks.cancel_when_with(edit @helpers, () => @callers.wait(), (edit all) => all.wait()),
-    () => signals.next(max(time_left, 0s)),
+    () => signals.next(min(max(time_left, 0s), at_most)),
   )
 
   if signal is not none { @close() }
@@ -147,7 +153,6 @@ fn Daemon.catch_up(edit self, now: MonotonicTime) {
   }
 
   for at in 0..@stations.size { @take_steps(at, now) }
-  if not @helpers.is_empty() and now >= @next_memory_check { @check_memory(now) }
   for caller in status_callers {
     reply = @report_status(now)
     @callers.reply(caller, reply)
@@ -258,41 +263,73 @@ fn Daemon.carry_out(edit self, at: Int, step: Step, now: MonotonicTime) {
   }
 }
 
-fn Daemon.check_memory(edit self, now: MonotonicTime) {
-  // A helper gives way only if memory is short, it has no work, and none has been idle for longer.
-  claim before Desk.give_way(chosen) {
-    last Daemon.measure returned reading
-      and pressure.is_short(reading, old @memory_limits)
-      and chosen.waiting.is_empty()
-      and chosen.phase is :idle(since)
-      and every station in old @stations {
-        if station.desk.waiting.is_empty() and station.desk.phase is :idle(other) { since <= other }
-      }
+fn Daemon.check_memory(edit self, signals: sockets.SignalQueue) {
+  // Room is made just when it's needed, and only once the callers have been heard again.
+  claim Daemon.needs_room.calls.size == 1 and Daemon.make_room.calls.size <= 1
+  claim after Daemon.needs_room returned true { Daemon.make_room called }
+  claim before Daemon.make_room(_, _) {
+    Daemon.needs_room returned true
+      and after Daemon.needs_room returned _ { Daemon.catch_up called }
   }
 
-  // One does give way, unless another is still leaving or none has been idle for a second.
-  claim Desk.give_way.calls.size <= 1
-  claim Daemon.measure called
-  claim after Daemon.measure returned reading {
-    Desk.give_way called
-      or not pressure.is_short(reading, old @memory_limits)
-      or (any station in old @stations { station.desk.phase is :leaving(_) })
-      or every station in old @stations {
-        if station.desk.idle_since() is some(since) { now - since < 1s }
-      }
-  }
-
+  now = Clock.monotonic()
   @next_memory_check = now + memory_check_interval
+  if not @needs_room() { return }
+
+  // A lookup that came while /proc was read, or while the daemon was held up, is work waiting too.
+  loop {
+    @wait(signals, at_most: 0s)
+    @catch_up(Clock.monotonic())
+    if not @callers.just_called.any(at => @stations[at].desk.idle_since() is not none) { break }
+  }
+
+  @make_room(now)
+}
+
+// Whether memory is short, and no helper is leaving already.
+fn Daemon.needs_room(edit self) -> Bool {
+  claim Daemon.measure called
+  claim if result {
+    last Daemon.measure returned reading and pressure.is_short(reading, old @memory_limits)
+  }
+
+  claim every Daemon.measure returned reading {
+    result
+      or not pressure.is_short(reading, old @memory_limits)
+      or any station in old @stations { station.desk.phase is :leaving(_) }
+  }
 
   // The lookups matter more than the measurement, which the next check tries again.
   reading = @measure() catch e {
     Log.line("can't read memory use: {e}")
-    return
+    return false
   }
 
-  // They go one at a time, since the memory of the one that's leaving may be enough.
-  if @stations.any(station => station.desk.phase is :leaving(_)) { return }
-  if not pressure.is_short(reading, @memory_limits) { return }
+  pressure.is_short(reading, @memory_limits) and not @is_any_leaving()
+}
+
+// Helpers give way one at a time, since the memory of the one that's leaving may be enough.
+fn Daemon.is_any_leaving(self) -> Bool {
+  @stations.any(station => station.desk.phase is :leaving(_))
+}
+
+fn Daemon.make_room(edit self, now: MonotonicTime) {
+  // A helper gives way only if it has no work, and none has been idle for longer.
+  claim before Desk.give_way(chosen) {
+    chosen.waiting.is_empty() and chosen.phase is :idle(since) and every station in old @stations {
+      if station.desk.waiting.is_empty() and station.desk.phase is :idle(other) { since <= other }
+    }
+  }
+
+  // One does give way, unless another is still leaving or none has been idle for a second.
+  claim Desk.give_way.calls.size <= 1
+  claim Desk.give_way called
+    or (any station in old @stations { station.desk.phase is :leaving(_) })
+    or every station in old @stations {
+      if station.desk.idle_since() is some(since) { now - since < 1s }
+    }
+
+  if @is_any_leaving() { return }
   at = pressure.choose(@stations.map(station => station.desk.idle_since()), now) else return
   @stations[at].desk.give_way()
   @take_steps(at, now)

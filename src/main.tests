@@ -214,8 +214,7 @@ data Arrival { language: Language, does: Conduct }
 
 type Arrivals = List<Arrival> where it.size <= 12
 
-test "a lookup that was sent before memory was measured keeps its helper" (arrivals: Arrivals)
-    with scenarios {
+fn expect_only_unwanted_helpers_go(arrivals: [Arrival]) {
   with_daemon([dictionary("de"), dictionary("fr")], daemon => {
     for name in ["de", "fr"] { _ = look_up("{name} a") }
     daemon.signal(:stop)
@@ -239,6 +238,16 @@ test "a lookup that was sent before memory was measured keeps its helper" (arriv
     unwanted = Language.all.filter(language => not arrivals.has(Arrival { language, does: :asks }))
     expect stopped(log_of(daemon)) == unwanted.map(language => "{language.name}")
   })
+}
+
+test "a lookup that was sent before memory was measured keeps its helper" (arrivals: Arrivals)
+    with scenarios {
+  expect_only_unwanted_helpers_go(arrivals)
+}
+
+test "a lookup keeps its helper from behind many callers who ask nothing" with scenarios {
+  silent = List.filled(each(2, 50), Arrival { language: each(Language.all), does: :stays_silent })
+  expect_only_unwanted_helpers_go(silent + [Arrival { language: each(Language.all), does: :asks }])
 }
 
 test "lookups are answered while /proc can't be read, and memory is watched again after"
