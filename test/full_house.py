@@ -24,3 +24,12 @@ with daemon(shell("de", "while test -e hold; do sleep 0.05; done; exec cat")) as
     for number, connection in enumerate(connections):
         expect(receive(connection), f"{number}\n")
     expect(log().count("starting"), 1)
+
+# With a low limit on open files, a crowd still leaves room for the helper to start.
+with daemon(shell("de", "exec cat"), most_files=256):
+    connections = [connect("de") for _ in range(300)]
+    time.sleep(0.5)
+    for number, connection in enumerate(connections):
+        connection.sendall(b"%d\n" % number)
+    for number, connection in enumerate(connections):
+        expect(receive(connection), f"{number}\n")

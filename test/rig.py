@@ -53,11 +53,12 @@ def is_running(pid):
 
 
 @contextlib.contextmanager
-def daemon(*dictionaries, **settings):
+def daemon(*dictionaries, most_files=None, **settings):
     with open("config.json", "w") as file:
         json.dump({"dictionaries": dictionaries, "keep_free": "0", **settings}, file)
+    limit = ["sh", "-c", f'ulimit -n {most_files} && exec "$@"', "sh"] if most_files else []
     with open("log", "w") as file:
-        process = subprocess.Popen([*ONCALL, "serve", "--config", "config.json"], stderr=file)
+        process = subprocess.Popen([*limit, *ONCALL, "serve", "--config", "config.json"], stderr=file)
     try:
         wait_for(lambda: "ready" in log() or process.poll() is not None)
         expect(process.poll(), None)
@@ -78,10 +79,15 @@ def oncall(*arguments):
     return done.returncode, done.stdout, done.stderr
 
 
-def send(name, word):
+def connect(name):
     connection = socket.socket(socket.AF_UNIX)
     connection.connect(f"run/{name}.sock")
     connection.settimeout(60)
+    return connection
+
+
+def send(name, word):
+    connection = connect(name)
     connection.sendall(f"{word}\n".encode())
     return connection
 
