@@ -43,8 +43,8 @@
   own children are left running.
 - SIGINT, SIGTERM or SIGHUP sends the waiting callers an error, stops the helpers as usual and exits
   with 0. If the daemon is killed, so are its helpers. The socket files stay, and the next run reuses them.
-- Beyond 10,000 callers at once, the rest wait to be accepted. One who reads none of its reply for a
-  minute is cut off. If the hard limit on open files is lower, a crowd can keep a helper from
-  starting, which counts as a crash.
+- Beyond 10,000 callers at once, or as many as the limit on open files leaves room for, the rest wait
+  to be accepted. Until then their lookups don't count as work waiting.
+- A caller who reads none of its reply for a minute is cut off.
 - The daemon never logs the words that were looked up, though a helper's own errors may have them. The
   status shows the one that woke each helper.

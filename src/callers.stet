@@ -2,6 +2,7 @@
 import conns
 import net
 import system
+import unix
 import ./desk { Caller, Lookup }
 import ./folder
 import ./messages
@@ -9,6 +10,11 @@ import ./wire { Reply }
 
 // Callers beyond this many wait to be accepted.
 const max_callers = 10_000
+
+// Callers have to leave the daemon files for its own work, such as reading /proc, and for each
+// dictionary's socket and helper. These are somewhat more than it's been seen to use.
+const own_files = 32
+const files_per_dictionary = 8
 
 // All that another user is ever sent.
 const not_yours = "these dictionaries belong to another user"
@@ -58,10 +64,15 @@ pub type Callers {
     @last_caller >= old @last_caller and @named.has_all(old @named)
   }
 
+fn room_for_callers(dictionaries: Size) -> Size {
+  :ok(most_files, _) = Process.resource_limit(:files) else return max_callers
+  (most_files - own_files - dictionaries * files_per_dictionary).clamp(1, max_callers)
+}
+
 pub fn Callers.listen(sockets: Path, names: [Text]) -> Callers {
   limits = conns.Limits {
     max_unsent_bytes: system.no_limit,
-    max_connections: max_callers,
+    max_connections: room_for_callers(names.size),
     idle_timeout: forever,  // A caller is silent for as long as its dictionary takes to load.
     write_timeout: 1m,
   }
