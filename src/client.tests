@@ -1,7 +1,7 @@
 import sockets
 import unix
 import server/scenarios { CommandResult, run_command, wait }
-import ./rig { dictionary, log_of, with_daemon }
+import ./rig { dictionary, log_of, refusal, with_daemon }
 
 test "the client tells nothing to a daemon that isn't known to be this user's" with scenarios {
   with_daemon([dictionary("de")], daemon => {
@@ -16,5 +16,12 @@ test "the client tells nothing to a daemon that isn't known to be this user's" w
 
     wait(1s)
     expect log_of(daemon) == []
+  })
+}
+
+test "two lines are refused, even if the daemon would read the first by itself" with scenarios {
+  with_daemon([dictionary("de")], _ => {
+    first = "x".repeat(each(1, 4095, 65535))
+    expect run_command("lookup de '{first}\nmore'") == refusal("a lookup has to be one line")
   })
 }
