@@ -9,6 +9,9 @@ import ./wire { Reply }
 // Prints each word's answer, or with no words, the answer to each line of standard input. It goes
 // on after a lookup that's refused, and returns whether all were answered.
 pub fn look_up(sockets: Path, dictionary: Str, words: [Text]) -> Bool {
+  // The daemon takes a question as soon as it has read a newline, so none may come before the end.
+  claim before call(_, request) { request.find('\n') == request.size - 1 }
+
   socket = folder.dictionary_socket(sockets, dictionary)
   var refused = 0
   for word in words {
