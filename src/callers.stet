@@ -211,7 +211,7 @@ fn Callers.receive(edit self, caller: Caller, bytes: [u8]) -> Event? {
       return :asked(visit.dictionary, Lookup { caller, question })
     }
     :too_long => @reply(caller, :error("a lookup can't be over {wire.max_question_bytes} bytes"))
-    :several_lines => @reply(caller, :error("a lookup has to be one line"))
+    :several_lines => @reply(caller, :error(wire.not_one_line))
     :unfinished => {}
   }
 

@@ -15,14 +15,19 @@ pub fn look_up(sockets: Path, dictionary: Str, words: [Text]) -> Bool {
   socket = folder.dictionary_socket(sockets, dictionary)
   var refused = 0
   for word in words {
-    if not print(call(socket, concat([word, "\n"]))) { refused += 1 }
+    if not print(ask(socket, word)) { refused += 1 }
   }
 
   if words.is_empty() {
-    io.each_stdin_line(line => if not print(call(socket, concat([line, "\n"]))) { refused += 1 })
+    io.each_stdin_line(line => if not print(ask(socket, line)) { refused += 1 })
   }
 
   refused == 0
+}
+
+fn ask(socket: Path, word: [u8]) -> Reply {
+  if word.has('\n') { return :error(wire.not_one_line) }
+  call(socket, concat([word, "\n"]))
 }
 
 // Prints the daemon's report, and returns whether it gave one.

@@ -7,6 +7,8 @@
 
 pub const max_question_bytes = 64 << 10
 
+pub const not_one_line = "a lookup has to be one line"
+
 pub type Question = unfinished | line(List<u8>) | too_long | several_lines
 
 // Reads all that a caller has sent so far.
