@@ -15,7 +15,7 @@ pub fn look_up(sockets: Path, dictionary: Str, words: [Text]) -> Bool {
   socket = folder.dictionary_socket(sockets, dictionary)
   var refused = 0
   for word in words {
-    if not print(ask(socket, word)) { refused += 1 }
+    if not print(ask(socket, system.raw_name_bytes(word))) { refused += 1 }
   }
 
   if words.is_empty() {
