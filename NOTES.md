@@ -7,7 +7,19 @@
   helper starts anyway, since the brief says never to drop a lookup.
 - **Must a helper mark which question it's answering?** Here it needn't, so that ordinary programs
   work. But then rule 2 depends on the helper: stray output that only comes after the next question
-  was sent is taken for that question's answer.
+  was sent is taken for that question's answer. With the default ending, an entry that has an empty
+  line and then a pause is enough: the next caller in line gets its second half, with no error.
+- **Should a caller who closed its sending side be checked on while it waits?** Here it isn't. It
+  gets its answer, but if it hangs up later its lookup still takes its turn, and the answer goes to
+  nobody. To notice, the daemon could keep sending it empty lines, but those would pile up for a
+  caller who reads late, until it was cut off.
+- **Should the daemon hunt down what's left when a helper's watcher, named stet-exec, is killed?**
+  Here it doesn't. A dictionary behind a wrapper then sees its input end, and if it carries on, it
+  breaks rule 4. The daemon could adopt and kill such orphans, but couldn't be sure whose they were.
+- **If the daemon is killed, should its helpers get their grace?** Here they're killed at once, against
+  rule 6. Otherwise a new daemon could start a copy beside one that's still leaving, against rule 4.
+- **Should the daemon stop if its folder is removed,** as $XDG_RUNTIME_DIR is at logout? Here it runs on
+  unreachable, and its helpers stay until they retire, beside those of any new daemon.
 
 ## Rules that must always hold
 1. Nobody but me can use my dictionaries.
@@ -24,8 +36,6 @@
 - Root is another user, and is refused too. The client also refuses a daemon that runs as another user.
 - The daemon won't start if the sockets' folder is open to others, or another daemon is using it.
 - The config is read once, at the start. An unknown key in it is an error.
-- A caller who only closes its sending side is still waiting, and gets its answer. If it hangs up
-  later, that isn't noticed, so its lookup still takes its turn and the answer goes to nobody.
 - When a caller hangs up mid-answer, the helper finishes that answer, and counts as busy until then.
 - A lookup gets a second try if its helper dies, but not if it was too slow or wrote too much.
 - A helper that exits with 0 after at least one answer hasn't crashed, and is started again as needed.
@@ -37,14 +47,16 @@
 - If /proc can't be read while the daemon runs, it logs that and goes on answering.
 - If a helper's first process exits by itself, the others get SIGTERM and then `grace`. The next copy
   waits for them.
-- A helper's pseudo-terminal is its input and output, but isn't its /dev/tty. So no signal comes from it.
-- Rule 4 can't be kept in two cases. A process that even SIGKILL can't end within ten seconds, as on a
-  hung disk, is given up on. And if someone kills a helper's watcher, named stet-exec, the helper's
-  own children are left running.
+- A helper's pseudo-terminal is its input and output, but isn't its /dev/tty, and sends it no signals.
+- A helper that reads the daemon's own terminal, as for a password, is suspended by the kernel. It's
+  then killed with no grace, which counts as a crash.
+- A process that even SIGKILL can't end within ten seconds, as on a hung disk, is given up on, so
+  rule 4 can't be kept for it.
 - SIGINT, SIGTERM or SIGHUP sends the waiting callers an error, stops the helpers as usual and exits
-  with 0. If the daemon is killed, so are its helpers. The socket files stay, and the next run reuses them.
+  with 0. The socket files stay, and the next run reuses them.
 - Beyond 10,000 callers at once, or as many as the limit on open files leaves room for, the rest wait
   to be accepted. Until then their lookups don't count as work waiting.
 - A caller who reads none of its reply for a minute is cut off.
+- If the log goes to a pipe that's full, lookups wait until it's read.
 - The daemon never logs the words that were looked up, though a helper's own errors may have them. The
   status shows the one that woke each helper.

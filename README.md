@@ -60,7 +60,8 @@ lists the pretend dictionary's bad habits.
 A helper reads a line, and writes exactly one answer, of up to 16 MiB. If its entries can have empty
 lines, use `until`. A helper that's seen to write past the end of an answer is replaced, and that
 counts as a crash, as does missing `answer_limit`. But stray output that only comes after the next
-question has been sent can't be told from that question's answer.
+question has been sent can't be told from that question's answer. On a terminal, a helper that uses
+readline writes such output unless its command begins with `"env", "TERM=dumb"`.
 
 ## Writing a client
 
@@ -81,8 +82,9 @@ The numbers are those of the rules in NOTES.md.
 2. **Your own answer.** Proved: no caller's number is used twice. A helper has one question at a time,
    in order, and its answer goes unchanged to the caller who asked, or to nobody if the desk was told
    of a hang-up. No earlier output is held when a question is sent, and once any greeting is over,
-   an answer is exactly what was read since, less its ending. Only tested: skipping the greeting,
-   finding the first ending, noticing hang-ups, and the reply's format.
+   an answer is exactly what was read since, less its ending. Only tested: that a word and its
+   answer cross the pipes or the terminal unchanged, skipping the greeting, finding the first ending,
+   noticing hang-ups, and the reply's format.
 3. **No lookup dropped.** Proved: a lookup leaves the line only with an answer, an error or a hang-up,
    and the daemon hands each answer and error to that caller's connection. A lookup only waits for
    the helper to finish an answer or to exit. Only tested: that the daemon wakes for each event and
@@ -99,17 +101,19 @@ The numbers are those of the rules in NOTES.md.
    reading /proc, what counts as short, how often that's checked, and that helpers go one at a time.
 6. **Asked, then killed.** Proved: to stop a helper the daemon sends SIGTERM, and only then sets the
    time limit that kills it, to its `grace`. Only tested: that the signals and the kill arrive, also
-   for what a wrapper leaves behind.
+   for what a wrapper leaves behind, and that nothing else ends it sooner. NOTES.md has two cases
+   where it gets no grace.
 7. **Rests.** Proved: every exit counts as a crash, except a retired helper's and a clean one after
    an answer, and so does being late or misbehaving. Only a rest breaks a run, or a minute between
    two crashes with an answer in it. From the third crash until the rest is over the helper isn't
    started, and every lookup is refused at once. A lookup has two tries, loses one to each crash
    over it or both if the helper was late or misbehaved, and is refused when it has none.
 
-It's also proved that a question is passed on only if it's a single line. The proofs don't rule out a
-panic, and they take on trust what the kernel and Stet's libraries do with the calls that they're given.
+It's also proved that a question is passed on only if it's a single line, and that the client sends
+just one line for each word. The proofs don't rule out a panic, and they take on trust what the kernel
+and Stet's libraries do with the calls that they're given.
 
-The config, terminals, the status, the log and shutting down are only tested. The tests in src/ run
-the daemon, clients and helpers together on a simulated machine, including on generated days of
-crashes, hang-ups and shortages. The scripts in test/ use real processes and memory, and over 10,000
-callers at once.
+The config, terminals, the limit on callers, the status, the log and shutting down are only tested.
+The tests in src/ run the daemon, clients and helpers together on a simulated machine, including on
+generated days of crashes, hang-ups and shortages. The scripts in test/ use real processes, terminals
+and memory, and over 10,000 callers at once.
