@@ -1,0 +1,92 @@
+#!/usr/bin/env python3
+"""A daemon that has lost its sockets stops in good order, however it lost them."""
+import shutil
+import signal
+import threading
+
+from rig import *
+
+reports_pid = shell("de", "while read word; do echo $$; done")
+
+
+def run(command):
+    subprocess.run(command, shell=True, check=True)
+
+
+def expect_to_stop(process, within=5):
+    expect(process.wait(within), 1)
+    expect(log().count("its sockets are gone from run\n"), 1)
+
+
+def files():
+    return subprocess.run("ls -lRi --full-time run*", shell=True, capture_output=True).stdout
+
+
+# An idle helper is asked to stop, and the next daemon has the only copy.
+polite = "trap 'echo asked >&2; exit' TERM; while read word; do echo $$; done"
+with daemon(shell("de", polite)) as process:
+    old = int(look_up("de", "a"))
+    shutil.rmtree("run")
+    expect_to_stop(process)
+    assert "asked" in log() and not os.path.exists("run")
+with daemon(reports_pid):
+    assert is_running(int(look_up("de", "a"))) and not is_running(old)
+
+for loss in [
+    "mv run run.old",
+    "mv run run.old; ln -s run.old run",
+    "mv run run.old; mkdir run; mv run.old/* run",
+    "rm run/*",
+    "rm run/fr.sock",
+    "rm run/status",
+    "rm run/lock",
+    "rm run/lock; touch run/lock",
+    "ln -sf /etc run/lock",
+    "mv run/de.sock run/fr.sock",
+]:
+    with daemon(reports_pid, shell("fr", "exec cat")) as process:
+        run(loss)
+        left = files()
+        expect_to_stop(process)
+        expect((loss, files()), (loss, left))
+    run("rm -r run*")
+
+# The callers are told, and a helper that won't stop gets its grace and no more.
+stubborn = "trap 'touch asked' TERM; read word; echo $$ >pid; for _ in $(seq 600); do sleep 0.05; done"
+with daemon(shell("de", stubborn, grace="2s")) as process:
+    connections = [send("de", word) for word in "ab"]
+    wait_for(lambda: os.path.exists("pid") and " 2  woken" in oncall("status")[1])
+    shutil.rmtree("run")
+    expect([receive(each) for each in connections], ["error de: the daemon is shutting down"] * 2)
+    expect_to_stop(process)
+    assert 1.5 < time.time() - os.path.getmtime("asked") < 4
+    with open("pid") as file:
+        assert "de: killed" in log() and not is_running(int(file.read()))
+
+# The old daemon doesn't take a new one's files for its own, and doesn't disturb them.
+with daemon(reports_pid) as old:
+    old.send_signal(signal.SIGSTOP)
+    shutil.rmtree("run")
+    os.remove("log")
+    with daemon(reports_pid):
+        old.send_signal(signal.SIGCONT)
+        expect(old.wait(5), 1)
+        assert is_running(int(look_up("de", "a")))
+        expect(oncall("status")[0], 0)
+
+# Callers who never let up don't keep the daemon from noticing, even while memory is short.
+with daemon(reports_pid, keep_free="1000T") as process:
+    look_up("de", "a")
+
+    def pester():
+        with contextlib.suppress(OSError):
+            while process.poll() is None:
+                connect("de").close()
+
+    crowd = [threading.Thread(target=pester) for _ in range(4)]
+    for thread in crowd:
+        thread.start()
+    os.remove("run/lock")
+    expect_to_stop(process)
+    for thread in crowd:
+        thread.join()
