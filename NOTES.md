@@ -18,8 +18,6 @@
   breaks rule 4. The daemon could adopt and kill such orphans, but couldn't be sure whose they were.
 - **If the daemon is killed, should its helpers get their grace?** Here they're killed at once, against
   rule 6. Otherwise a new daemon could start a copy beside one that's still leaving, against rule 4.
-- **Should the daemon stop if its folder is removed,** as $XDG_RUNTIME_DIR is at logout? Here it runs on
-  unreachable, and its helpers stay until they retire, beside those of any new daemon.
 
 ## Rules that must always hold
 1. Nobody but me can use my dictionaries.
@@ -31,6 +29,9 @@
    chosen.
 6. A helper is asked to stop before it's killed, and one that won't stop is killed.
 7. A helper that keeps crashing is left to rest, and I'm told so at once.
+8. A daemon that has lost its sockets doesn't stay running, and neither do its helpers. It asks each
+   helper to stop before killing it, and each waiting caller still gets an answer or a clear error.
+9. A daemon whose folder is intact never stops by itself, however busy it is.
 
 ## Other rules
 - Root is another user, and is refused too. The client also refuses a daemon that runs as another user.
@@ -54,6 +55,8 @@
   rule 4 can't be kept for it.
 - SIGINT, SIGTERM or SIGHUP sends the waiting callers an error, stops the helpers as usual and exits
   with 0. The socket files stay, and the next run reuses them.
+- Whichever comes first, a signal or finding the sockets gone, decides the exit code.
+- If the folder or the lock was a link when the daemon started, it's where the link leads that counts.
 - Beyond 10,000 callers at once, or as many as the limit on open files leaves room for, the rest wait
   to be accepted. Until then their lookups don't count as work waiting.
 - A caller who reads none of its reply for a minute is cut off.

@@ -40,6 +40,17 @@ lookup got an error, and with 2 if it couldn't reach the daemon. `--sockets FOLD
 $XDG_RUNTIME_DIR/oncall, and `serve --config FILE` names another config. `oncall pretend --help`
 lists the pretend dictionary's bad habits.
 
+## When the sockets are gone
+
+The daemon notices within five seconds if its folder, a socket or the lock has been removed, renamed
+or replaced, as happens at logout. It logs that "its sockets are gone", shuts down as it does on
+SIGTERM, and exits with 1. It makes nothing again, and leaves alone whatever is now at that path.
+Other files in the folder don't matter. While it can't tell, as when it's out of open files, it goes
+on serving.
+
+A new daemon that starts before the old one has exited may overlap with it until then, so two copies
+of a dictionary can run for those few seconds and the old one's `grace`.
+
 ## The config
 
 | Key | Default | Meaning |
@@ -92,7 +103,7 @@ The numbers are those of the rules in NOTES.md.
 4. **One copy.** Proved: a copy is started only when a lookup is waiting and the desk has been told
    that the last one exited, which it's told only after the system reports an exit. Only tested: that
    by then all of that copy's processes are gone. The daemon also checks at run time that it holds no
-   other copy.
+   other copy. All of this is about one daemon, and an old one may overlap with a new one, as above.
 5. **Who gives way.** Proved: a helper is chosen only if memory was found short, no lookup that the
    daemon has read is waiting for it, and none has been idle for longer. A check that finds memory
    short does choose one, unless another is still leaving or none has been idle for a second. The
@@ -108,6 +119,12 @@ The numbers are those of the rules in NOTES.md.
    two crashes with an answer in it. From the third crash until the rest is over the helper isn't
    started, and every lookup is refused at once. A lookup has two tries, loses one to each crash
    over it or both if the helper was late or misbehaved, and is refused when it has none.
+8. **Lost sockets.** Proved: a check that finds a file gone begins the shutdown, and the daemon
+   only makes its folder and its sockets once. Only tested: that every file is checked, and in time,
+   and the shutdown itself.
+9. **An intact folder.** Proved: the daemon only begins to shut down on a signal, or after the system
+   said that a path which it noted leads nowhere or to another file. No other failure counts. Only
+   tested: that it notes the right files at the start.
 
 It's also proved that a question is passed on only if it's a single line, and that the client sends
 just one line for each word. The proofs don't rule out a panic, and they take on trust what the kernel

@@ -10,7 +10,7 @@ import ./answers { Reader }
 import ./callers { Callers }
 import ./config { Config }
 import ./desk { Caller, Desk, Step }
-import ./folder
+import ./folder { Occupancy }
 import ./helper { Helpers }
 import ./messages
 import ./pressure
@@ -20,14 +20,20 @@ import ./status
 import ./wire { Reply }
 
 const memory_check_interval = 1s
+const folder_check_interval = 1s
+
+// Why the daemon shuts down.
+pub type Ending = signaled | lost_sockets
 
 type Daemon {
+  occupancy: Occupancy,
   stations: List<Station>,
   callers: Callers,
   helpers: Helpers,
   memory_limits: pressure.Limits,
   next_memory_check: MonotonicTime = MonotonicTime.distant_past(),
-  is_closing: Bool = false,
+  next_folder_check: MonotonicTime = MonotonicTime.distant_past(),
+  ending: Ending? = none,
 }
   // Every lookup came from `Callers.next`. So it's this user's, and the next has a new number.
   claim every station in @stations { @callers.named.has_all(station.desk.known) }
@@ -38,9 +44,14 @@ type Daemon {
     if station.desk.phase is :asleep | :idle(_) { station.reader.held().is_empty() }
   }
 
-// Serves until a signal arrives, and every helper has then gone.
-pub fn serve(settings: Config, sockets_folder: Path) {
+// Serves until a signal arrives or the sockets are lost, and every helper has then gone.
+pub fn serve(settings: Config, sockets_folder: Path) -> Ending {
   claim before Callers.listen(at, _) { folder.occupy(at) returned _ }
+
+  // The folder and its files are made once, at the start. Nothing is made again or cleared away.
+  claim folder.occupy.calls.size <= 1 and Callers.listen.calls.size <= 1
+  claim never uses files except [files.read, folder.occupy, exec.start]
+  claim never uses net.listen_at except [Callers.listen]
 
   // Each of these is only done by a function whose claims say when it may be.
   claim never uses Desk.give_way except [Daemon.make_room]
@@ -51,6 +62,7 @@ pub fn serve(settings: Config, sockets_folder: Path) {
   claim never uses Station.note_exit except [Daemon.catch_up]
   claim never uses Desk.misbehaved except [Daemon.read_output, Desk.next_step]
   claim never uses Desk.close except [Daemon.close]
+  claim never uses Daemon.close except [Daemon.wait]
   claim never uses Desk.next_step except [Daemon.take_steps]
   claim never uses Daemon.carry_out except [Daemon.take_steps]
   claim never uses Helpers.start except [Daemon.carry_out]
@@ -72,12 +84,16 @@ pub fn serve(settings: Config, sockets_folder: Path) {
     Children.wait,
   ]
 
-  _lock = folder.occupy(sockets_folder)
-  _ = proc.available_bytes()  // Without /proc, it's better not to start.
   sockets.receive_signals([:int, :term, :hup], signals => {
+    var occupancy = folder.occupy(sockets_folder)
+    _ = proc.available_bytes()  // Without /proc, it's better not to start.
+    names = settings.dictionaries.map(each => each.name)
+    callers = Callers.listen(sockets_folder, names)
+    occupancy.note_sockets(names)
     var daemon = Daemon {
+      occupancy,
       stations: settings.dictionaries.map(Station.new),
-      callers: Callers.listen(sockets_folder, settings.dictionaries.map(each => each.name)),
+      callers,
       helpers: Helpers.new(),
       memory_limits: settings.memory_limits(),
     }
@@ -88,29 +104,54 @@ pub fn serve(settings: Config, sockets_folder: Path) {
       daemon.catch_up(Clock.monotonic())
       if daemon.is_memory_check_due() { daemon.check_memory(signals) }
     }
+
+    daemon.ending else :signaled  // Being canceled is a request to stop, too.
   })
 }
 
-fn Daemon.is_finished(self) -> Bool { @is_closing and @helpers.is_empty() and @callers.is_empty() }
+fn Daemon.is_finished(self) -> Bool {
+  @ending is not none and @helpers.is_empty() and @callers.is_empty()
+}
 
 fn Daemon.is_memory_check_due(self) -> Bool {
   not @helpers.is_empty() and Clock.monotonic() >= @next_memory_check
 }
 
+// Waits for an event or a deadline, and begins to shut down if there's a reason to. Every loop goes
+// through here, so no amount of work keeps the folder from being checked.
 fn Daemon.wait(edit self, signals: sockets.SignalQueue, at_most: Duration) {
+  // The daemon only stops by itself once its sockets were found to be lost, and then it does.
+  claim before Daemon.close(_, why) {
+    match why {
+      :signaled => sockets.SignalQueue.next returned some(_)
+      :lost_sockets => Occupancy.is_lost returned true
+    }
+  }
+
+  claim after Occupancy.is_lost returned true { Daemon.close(ending: :lost_sockets) called }
+
   var deadlines = @stations.filter_map(station => station.desk.deadline())
   if not @helpers.is_empty() { deadlines.push(@next_memory_check) }
+  if @ending is none { deadlines.push(@next_folder_check) }
   time_left = if deadlines.min() is some(time) { time - Clock.monotonic() } else { forever }
   (_, signal) = tasks.race(
     () => tasks.cancel_when_with(edit @helpers, () => @callers.wait(), (edit all) => all.wait()),
     () => signals.next(min(max(time_left, 0s), at_most)),
   )
 
-  if signal is not none { @close() }
+  if @ending is not none { return }
+  if signal is not none {
+    @close(:signaled)
+  } else if Clock.monotonic() >= @next_folder_check {
+    @next_folder_check = Clock.monotonic() + folder_check_interval
+    if not @occupancy.is_lost() { return }
+    Log.line("stopping, because its sockets are gone from {@occupancy.folder.display()}")
+    @close(:lost_sockets)
+  }
 }
 
-fn Daemon.close(edit self) {
-  @is_closing = true
+fn Daemon.close(edit self, ending: Ending) {
+  @ending = ending
   @callers.close()
   for edit station in @stations { station.desk.close() }
 }

@@ -18,15 +18,23 @@ pub fn dictionary_socket(folder: Path, name: Str) -> Path { "{folder}/{name}.soc
 
 pub fn status_socket(folder: Path) -> Path { "{folder}/status" }
 
-// Makes the folder this daemon's, until the lock is dropped or the process ends.
-pub fn occupy(folder: Path) -> io.Lock {
+// The folder, or a file that the daemon keeps in it, as it was at the start. If `path` was a link
+// even then, this is what it led to.
+data Kept { path: Path, is_link: Bool, original: unix.Metadata }
+
+// One daemon's hold on the folder. The lock, the sockets and so the folder all stay in use, so
+// Linux gives no new file one of their inode numbers.
+pub type Occupancy { pub readonly folder: Path, lock: io.Lock, kept: List<Kept> }
+
+// Makes the folder this daemon's, until the result is dropped or the process ends.
+pub fn occupy(folder: Path) -> Occupancy {
   // The folder is this user's, gives nobody else any right, and has no other daemon in it.
-  claim if succeeds {
+  claim if succeeds { io.lock returned _ }
+  claim before io.lock(_, _, _) {
     last file_details.metadata(folder, true) returned some(found)
       and last Process.user returned user
       and found.user == user
       and (found.mode & 0o077) == 0
-      and io.lock returned _
   }
 
   io.make_private_folders(folder, durable: false)
@@ -34,9 +42,55 @@ pub fn occupy(folder: Path) -> io.Lock {
     fail error.other("{folder.display()} has to be yours, and closed to everyone else (mode 700)")
   }
 
-  io.lock("{folder}/lock", 0s) catch io.Error { reason: :busy, .. } {
+  lock_file: Path = "{folder}/lock"
+  lock = io.lock(lock_file, 0s) catch io.Error { reason: :busy, .. } {
     fail error.other("another daemon is using {folder.display()}")
   }
+
+  Occupancy { folder, lock, kept: [Kept.at(folder), Kept.at(lock_file)] }
+}
+
+// Call this once the sockets of these dictionaries, and the status socket, are listening.
+pub fn Occupancy.note_sockets(edit self, names: [Text]) {
+  for name in names { @kept.push(Kept.at(dictionary_socket(@folder, name))) }
+  @kept.push(Kept.at(status_socket(@folder)))
+}
+
+// Whether the folder, or any file that's kept there, is known to have gone from its path.
+pub fn Occupancy.is_lost(self) -> Bool {
+  claim result == (Kept.is_gone returned true)
+
+  for kept in @kept {
+    if kept.is_gone() { return true }
+  }
+
+  false
+}
+
+fn Kept.at(path: Path) -> Kept {
+  is_link = file_details.metadata(path, false)?.kind is some(:link)
+  original = file_details.metadata(path, is_link)
+    else fail error.other("{path.display()} was removed while the daemon was starting")
+  Kept { path, is_link, original }
+}
+
+fn Kept.is_gone(self) -> Bool {
+  // It's gone just if the system says that its path leads nowhere, or to another file. Any other
+  // failure, such as running out of open files, says nothing about it.
+  claim file_details.metadata.calls.size == 1
+  claim before file_details.metadata(path, follow) { identical(path, @path) and follow == @is_link }
+  claim result
+    == (file_details.metadata returned none
+      or (any file_details.metadata failed e { e.reason is :invalid })
+      or any file_details.metadata returned some(found) {
+        found.device != @original.device
+          or found.inode != @original.inode
+          or found.kind != @original.kind
+      })
+
+  // The path was valid at the start, so :invalid means that it's now a loop of links.
+  present = file_details.metadata(@path, @is_link) catch e { return e.reason is :invalid }
+  not (present is some(found) and found.is_same_file(@original) and found.kind == @original.kind)
 }
 
 fn is_private(folder: unix.Metadata) -> Bool {

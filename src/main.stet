@@ -31,9 +31,9 @@ Options is cli.Cli { sockets as "--sockets FOLDER", command as "COMMAND" }
 
 fn run(options: Options) -> u8 {
   match options.command {
-    :serve(serve) => {
-      daemon.serve(config.load(serve.config), folder.find(options.sockets))
-      0
+    :serve(serve) => match daemon.serve(config.load(serve.config), folder.find(options.sockets)) {
+      :signaled => 0
+      :lost_sockets => 1
     }
     :lookup(dictionary, words) => {
       if client.look_up(folder.find(options.sockets), dictionary, words) { 0 } else { 1 }
