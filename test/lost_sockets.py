@@ -63,6 +63,18 @@ with daemon(shell("de", stubborn, grace="2s")) as process:
     with open("pid") as file:
         assert "de: killed" in log() and not is_running(int(file.read()))
 
+# So are callers who were still waiting to be accepted, as they are on SIGTERM.
+for code in [0, 1]:
+    with daemon(shell("de", "exec sleep 60"), most_files=256) as process:
+        connections = [send("de", number) for number in range(300)] + [send("de", "x" * 65536)]
+        if code == 0:
+            process.terminate()
+        else:
+            shutil.rmtree("run")
+        for connection in connections:
+            expect(receive(connection).replace(" de:", ""), "error the daemon is shutting down")
+        expect(process.wait(5), code)
+
 # The old daemon doesn't take a new one's files for its own, and doesn't disturb them.
 with daemon(reports_pid) as old:
     old.send_signal(signal.SIGSTOP)
