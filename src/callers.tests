@@ -150,3 +150,53 @@ test "a caller who connects just as the daemon closes is told, and doesn't hold 
     expect callers.events() == [] and callers.is_empty()
   })
 }
+
+table Socket | file: Str {
+  de         | "de.sock"
+  fr         | "fr.sock"
+  status     | "status"
+}
+
+table Progress | sent: Str | is_half_closed: Bool {
+  silent       | ""        | false
+  asking       | "a"       | false
+  asked        | "a\n"     | false
+  done_sending | "a\n"     | true
+}
+
+data Queued { socket: Socket, progress: Progress }
+
+type Queue = List<Queued> where it.size <= 12
+
+test "whoever has connected when the daemon closes is told, whether or not they were accepted" (
+  queue: Queue,
+  were_some_accepted: Bool,
+) with scenarios {
+  with_callers((edit callers) => {
+    var connections = List<net.Conn>()
+    for queued in queue {
+      connection = net.connect_at("run/{queued.socket.file}") catch e { panic("{e}") }
+      expect Net.write(connection, queued.progress.sent) is :sent
+      if queued.progress.is_half_closed { Net.shutdown(connection) }
+      connections.push(connection)
+    }
+
+    if were_some_accepted { tasks.limit_waits(0s, () => callers.wait()) }
+    callers.close()
+    expect callers.events() == []
+    for connection in connections {
+      expect reply_on(connection) == :error("the daemon is shutting down")
+    }
+  })
+}
+
+test "another user who's still queued when the daemon closes gets the usual refusal"
+    with scenarios {
+  with_callers((edit callers) => {
+    stranger = sockets.Credentials { process: 77, user: Process.user() + 1, group: 0 }
+    Sockets.peer_credentials.answer_next(each(:known(stranger), :unknown))
+    connection = call("de", "secret\n")
+    callers.close()
+    expect reply_on(connection) == :error("these dictionaries belong to another user")
+  })
+}
