@@ -59,6 +59,8 @@
 - If the folder or the lock was a link when the daemon started, it's where the link leads that counts.
 - Beyond 10,000 callers at once, or as many as the limit on open files leaves room for, the rest wait
   to be accepted. Until then their lookups don't count as work waiting.
+- A shutdown sends its error to those who wait to be accepted too, up to the 4,097 that Linux
+  ordinarily queues on a socket. One who connects in the instant before the socket closes is cut off.
 - A caller who reads none of its reply for a minute is cut off.
 - If the log goes to a pipe that's full, lookups wait until it's read.
 - The daemon never logs the words that were looked up, though a helper's own errors may have them. The

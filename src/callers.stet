@@ -2,6 +2,7 @@
 import conns
 import net
 import system
+import tasks
 import unix
 import ./desk { Caller, Lookup }
 import ./folder
@@ -10,6 +11,9 @@ import ./wire { Reply }
 
 // Callers beyond this many wait to be accepted.
 const max_callers = 10_000
+
+// How many can wait to be accepted on one socket, with Linux's default for net.core.somaxconn.
+const max_queued = 4096 + 1
 
 // Callers have to leave the daemon files for its own work, such as reading /proc, and for each
 // dictionary's socket and helper. These are somewhat more than it's been seen to use.
@@ -69,14 +73,17 @@ fn room_for_callers(dictionaries: Size) -> Size {
   (most_files - own_files - dictionaries * files_per_dictionary).clamp(1, max_callers)
 }
 
-pub fn Callers.listen(sockets: Path, names: [Text]) -> Callers {
-  limits = conns.Limits {
+fn connection_limits(max_connections: Size) -> conns.Limits {
+  conns.Limits {
     max_unsent_bytes: system.no_limit,
-    max_connections: room_for_callers(names.size),
+    max_connections,
     idle_timeout: forever,  // A caller is silent for as long as its dictionary takes to load.
     write_timeout: 1m,
   }
+}
 
+pub fn Callers.listen(sockets: Path, names: [Text]) -> Callers {
+  limits = connection_limits(room_for_callers(names.size))
   var listeners = names.map(name => net.listen_at(folder.dictionary_socket(sockets, name)))
   listeners.push(net.listen_at(folder.status_socket(sockets)))
   Callers { listeners, connections: conns.Conns<Caller>.new(limits) }
@@ -130,16 +137,51 @@ pub fn Callers.reply(edit self, caller: Caller, reply: Reply) {
   @connections.close(caller)
 }
 
-// Stops listening, and turns away those who haven't finished asking.
+// Stops listening, and turns away those who haven't been accepted or haven't finished asking.
 pub fn Callers.close(edit self) {
   @is_closed = true
-  for listener in @listeners { Net.close(listener) }
+  for listener in @listeners {
+    turn_away_queue(listener)
+    Net.close(listener)
+  }
+
   for caller in @visits.filter_map((caller, visit) => if visit.sent is none {
     none
   } else {
     caller
   }) {
     @reply(caller, :error(messages.refusal(:closing)))
+  }
+}
+
+// Closing a listener would reset these callers with no word of why. They're taken one at a time,
+// since there may be no room for them, and callers who keep coming can't hold the daemon here.
+fn turn_away_queue(listener: net.Conn) {
+  // Unlike `Net.accept`, a `Conns` can look for a caller without waiting for one.
+  var door = conns.Conns<Caller>.new(connection_limits(1))
+  for _ in 0..max_queued {
+    tasks.limit_waits(0s, () => door.wait_and_accept([listener.id()]))
+    some(:accepted(connection, _)) = door.next() else return
+    turn_away(connection)
+  }
+}
+
+fn turn_away(connection: net.Conn) {
+  claim before Net.write_some(to, bytes) {
+    to.id() == connection.id()
+      and (bytes == Reply.error(not_yours).encode()
+        or folder.is_same_user(connection) returned true)
+  }
+
+  why: Text = if folder.is_same_user(connection) { messages.refusal(:closing) } else { not_yours }
+
+  // A new connection has room for the line, so this only fails if the caller has hung up.
+  _ = Net.write_some(connection, Reply.error(why).encode())
+
+  // Closing it with the question unread would reset it.
+  var question = List<u8>()
+  while question.size <= wire.max_question_bytes + "\r\n".size {
+    if Net.read_some(connection, edit question, wire.max_question_bytes) is not :ok(1..) { break }
   }
 }
 

@@ -73,11 +73,12 @@ pub fn serve(settings: Config, sockets_folder: Path) -> Ending {
   claim never uses Children.set_time_limit except [Helpers.stop]
   claim never uses Exec.signal except [Helpers.stop, Children.add, Children.wait]
 
-  // Callers are only written to by two functions, whose claims say who may be sent what.
+  // Callers are only written to by three functions, whose claims say who may be sent what.
   // `Helpers` has connections too, but those are terminals.
   claim never uses conns.Conns.add except [Callers.admit, Helpers.start]
   claim never uses conns.Conns.send except [Callers.reply, Callers.check_still_there, Helpers.send]
   claim never uses Net.write except [
+    callers.turn_away,
     conns.Conns.add,
     conns.Conns.wait,
     conns.Conns.wait_and_accept,
