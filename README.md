@@ -70,9 +70,10 @@ of a dictionary can run for those few seconds and the old one's `grace`.
 
 A helper reads a line, and writes exactly one answer, of up to 16 MiB. If its entries can have empty
 lines, use `until`. A helper that's seen to write past the end of an answer is replaced, and that
-counts as a crash, as does missing `answer_limit`. But stray output that only comes after the next
-question has been sent can't be told from that question's answer. On a terminal, a helper that uses
-readline writes such output unless its command begins with `"env", "TERM=dumb"`.
+counts as a crash, as does missing `answer_limit`. The error says to check `answers`, and where an
+answer ends as it's set now. But stray output that only comes after the next question has been sent
+can't be told from that question's answer. On a terminal, a helper that uses readline writes such
+output unless its command begins with `"env", "TERM=dumb"`.
 
 ## Writing a client
 

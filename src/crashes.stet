@@ -1,4 +1,5 @@
 // Counts a helper's crashes, and says when it has earned a rest.
+import ./answers { Framing }
 
 pub const crashes_before_rest = 3
 
@@ -13,7 +14,7 @@ pub type Fault =
   | needs_terminal
   | too_slow
   | too_long
-  | out_of_step  // It wrote something that it wasn't asked for.
+  | out_of_step(Framing)  // It wrote more than it was asked for, if this is how its answers end.
 
 pub data Crash { fault: Fault, time: MonotonicTime }
 

@@ -242,10 +242,10 @@ fn Daemon.read_output(edit self, at: Int, bytes: [u8], now: MonotonicTime) {
       :finished(answer) => if station.desk.answered(now) is some(caller) {
         @callers.reply(caller, :answer(answer))
       }
-      :overran => station.desk.misbehaved(:out_of_step, now)
+      :overran => station.desk.misbehaved(:out_of_step(station.dictionary.answers), now)
       :too_long => station.desk.misbehaved(:too_long, now)
     }
-    :idle(_) => station.desk.misbehaved(:out_of_step, now)
+    :idle(_) => station.desk.misbehaved(:out_of_step(station.dictionary.answers), now)
     :dismissed(_) | :leaving(_) => {}
     :asleep => panic("a helper's exit is its last event")
   }

@@ -163,8 +163,8 @@ test "a helper that takes too long is replaced, and its caller is told" {
 test "a crash over a caller who hung up isn't held against the next" {
   var desk = desk_with([1, 2])
   desk.hang_up(1)
-  desk.misbehaved(:out_of_step, at(1s))
-  expect desk.steps(1s) == [:stop(:crashed(:out_of_step))]
+  desk.misbehaved(:out_of_step(:line), at(1s))
+  expect desk.steps(1s) == [:stop(:crashed(:out_of_step(:line)))]
   expect desk.crash(2s) == [:start, :ask(lookup(2))]
 }
 

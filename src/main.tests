@@ -311,6 +311,8 @@ test "an answer that comes too late isn't given to the next caller" with scenari
   })
 }
 
+const overran = `wrote more than it was asked for (check "answers" in the config: an answer ends at an empty line)`
+
 test "a helper that writes too much is replaced" with scenarios {
   with_daemon([scripted], daemon => {
     Exec.register_once("scripted", Script {
@@ -322,10 +324,42 @@ test "a helper that writes too much is replaced" with scenarios {
     }
 
     Exec.register("scripted", late)
-    expect look_up("de a") == refusal("de: the helper wrote more than it was asked for")
+    expect look_up("de a") == refusal("de: the helper {overran}")
     expect look_up("de b").stdout == "c\n"
     wait(2s)
-    expect log_of(daemon).last() == "de: gone, because it wrote more than it was asked for"
+    expect log_of(daemon).last() == "de: gone, because it {overran}"
+  })
+}
+
+table Overrun | setting: Str                       | output: Str                | advice: Str {
+  by_default  | ""                                 | "run noun\n\nrun verb\n\n" | "an answer ends at an empty line"
+  line        | `, "answers": "line"`              | "run noun\nrun verb\n"     | "an answer is one line"
+  until       | `, "answers": {"until": "EOS"}`    | "run noun\nEOS\nmore"      | `an answer ends at "EOS"`
+  until_odd   | `, "answers": {"until": "\"é\\ "}` | "\"é\\ \nmore"             | `an answer ends at ""é\ "`
+}
+
+test "an overrun points to that dictionary's setting, wherever it's reported" with scenarios {
+  overrun = each(Overrun.all)
+  config = "\{\"name\": \"p\", \"command\": [\"scripted\"]{overrun.setting}}"
+  with_daemon([dictionary("de"), config], daemon => {
+    Exec.register("scripted", Script {
+      steps: [:read_until("\n"), :stdout(overrun.output), :sleep(1h)],
+      ignores_signals: true,
+    })
+
+    why = "wrote more than it was asked for (check \"answers\" in the config: {overrun.advice})"
+    for _ in 0..2 { expect look_up("p run") == refusal("p: the helper {why}") }
+    expect look_up("p run")
+      == refusal("p: the helper keeps crashing, and is resting for another 30s. Last time it {why}")
+    expect run_command("status").stdout.contains("  it {why}\n")
+
+    wait(6s)
+    expect run_command("status").stdout.contains("because it {why}; keeps crashing")
+    expect log_of(daemon).last_items(3) == [
+      "p: stopping, because it {why}",
+      "p: killed, because it {why}",
+      "p: the helper keeps crashing, and is resting for another 25s. Last time it {why}",
+    ]
   })
 }
 

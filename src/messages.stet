@@ -1,6 +1,6 @@
 // The wording of the errors and the log.
 import time
-import ./answers
+import ./answers { Framing }
 import ./crashes { Fault }
 import ./desk { Reason, Refusal }
 
@@ -15,7 +15,16 @@ pub fn fault(what: Fault) -> Text {
     :needs_terminal => "tried to use the daemon's terminal"
     :too_slow => "didn't answer in time"
     :too_long => "wrote an answer of over {answers.max_answer_bytes >> 20} MiB"
-    :out_of_step => "wrote more than it was asked for"
+    :out_of_step(framing) =>
+      "wrote more than it was asked for (check \"answers\" in the config: {ending(framing)})"
+  }
+}
+
+fn ending(framing: Framing) -> Text {
+  match framing {
+    :paragraph => "an answer ends at an empty line"
+    :line => "an answer is one line"
+    :until(marker) => "an answer ends at \"{marker}\""
   }
 }
 

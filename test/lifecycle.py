@@ -72,7 +72,8 @@ for terminal in [False, True]:
             connection.sendall(b"b\n")
             process.send_signal(signal.SIGCONT)
             expect(receive(connection), "b\n")
-        assert "de: gone, because it wrote more than it was asked for" in log()
+        advice = '(check "answers" in the config: an answer is one line)'
+        assert f"de: gone, because it wrote more than it was asked for {advice}\n" in log()
     os.remove("go")
     os.remove("said")
 
