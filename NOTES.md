@@ -1,33 +1,21 @@
 # Notes
 
 ## Open questions
-- **What counts as memory running short?** The brief doesn't say. Here it's when the machine has
-  less available than `keep_free`, or the helpers together use more than `memory_budget`.
-- **Should a lookup be refused when memory is short and every helper has work?** Here it isn't: its
-  helper starts anyway, since the brief says never to drop a lookup.
-- **Must a helper mark which question it's answering?** Here it needn't, so that ordinary programs
-  work. But then rule 2 depends on the helper: stray output that only comes after the next question
-  was sent is taken for that question's answer. With the default ending, an entry that has an empty
-  line and then a pause is enough: the next caller in line gets its second half, with no error.
-- **Should a caller who closed its sending side be checked on while it waits?** Here it isn't. It
-  gets its answer, but if it hangs up later its lookup still takes its turn, and the answer goes to
-  nobody. To notice, the daemon could keep sending it empty lines, but those would pile up for a
-  caller who reads late, until it was cut off.
-- **Should the daemon hunt down what's left when a helper's watcher, named stet-exec, is killed?**
-  Here it doesn't. A dictionary behind a wrapper then sees its input end, and if it carries on, it
-  breaks rule 4. The daemon could adopt and kill such orphans, but couldn't be sure whose they were.
-- **If the daemon is killed, should its helpers get their grace?** Here they're killed at once, against
-  rule 6. Otherwise a new daemon could start a copy beside one that's still leaving, against rule 4.
+None.
 
 ## Rules that must always hold
 1. Nobody but me can use my dictionaries.
-2. I only ever get the answer to my own lookup, and never one meant for a caller who hung up.
+2. I only ever get the answer to my own lookup, and never one meant for a caller who hung up. This
+   rests on a helper writing exactly one answer to each question. It needn't mark its answers, since
+   ordinary programs have to work.
 3. No lookup is dropped. While I stay on the line I get one answer or one clear error, even if the
    helper was shutting down when I asked.
-4. There's never more than one copy of a dictionary running.
+4. There's never more than one copy of a dictionary running. README.md gives two limits: a watcher
+   that's killed, and a new daemon that starts before the old one has exited.
 5. When memory runs short, the helper idle longest goes first, and one with work waiting is never
    chosen.
-6. A helper is asked to stop before it's killed, and one that won't stop is killed.
+6. A helper is asked to stop before it's killed, and one that won't stop is killed. But if the daemon
+   is killed, its helpers are killed at once, since one copy matters more than grace.
 7. A helper that keeps crashing is left to rest, and I'm told so at once.
 8. A daemon that has lost its sockets doesn't stay running, and neither do its helpers. It asks each
    helper to stop before killing it, and each waiting caller still gets an answer or a clear error.
@@ -37,11 +25,15 @@
 - Root is another user, and is refused too. The client also refuses a daemon that runs as another user.
 - The daemon won't start if the sockets' folder is open to others, or another daemon is using it.
 - The config is read once, at the start. An unknown key in it is an error.
+- A lookup is never refused for lack of memory. Its helper starts even if every other has work.
+- A caller who closed its sending side keeps its turn. If it hangs up later, its answer goes to nobody.
 - When a caller hangs up mid-answer, the helper finishes that answer, and counts as busy until then.
 - A lookup gets a second try if its helper dies, but not if it was too slow or wrote too much.
 - A helper that exits with 0 after at least one answer hasn't crashed, and is started again as needed.
 - A run of crashes is broken by a rest, or by a minute between two crashes with an answer in it.
 - When a rest begins, the lookups in line get its error too.
+- Memory is short when the machine has less available than `keep_free`, or the helpers together use
+  more than `memory_budget`.
 - Helpers give way one at a time, and only after a second of idleness.
 - A helper's memory is the resident size of all its processes, so shared pages may count twice.
 - A helper that's loading counts at the size that it last reached, so that room is made in advance.

@@ -20,6 +20,9 @@ Build it with `stet release -o out/oncall`, and put out/ on your PATH. Save this
 }
 ```
 
+**Set `answers` to match your dictionary.** By default an answer ends at the first empty line. A wrong
+`answers` can cut an entry short, or pass its rest to the next caller, with no error.
+
 ```console
 $ oncall serve &
 ready, with sockets in /run/user/1000/oncall
@@ -104,7 +107,9 @@ The numbers are those of the rules in NOTES.md.
 4. **One copy.** Proved: a copy is started only when a lookup is waiting and the desk has been told
    that the last one exited, which it's told only after the system reports an exit. Only tested: that
    by then all of that copy's processes are gone. The daemon also checks at run time that it holds no
-   other copy. All of this is about one daemon, and an old one may overlap with a new one, as above.
+   other copy. The rule has two limits. An old daemon may overlap with a new one, as above. And if a
+   helper's watcher, named stet-exec, is killed, the daemon doesn't hunt down what it leaves, so a
+   dictionary behind a wrapper that ignores the end of its input runs on beside the next copy.
 5. **Who gives way.** Proved: a helper is chosen only if memory was found short, no lookup that the
    daemon has read is waiting for it, and none has been idle for longer. A check that finds memory
    short does choose one, unless another is still leaving or none has been idle for a second. The
