@@ -20,12 +20,22 @@ None.
 8. A daemon that has lost its sockets doesn't stay running, and neither do its helpers. It asks each
    helper to stop before killing it, and each waiting caller still gets an answer or a clear error.
 9. A daemon whose folder is intact never stops by itself, however busy it is.
+10. A helper never starts without room for it, unless no other helper is running, it has been first
+    in the queue for `room_wait`, or memory use can't be read.
+11. No lookup waits for room forever, and no queued dictionary is overtaken.
+12. Making room never stops a helper that has work, and never drops a lookup.
 
 ## Other rules
 - Root is another user, and is refused too. The client also refuses a daemon that runs as another user.
 - The daemon won't start if the sockets' folder is open to others, or another daemon is using it.
 - The config is read once, at the start. An unknown key in it is an error.
-- A lookup is never refused for lack of memory. Its helper starts even if every other has work.
+- A lookup is never refused for lack of memory. If every other helper has work, it waits its turn.
+- Every start goes through the queue. After a crash, or a lookup that came while the last copy was
+  stopping, a dictionary joins at the back once that copy is gone.
+- A dictionary whose callers have all hung up leaves the queue, and a later lookup joins at the back.
+- Time in the queue costs no try and no crash. A resting dictionary refuses at once, and isn't queued.
+- The log says "waiting for room" once for each wait, also for a dictionary that only waits its turn.
+- Idle helpers give way for the first in the queue even if all of them together won't be enough.
 - A caller who closed its sending side keeps its turn. If it hangs up later, its answer goes to nobody.
 - When a caller hangs up mid-answer, the helper finishes that answer, and counts as busy until then.
 - A lookup gets a second try if its helper dies, but not if it was too slow or wrote too much.
@@ -36,7 +46,10 @@ None.
   more than `memory_budget`.
 - Helpers give way one at a time, and only after a second of idleness.
 - A helper's memory is the resident size of all its processes, so shared pages may count twice.
-- A helper that's loading counts at the size that it last reached, so that room is made in advance.
+- The size that a dictionary last reached is what its helper used when it was last measured, even if
+  it once used more. A copy that hasn't answered yet can only raise it, and one that's stopping or has
+  exited leaves it alone.
+- A helper that's stopping counts at no less than it did before, until it's gone.
 - If /proc can't be read while the daemon runs, it logs that and goes on answering.
 - If a helper's first process exits by itself, the others get SIGTERM and then `grace`. The next copy
   waits for them.
