@@ -23,6 +23,7 @@ pub data Config {
 pub data Dictionary {
   name: Name,
   command: Words,
+  size: Memory = Memory { bytes: 0 },
   terminal: Bool = false,
   answers: Framing = :paragraph,
   greeting_lines: Size = 0,

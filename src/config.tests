@@ -16,3 +16,6 @@ expect problem(`{"name": "de", "command": []}`).contains("needs a program")
 
 expect problem(`{"name": "de", "command": ["a"]}, {"name": "de", "command": ["b"]}`)
   .contains("the same name")
+
+expect problem(`{"name": "de", "command": ["a"], "size": "210M"}`) == ""
+expect problem(`{"name": "de", "command": ["a"], "size": "lots"}`).contains("size")

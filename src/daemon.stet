@@ -15,7 +15,7 @@ import ./helper { Helpers }
 import ./messages
 import ./pressure
 import ./proc
-import ./station { Station }
+import ./station { Station, tally }
 import ./status
 import ./wire { Reply }
 
@@ -239,8 +239,10 @@ fn Daemon.read_output(edit self, at: Int, bytes: [u8], now: MonotonicTime) {
   match station.desk.phase {
     :answering(_, _) => match take station.reader.feed(bytes) {
       :unfinished => {}
-      :finished(answer) => if station.desk.answered(now) is some(caller) {
-        @callers.reply(caller, :answer(answer))
+      :finished(answer) => {
+        // It has loaded, and might be retired before the next check could learn its size.
+        if not station.desk.has_answered { @next_memory_check = now }
+        if station.desk.answered(now) is some(caller) { @callers.reply(caller, :answer(answer)) }
       }
       :overran => station.desk.misbehaved(:out_of_step(station.dictionary.answers), now)
       :too_long => station.desk.misbehaved(:too_long, now)
@@ -379,15 +381,7 @@ fn Daemon.make_room(edit self, now: MonotonicTime) {
 
 fn Daemon.measure(edit self) -> pressure.Reading {
   processes = proc.processes()
-  var reading = pressure.Reading { available: proc.available_bytes() }
-  for at in 0..@stations.size {
-    edit station = @stations[at]
-    station.used_bytes = if @helpers.pid(at) is some(pid) { processes.family_bytes(pid) } else { 0 }
-    reading.used += station.used_bytes
-    if station.desk.phase is not :idle(_) | :answering(_, _) { continue }
-    if station.desk.has_answered { station.loaded_bytes = station.used_bytes }
-    reading.expected += max(station.loaded_bytes - station.used_bytes, 0)
-  }
-
-  reading
+  available = proc.available_bytes()
+  for at in 0..@stations.size { @stations[at].measure(processes, @helpers.pid(at)) }
+  tally(@stations, available)
 }

@@ -6,7 +6,7 @@ pub const shortest_idle = 1s
 
 pub data Limits { keep_free: Int, budget: Int? }
 
-// All in bytes. `expected` is how much more the helpers that are still loading are likely to take.
+// All in bytes. `expected` is how much more the helpers that are loading or stopping count for.
 pub data Reading { available: Int = 0, used: Int = 0, expected: Int = 0 }
 
 pub fn is_short(reading: Reading, limits: Limits) -> Bool {

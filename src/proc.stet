@@ -35,6 +35,11 @@ pub fn processes() -> Processes {
   Processes { entries, own_pid: Process.pid() }
 }
 
+// A process that's exiting is still listed, but with no memory.
+pub fn Processes.is_running(self, pid: Int) -> Bool {
+  @entries.get(pid) is some(entry) and entry.resident_bytes > 0
+}
+
 // The memory of a helper and all that it started. Each helper runs below a watcher process of its
 // own, which adopts its orphans, so this counts everything below the same child of ours.
 pub fn Processes.family_bytes(self, helper: Int) -> Int {

@@ -1,6 +1,8 @@
 // Runs the real daemon, clients and pretend dictionaries together on a simulated machine.
+import io
+import unix
 import server/scenarios {
-  CommandResult, HostProcess, becomes_true, run_command, start_command, write_file,
+  CommandResult, HostProcess, becomes_true, read_file, run_command, start_command, write_file,
 }
 import ./main as program
 
@@ -11,19 +13,63 @@ pub fn dictionary(name: Str, habits: Str = "", more: Str = "") -> Text {
 }
 
 pub fn with_daemon(dictionaries: [Text], scene: fn(HostProcess)) {
-  config = "\{\"dictionaries\": [{dictionaries.join(", ")}]}"
+  with_config("", dictionaries, scene)
+}
+
+// `keys` is JSON for the top level of the config.
+pub fn with_config(keys: Str, dictionaries: [Text], scene: fn(HostProcess)) {
+  more = if keys.is_empty() { "" } else { "{keys}, " }
+  config = "\{{more}\"dictionaries\": [{dictionaries.join(", ")}]}"
   scenarios.run(
     program.main,
     autostart: false,
     settings: ["HOME=/home/ann", "XDG_RUNTIME_DIR=/run"],
     files: [("/home/ann/.config/oncall/config.json", config), ("/proc/meminfo", meminfo(8000))],
-    other_programs: _ => program.main(),
+    other_programs: _ => run_helper(),
     () => {
       daemon = start_command("serve")
       expect becomes_true(1s, () => daemon.stderr().contains("ready"))
       scene(daemon)
     },
   )
+}
+
+// The simulated machine has no /proc of its own, so each pretend dictionary writes its entry.
+fn run_helper() -> u8 {
+  {
+    if io.exists("/sizes") {
+      name = "{Env.args()[2]}"
+      show_process(Process.pid(), Process.identity().parent, io.read_text("/sizes/{name}"))
+    }
+  } catch e {
+    panic("{e}")
+  }
+
+  program.main()
+}
+
+fn show_process(pid: Int, parent: Int, size: Str) {
+  io.make_folders("/proc/{pid}")
+  io.save("/proc/{pid}/status", "PPid: {parent}\nVmRSS: {size}\n")
+}
+
+// Sets how much memory this dictionary's copies use, from the next one on.
+pub fn set_megabytes(name: Str, megabytes: Int) {
+  write_file("/sizes/{name}", "{megabytes * 1024} kB")
+}
+
+// Changes how much the copy that's running uses.
+pub fn resize_helper(name: Str, megabytes: Int) {
+  path = "/proc/{status_of(name).split(' ').get(1) else panic("it has a PID")}/status"
+  (parent, _) = (read_file(path) else panic("it was given a size")).cut('\n')
+  write_file(path, "{parent}\nVmRSS: {megabytes * 1024} kB\n")
+}
+
+// The dictionary's row in the status, without its name, and with one space between words.
+pub fn status_of(name: Str) -> Text {
+  report = run_command("status").stdout
+  row = report.lines().first_where(line => line.starts_with("{name} ")) else panic("it has a row")
+  row.words().list()[1..].join(" ")
 }
 
 fn meminfo(megabytes: Int) -> Text { "MemAvailable: {megabytes * 1024} kB\n" }

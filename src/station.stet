@@ -6,6 +6,8 @@ import ./config { Dictionary }
 import ./desk { Desk, Reason }
 import ./helper
 import ./messages
+import ./pressure
+import ./proc
 
 pub data Waking { time: MonotonicTime, question: List<u8>, pid: Int }
 
@@ -18,7 +20,7 @@ pub data Station {
   reader: answers.Reader,
   latest: News = :nothing,
   used_bytes: Int = 0,
-  loaded_bytes: Int = 0,  // What a copy last used once it had loaded.
+  reached_bytes: Int = 0,  // The size that it last reached.
 }
 
 pub fn Station.new(dictionary: Dictionary) -> Station {
@@ -27,6 +29,40 @@ pub fn Station.new(dictionary: Dictionary) -> Station {
 
 pub fn Station.log(self, message: Str) {
   Log.line("{system.unquoted_line("{@dictionary.name}: {message}")}")
+}
+
+pub fn Station.need(self) -> Int { max(@dictionary.size.bytes, @reached_bytes) }
+
+// How much its helper counts for, beyond what it uses.
+fn Station.expected_bytes(self) -> Int {
+  least = match @desk.phase {
+    :asleep => 0
+    _ if not @desk.has_answered => @need()
+    // /proc stops showing a process's memory before the machine has it back.
+    :dismissed(_) | :leaving(_) => @reached_bytes
+    :idle(_) | :answering(_, _) => 0
+  }
+
+  max(least - @used_bytes, 0)
+}
+
+// Adds up the helpers, as they were last measured.
+pub fn tally(stations: [Station], available: Int) -> pressure.Reading {
+  pressure.Reading {
+    available,
+    used: stations.sum(station => station.used_bytes),
+    expected: stations.sum(station => station.expected_bytes()),
+  }
+}
+
+pub fn Station.measure(edit self, processes: proc.Processes, pid: Int?) {
+  @used_bytes = if pid is some(helper) { processes.family_bytes(helper) } else { 0 }
+
+  // What's left of a copy on its way out says nothing of what the next will need.
+  if @desk.phase is not :idle(_) | :answering(_, _) { return }
+  if pid is some(helper) and processes.is_running(helper) {
+    @reached_bytes = if @desk.has_answered { @used_bytes } else { max(@reached_bytes, @used_bytes) }
+  }
 }
 
 pub fn Station.note_start(edit self, pid: Int, now: MonotonicTime) {
