@@ -18,6 +18,7 @@ pub data Config {
   dictionaries: List<Dictionary>,
   keep_free: Memory = Memory { bytes: 512 << 20 },
   memory_budget: Memory? = none,
+  room_wait: Span = Span { duration: 30s },
 } where has_distinct_names(dictionaries), "two dictionaries have the same name"
 
 pub data Dictionary {

@@ -15,6 +15,7 @@ import ./helper { Helpers }
 import ./messages
 import ./pressure
 import ./proc
+import ./queue { Queue }
 import ./station { Station, tally }
 import ./status
 import ./wire { Reply }
@@ -30,6 +31,7 @@ type Daemon {
   stations: List<Station>,
   callers: Callers,
   helpers: Helpers,
+  queue: Queue,
   memory_limits: pressure.Limits,
   next_memory_check: MonotonicTime = MonotonicTime.distant_past(),
   next_folder_check: MonotonicTime = MonotonicTime.distant_past(),
@@ -65,7 +67,9 @@ pub fn serve(settings: Config, sockets_folder: Path) -> Ending {
   claim never uses Daemon.close except [Daemon.wait]
   claim never uses Desk.next_step except [Daemon.take_steps]
   claim never uses Daemon.carry_out except [Daemon.take_steps]
-  claim never uses Helpers.start except [Daemon.carry_out]
+  claim never uses Daemon.start_first except [Daemon.start_queued]
+  claim never uses Desk.start except [Daemon.start_first]
+  claim never uses Helpers.start except [Daemon.start_first]
   claim never uses Helpers.stop except [Daemon.carry_out]
   claim never uses Helpers.send except [Daemon.carry_out]
   claim never uses exec.start except [Helpers.start]
@@ -96,6 +100,7 @@ pub fn serve(settings: Config, sockets_folder: Path) -> Ending {
       stations: settings.dictionaries.map(Station.new),
       callers,
       helpers: Helpers.new(),
+      queue: Queue.new(settings.room_wait.duration),
       memory_limits: settings.memory_limits(),
     }
 
@@ -133,6 +138,7 @@ fn Daemon.wait(edit self, signals: sockets.SignalQueue, at_most: Duration) {
 
   var deadlines = @stations.filter_map(station => station.desk.deadline())
   if not @helpers.is_empty() { deadlines.push(@next_memory_check) }
+  if @queue.deadline() is some(time) { deadlines.push(time) }
   if @ending is none { deadlines.push(@next_folder_check) }
   time_left = if deadlines.min() is some(time) { time - Clock.monotonic() } else { forever }
   (_, signal) = tasks.race(
@@ -177,8 +183,14 @@ fn Daemon.catch_up(edit self, now: MonotonicTime) {
   var status_callers = List<Caller>()
   while @callers.next() is some(event) {
     match take event {
-      :asked(at, lookup) => @stations[at].desk.add(lookup)
-      :hung_up(at, caller) => @stations[at].desk.hang_up(caller)
+      :asked(at, lookup) => {
+        @stations[at].desk.add(lookup)
+        @queue.update(at, @stations[at].desk.needs_copy(), now)
+      }
+      :hung_up(at, caller) => {
+        @stations[at].desk.hang_up(caller)
+        @queue.update(at, @stations[at].desk.needs_copy(), now)
+      }
       :wants_status(caller) => status_callers.push(caller)
     }
   }
@@ -189,14 +201,20 @@ fn Daemon.catch_up(edit self, now: MonotonicTime) {
       :exited(at, last_output, result) => {
         if last_output is some(bytes) { @read_output(at, bytes, now) }
         @stations[at].note_exit(result, now)
+        @queue.update(at, @stations[at].desk.needs_copy(), now)
+        @queue.check_now(now)
         @next_memory_check = now
       }
     }
   }
 
   for at in 0..@stations.size { @take_steps(at, now) }
+  if @queue.deadline() is some(time) and now >= time { @start_queued() }
+
+  // Only those that couldn't start at once are said to wait, here and in the status.
+  for at in @queue.take_newcomers() { @stations[at].log("waiting for room") }
   for caller in status_callers {
-    reply = @report_status(now)
+    reply = @report_status(Clock.monotonic())
     @callers.reply(caller, reply)
   }
 }
@@ -255,28 +273,26 @@ fn Daemon.read_output(edit self, at: Int, bytes: [u8], now: MonotonicTime) {
 
 fn Daemon.take_steps(edit self, at: Int, now: MonotonicTime) {
   // It does what the desk asks for, and nothing else, until the desk has no more to ask.
-  claim before Daemon.carry_out(_, key, step, _) {
+  claim before Daemon.carry_out(_, key, step) {
     key == at and last Desk.next_step returned some(asked) and asked == step
   }
 
   claim Daemon.carry_out.calls.size == Desk.next_step.calls.size - 1
   claim last Desk.next_step returned none
 
-  while @stations[at].desk.next_step(now) is some(step) { @carry_out(at, step, now) }
+  while @stations[at].desk.next_step(now) is some(step) {
+    @queue.update(at, @stations[at].desk.needs_copy(), now)
+    @carry_out(at, step)
+  }
 }
 
-fn Daemon.carry_out(edit self, at: Int, step: Step, now: MonotonicTime) {
+fn Daemon.carry_out(edit self, at: Int, step: Step) {
   proved require if step is :refuse(caller, _) { @callers.trusted.has(caller) }
 
   // Each step is done once, to this dictionary's helper or to the caller that it names.
-  claim Helpers.start.calls.size == if step is :start { 1 } else { 0 }
   claim Helpers.send.calls.size == if step is :ask(_) { 1 } else { 0 }
   claim Helpers.stop.calls.size == if step is :stop(_) { 1 } else { 0 }
   claim Callers.reply.calls.size == if step is :refuse(_, _) { 1 } else { 0 }
-  claim before Helpers.start(_, key, dictionary) {
-    key == at and dictionary == (old @stations)[at].dictionary
-  }
-
   claim before Helpers.send(_, key, bytes) {
     key == at and step is :ask(lookup) and bytes == lookup.question + ['\n']
   }
@@ -291,11 +307,6 @@ fn Daemon.carry_out(edit self, at: Int, step: Step, now: MonotonicTime) {
 
   edit station = @stations[at]
   match step {
-    :start => {
-      @next_memory_check = now
-      @helpers.start(at, station.dictionary)
-      station.note_start(@helpers.pid(at) else 0, now)
-    }
     :ask(lookup) => @helpers.send(at, concat([lookup.question, "\n"]))
     :stop(reason) => {
       station.log("stopping, because {messages.reason(reason)}")
@@ -305,6 +316,35 @@ fn Daemon.carry_out(edit self, at: Int, step: Step, now: MonotonicTime) {
       @callers.reply(caller, :error("{station.dictionary.name}: {messages.refusal(why)}"))
     }
   }
+}
+
+// Starts dictionaries from the front of the queue, until one has to wait.
+fn Daemon.start_queued(edit self) {
+  available = @try_to_measure()?.available
+  now = Clock.monotonic()
+  while @start_first(available, now) {}
+  @queue.check_later(now)
+  @next_memory_check = now
+}
+
+// Returns false if the first has to wait, or there's none. `available` is none if memory use
+// couldn't be read.
+fn Daemon.start_first(edit self, available: Int?, now: MonotonicTime) -> Bool {
+  at = @queue.first() else return false
+  has_room = available is some(bytes)
+    and pressure.has_room(tally(@stations, bytes), @stations[at].need(), @memory_limits)
+  is_alone = @stations.all(station => station.desk.phase is :asleep)
+  if not (has_room or is_alone or @queue.is_overdue(now) or available is none) { return false }
+
+  edit station = @stations[at]
+  if station.desk.start(now) {
+    @helpers.start(at, station.dictionary)
+    station.note_start(@helpers.pid(at) else 0, has_room, now)
+    @queue.update(at, false, now)
+  }
+
+  @take_steps(at, now)
+  true
 }
 
 fn Daemon.check_memory(edit self, signals: sockets.SignalQueue) {
@@ -343,12 +383,7 @@ fn Daemon.needs_room(edit self) -> Bool {
       or any station in old @stations { station.desk.phase is :leaving(_) }
   }
 
-  // The lookups matter more than the measurement, which the next check tries again.
-  reading = @measure() catch e {
-    Log.line("can't read memory use: {e}")
-    return false
-  }
-
+  reading = @try_to_measure() else return false
   pressure.is_short(reading, @memory_limits) and not @is_any_leaving()
 }
 
@@ -377,6 +412,14 @@ fn Daemon.make_room(edit self, now: MonotonicTime) {
   at = pressure.choose(@stations.map(station => station.desk.idle_since()), now) else return
   @stations[at].desk.give_way()
   @take_steps(at, now)
+}
+
+// The lookups matter more than the measurement, which the next check tries again.
+fn Daemon.try_to_measure(edit self) -> pressure.Reading? {
+  @measure() catch e {
+    Log.line("can't read memory use: {e}")
+    return none
+  }
 }
 
 fn Daemon.measure(edit self) -> pressure.Reading {

@@ -28,8 +28,7 @@ pub type Phase =
 pub type Refusal = closing | crashed(Fault) | resting(Fault, left: Duration)
 
 pub type Step =
-  | start                    // Start a copy of the helper.
-  | ask(Lookup)              // Send it this question.
+  | ask(Lookup)              // Send the helper this question.
   | stop(Reason)             // Ask it to exit, and kill it if it doesn't.
   | refuse(Caller, Refusal)  // Send this caller an error.
 
@@ -70,6 +69,7 @@ pub type Desk {
   // A method that's added later can't drop a lookup, or forget a copy that's running.
   claim every method except [add, hang_up, answered, next_step] { @waiting == old @waiting }
   claim every method except [exited] { old @phase is :asleep or @phase is not :asleep }
+  claim every method except [start] { old @phase is not :asleep or @phase is :asleep }
 
   // Each reason to stop a helper has one source.
   claim every method except [give_way, misbehaved] {
@@ -129,6 +129,30 @@ pub fn Desk.hang_up(edit self, caller: Caller) {
   claim @phase == old @phase
 
   @waiting.retain(lookup => lookup.caller != caller)
+}
+
+// Whether lookups are waiting, with no copy to ask.
+pub fn Desk.needs_copy(self) -> Bool {
+  claim result == (@phase is :asleep and not @waiting.is_empty())
+
+  @phase is :asleep and not @waiting.is_empty()
+}
+
+// The dictionary's turn has come. Returns whether to start a copy, which the desk takes as done.
+pub fn Desk.start(edit self, now: MonotonicTime) -> Bool {
+  // A copy starts only when a lookup needs one and the last is gone.
+  claim if result { (old self).needs_copy() and @phase == :idle(now) } else { @phase == old @phase }
+
+  // It isn't started during a rest or a shutdown, or for a lookup with no tries left.
+  claim result
+    == ((old self).needs_copy()
+      and (old self).rest(now) is none
+      and not @is_closing
+      and @tries_left(@waiting[0].caller) > 0)
+
+  if not @needs_copy() or @refusal(now) is not none { return false }
+  @phase = :idle(now)
+  true
 }
 
 // The helper has finished an answer. Returns who gets it, or none if that caller has hung up.
@@ -278,10 +302,8 @@ pub fn Desk.next_step(edit self, now: MonotonicTime) -> Step? {
     @waiting == old @waiting
   }
 
-  // A copy starts only when a lookup needs one and the last is gone.
-  claim (result is some(:start)) == (old @phase is :asleep and @phase is not :asleep)
-  claim if result is some(:start) { not @waiting.is_empty() }
-  claim if old @phase is not :asleep { @phase is not :asleep }
+  // No step starts a copy, or forgets one.
+  claim (@phase is :asleep) == (old @phase is :asleep)
 
   // The helper has one question at a time, in the order that they came.
   claim if result is some(:ask(lookup)) {
@@ -298,8 +320,7 @@ pub fn Desk.next_step(edit self, now: MonotonicTime) -> Step? {
     match @phase {
       :answering(_, _) => result is some(:ask(_))
       :leaving(_) => result is some(:stop(_))
-      :idle(_) => result is some(:start)
-      :asleep | :dismissed(_) => false
+      :asleep | :idle(_) | :dismissed(_) => false
     }
   }
 
@@ -319,7 +340,7 @@ pub fn Desk.next_step(edit self, now: MonotonicTime) -> Step? {
 
   claim @has_answered == old @has_answered
 
-  // While the helper rests it isn't started, and nobody is kept waiting.
+  // While the helper rests, nobody is kept waiting.
   claim if (old self).rest(now) is not none and not (old @waiting).is_empty() {
     result is some(:refuse(_, _))
   }
@@ -342,13 +363,14 @@ pub fn Desk.next_step(edit self, now: MonotonicTime) -> Step? {
     @phase == old @phase
   }
 
-  // A lookup only waits for the helper to finish an answer or to exit, and nothing is overdue.
+  // A lookup only waits for the helper to start, to finish an answer or to exit, and nothing is
+  // overdue.
   claim if result is none {
     @phase == old @phase
-      and (@waiting.is_empty() or @phase is :answering(_, _) | :leaving(_))
+      and (@waiting.is_empty() or @phase is :asleep | :answering(_, _) | :leaving(_))
       and not @is_overdue(now)
       and @phase is not :dismissed(_)
-      and (not @is_closing or @phase is :asleep | :leaving(_))
+      and (not @is_closing or (@waiting.is_empty() and @phase is :asleep | :leaving(_)))
   }
 
   if @refusal(now) is some(refusal) { return :refuse(@waiting.remove(0).caller, refusal) }
@@ -362,16 +384,12 @@ pub fn Desk.next_step(edit self, now: MonotonicTime) -> Step? {
 
   first = try @waiting.first()
   match @phase {
-    :asleep => {
-      @phase = :idle(now)
-      :start
-    }
     :idle(_) => {
       @phase = :answering(first.caller, now)
       @last_asked = proof_only(first)
       :ask(first)
     }
-    :answering(_, _) | :dismissed(_) | :leaving(_) => none
+    :asleep | :answering(_, _) | :dismissed(_) | :leaving(_) => none
   }
 }
 

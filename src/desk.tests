@@ -4,10 +4,20 @@ fn at(time: Duration) -> MonotonicTime { MonotonicTime.distant_past() + time }
 
 fn lookup(caller: Caller) -> Lookup { Lookup { caller, question: "word {caller}".into_bytes() } }
 
-fn Desk.steps(edit self, time: Duration) -> List<Step> {
-  var steps = List<Step>()
-  while @next_step(at(time)) is some(step) { steps.push(step) }
-  steps
+type Deed = start | ask(Lookup) | stop(Reason) | refuse(Caller, Refusal)
+
+// What the daemon does for this desk, if there's always room to start.
+fn Desk.steps(edit self, time: Duration) -> List<Deed> {
+  var deeds = List<Deed>()
+  loop {
+    if @start(at(time)) { deeds.push(:start) }
+    step = @next_step(at(time)) else return deeds
+    deeds.push(match step {
+      :ask(asked) => :ask(asked)
+      :stop(reason) => :stop(reason)
+      :refuse(caller, why) => :refuse(caller, why)
+    })
+  }
 }
 
 // Returns a desk whose helper has just been asked the first of these callers' questions.
@@ -94,7 +104,7 @@ test "closing tells every caller, and stops the helper" {
 }
 
 // Has the helper exit with code 1, and returns the steps that follow.
-fn Desk.crash(edit self, time: Duration) -> List<Step> {
+fn Desk.crash(edit self, time: Duration) -> List<Deed> {
   _ = @exited(:exited(1), at(time))
   @steps(time)
 }

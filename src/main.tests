@@ -460,7 +460,7 @@ data Call { client: HostProcess, name: Text, word: Text }
 fn expect_one_copy_at_a_time(log: [Text], name: Str) {
   var is_running = false
   for line in log {
-    if line == "{name}: starting" {
+    if line == "{name}: starting" or line == "{name}: starting without room" {
       expect not is_running
       is_running = true
     } else if line.starts_with("{name}: gone") or line.starts_with("{name}: killed") {

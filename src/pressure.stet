@@ -14,6 +14,10 @@ pub fn is_short(reading: Reading, limits: Limits) -> Bool {
     or (limits.budget is some(budget) and reading.used + reading.expected > budget)
 }
 
+pub fn has_room(reading: Reading, need: Int, limits: Limits) -> Bool {
+  not is_short(Reading { ..reading, expected: reading.expected + need }, limits)
+}
+
 // Takes each helper's `Desk.idle_since`, and returns the position of the one to retire.
 pub fn choose(idle_since: [MonotonicTime?], now: MonotonicTime) -> Int? {
   // The one that's chosen is idle, and none has been idle for longer.

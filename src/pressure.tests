@@ -13,3 +13,9 @@ expect choose([], at(1m)) is none
 expect choose([none, none], at(1m)) is none
 expect choose([none, at(9s), at(3s), at(3s)], at(1m)) == 2
 expect choose([at(59.5s)], at(1m)) is none
+
+expect has_room(Reading { available: 400, used: 100, expected: 100 }, 200, limits)
+expect not has_room(Reading { available: 399, used: 100, expected: 100 }, 200, limits)
+expect has_room(Reading { available: 1000, used: 200, expected: 100 }, 200, limits)
+expect not has_room(Reading { available: 1000, used: 200, expected: 100 }, 201, limits)
+expect not has_room(Reading { available: 99 }, 0, limits)

@@ -65,9 +65,9 @@ pub fn Station.measure(edit self, processes: proc.Processes, pid: Int?) {
   }
 }
 
-pub fn Station.note_start(edit self, pid: Int, now: MonotonicTime) {
+pub fn Station.note_start(edit self, pid: Int, has_room: Bool, now: MonotonicTime) {
   @latest = :woke(Waking { time: now, question: @desk.waiting[0].question, pid })
-  @log("starting")
+  @log(if has_room { "starting" } else { "starting without room" })
 }
 
 pub fn Station.note_exit(edit self, result: exec.RunResult, now: MonotonicTime) {

@@ -1,0 +1,194 @@
+// Dictionaries that don't fit in memory together.
+import sim
+import server/scenarios { HostProcess, run_command, start_command, wait, write_file }
+import ./rig {
+  answer, dictionary, log_of, look_up, refusal, resize_helper, result_of, set_available_megabytes,
+  set_megabytes, start_lookup, with_config,
+}
+
+const names = ["a", "b", "c", "d", "e", "f"]
+const two_fit = `"memory_budget": "450M", "keep_free": "0"`
+
+// It takes half a second to load, and half a second to exit.
+fn sized(name: Str, habits: Str = "", more: Str = "", size: Str = "210M") -> Text {
+  keys = "\"size\": \"{size}\"{if more.is_empty() { "" } else { ", {more}" }}"
+  dictionary(name, "--load-time 500ms --exit-time 500ms {habits}", keys)
+}
+
+// The helpers a to f really use 204M, and tiny uses 10M.
+fn with_crowd(keys: Str, dictionaries: [Text], scene: fn(HostProcess)) {
+  sim.set_max_delay(0ms)  // So that "at once" and each time limit can be tested exactly.
+  with_config(keys, dictionaries, daemon => {
+    for name in names[..] + ["big"] { set_megabytes(name, 204) }
+    set_megabytes("tiny", 10)
+    scene(daemon)
+  })
+}
+
+data Call { name: Text, client: HostProcess }
+
+// Asks each for its own name, 50ms apart, without waiting for the answers.
+fn ask(asked: Str) -> List<Call> {
+  asked.words().map(name => {
+    client = start_lookup("{name} for-{name}")
+    wait(50ms)
+    Call { name, client }
+  })
+}
+
+fn expect_answers(calls: [Call]) {
+  for call in calls {
+    expect result_of(call.client) == answer(call.name, "for-{call.name}")
+  }
+}
+
+// The log, from after a and b have started.
+fn later_log(daemon: HostProcess) -> List<Text> {
+  log = log_of(daemon)
+  expect log[..2].sorted() == ["a: starting", "b: starting"]
+  copy log[2..]
+}
+
+// Has a and b in the middle of answers that take this long.
+fn with_two_busy(time: Str, keys: Str, others: [Text], scene: fn(HostProcess)) {
+  busy = ["a", "b"].map(name => sized(name, "--answer-time {time}"))
+  with_crowd(keys, busy + others, daemon => {
+    calls = ask("a b")
+    wait(1s)
+    scene(daemon)
+    expect_answers(calls)
+  })
+}
+
+test "with plenty of memory, all start at once" with scenarios {
+  with_crowd(`"keep_free": "0"`, names.map(name => sized(name)), daemon => {
+    clients = names.map(name => start_lookup("{name} x"))
+    for client in clients { expect client.wait_for_exit(510ms) == 0 }
+    expect log_of(daemon).sorted() == names.map(name => "{name}: starting")
+  })
+}
+
+test "a size or a room_wait that makes no sense is named, and the daemon doesn't start"
+    with scenarios {
+  with_config("", [], _ => {
+    (key, config) = each(
+      ("size", `{"dictionaries": [{"name": "a", "command": ["a"], "size": "lots"}]}`),
+      ("room_wait", `{"dictionaries": [], "room_wait": "0s"}`),
+    )
+    write_file("/bad.json", config)
+    result = run_command("serve --config /bad.json")
+    expect result.exit_code == 2 and result.stderr.contains(key)
+  })
+}
+
+test "each starts without room once it has been first for room_wait" with scenarios {
+  with_two_busy("30s", "{two_fit}, \"room_wait\": \"2500ms\"", [sized("d"), sized("c")], daemon => {
+    calls = ask("c d")
+    wait(2.39s)
+    expect later_log(daemon) == ["c: waiting for room", "d: waiting for room"]
+    wait(20ms)
+    expect later_log(daemon)[2..] == ["c: starting without room"]
+    wait(2.48s)
+    expect not daemon.stderr().contains("d: starting")
+    wait(20ms)
+    expect log_of(daemon).has("d: starting without room")
+    expect_answers(calls)
+  })
+}
+
+test "room_wait is 30s by default, and doesn't count toward answer_limit" with scenarios {
+  with_two_busy("1m", two_fit, [sized("c", "", `"answer_limit": "600ms"`)], daemon => {
+    calls = ask("c c")
+    wait(29.8s)
+    expect later_log(daemon) == ["c: waiting for room"]
+    expect_answers(calls)
+    expect later_log(daemon) == ["c: waiting for room", "c: starting without room"]
+  })
+}
+
+test "a helper that would be the only one starts at once, without room" with scenarios {
+  with_crowd(`"keep_free": "1000T"`, [sized("a")], daemon => {
+    expect start_lookup("a x").wait_for_exit(510ms) == 0
+    expect log_of(daemon) == ["a: starting without room"]
+  })
+}
+
+test "nobody waits for room while memory use can't be read" with scenarios {
+  with_two_busy("1m", two_fit, [sized("c"), sized("d")], daemon => {
+    calls = ask("c d")
+    write_file("/proc/meminfo", "")
+    wait(1s)
+    expect later_log(daemon).filter(line => not line.starts_with("can't read memory use")) == [
+      "c: waiting for room",
+      "d: waiting for room",
+      "c: starting without room",
+      "d: starting without room",
+    ]
+
+    expect_answers(calls)
+  })
+}
+
+test "room that no exit brings is noticed within two seconds" with scenarios {
+  is_by_budget = each(true, false)
+  with_two_busy("1m", if is_by_budget { two_fit } else { "" }, [sized("c")], daemon => {
+    again = ask("a b")
+    wait(1m)  // They've answered once, so they count at what they use.
+    set_available_megabytes(512 + 209)
+    calls = again + ask("c")
+    wait(5s)
+    expect later_log(daemon) == ["c: waiting for room"]
+    if is_by_budget { resize_helper("a", 36) } else { set_available_megabytes(512 + 210) }
+    wait(2s)
+    expect later_log(daemon) == ["c: waiting for room", "c: starting"]
+    expect_answers(calls)
+  })
+}
+
+test "one that would fit waits its turn, which comes when the callers ahead have all hung up"
+    with scenarios {
+  with_two_busy("5s", two_fit, [sized("tiny", size: "20M"), sized("c")], daemon => {
+    (ahead, behind) = (ask("c c"), ask("tiny"))
+    for call in ahead {
+      expect later_log(daemon) == ["c: waiting for room", "tiny: waiting for room"]
+      call.client.signal(:kill)
+      wait(50ms)
+    }
+
+    expect later_log(daemon)[2..] == ["tiny: starting"]
+    expect_answers(behind)
+    wait(1m)
+    expect later_log(daemon)[2..] == ["tiny: starting"]
+  })
+}
+
+test "after a crash a dictionary joins at the back, but not once it's resting" with scenarios {
+  dictionaries = [sized("c", "--crash-on gift"), sized("d", "--answer-time 1m")]
+  with_crowd(`"memory_budget": "300M", "room_wait": "5s"`, dictionaries, daemon => {
+    poisoned = start_lookup("c gift gift")
+    wait(50ms)
+    calls = ask("d")
+    expect result_of(poisoned).stderr.starts_with("oncall: c: the helper exited with code 70\n")
+    crash = "c: gone, because it exited with code 70"
+    again: List<Text> = [crash, "c: waiting for room", "c: starting without room"]
+    log = log_of(daemon)
+    expect log[..4] == ["c: starting", "d: waiting for room", crash, "d: starting"]
+    expect log[4..10] == again[1..] + again + [crash]
+
+    expect start_lookup("c brot").wait_for_exit(10ms) == 1 and log_of(daemon) == log
+    expect_answers(calls)
+  })
+}
+
+test "at a shutdown a queued lookup gets the usual error, and its helper never starts"
+    with scenarios {
+  with_crowd(two_fit, [sized("a"), sized("b"), sized("c")], daemon => {
+    expect_answers(ask("a b"))
+    wait(3s)
+    calls = ask("c")
+    daemon.signal(:term)
+    expect result_of(calls[0].client) == refusal("c: the daemon is shutting down")
+    expect daemon.wait_for_exit(1s) == 0
+    expect later_log(daemon).filter(line => line.starts_with("c:")) == ["c: waiting for room"]
+  })
+}
