@@ -359,6 +359,7 @@ fn Daemon.check_memory(edit self, signals: sockets.SignalQueue) {
   now = Clock.monotonic()
   @next_memory_check = now + memory_check_interval
   if not @needs_room() { return }
+  first = @queue.first()
 
   // A lookup that came while /proc was read, or while the daemon was held up, is work waiting too.
   loop {
@@ -367,10 +368,19 @@ fn Daemon.check_memory(edit self, signals: sockets.SignalQueue) {
     if not @callers.just_called.any(at => @stations[at].desk.idle_since() is not none) { break }
   }
 
+  // Meanwhile the first in the queue may have started or left, or a helper may have exited.
+  is_stale = @queue.first() != first or @is_memory_check_due()
+  if is_stale and not @needs_room() { return }
   @make_room(now)
 }
 
-// Whether memory is short, and no helper is leaving already.
+// The need of the first in the queue, if there is one.
+fn Daemon.wanted_bytes(self) -> Int {
+  if @queue.first() is some(at) { @stations[at].need() } else { 0 }
+}
+
+// Whether memory is short, or would be with the first in the queue, and no helper is leaving
+// already.
 fn Daemon.needs_room(edit self) -> Bool {
   claim Daemon.measure called
   claim if result {
@@ -384,7 +394,7 @@ fn Daemon.needs_room(edit self) -> Bool {
   }
 
   reading = @try_to_measure() else return false
-  pressure.is_short(reading, @memory_limits) and not @is_any_leaving()
+  not pressure.has_room(reading, @wanted_bytes(), @memory_limits) and not @is_any_leaving()
 }
 
 // Helpers give way one at a time, since the memory of the one that's leaving may be enough.
@@ -394,7 +404,7 @@ fn Daemon.is_any_leaving(self) -> Bool {
 
 fn Daemon.make_room(edit self, now: MonotonicTime) {
   // A helper gives way only if it has no work, and none has been idle for longer.
-  claim before Desk.give_way(chosen) {
+  claim before Desk.give_way(chosen, _) {
     chosen.waiting.is_empty() and chosen.phase is :idle(since) and every station in old @stations {
       if station.desk.waiting.is_empty() and station.desk.phase is :idle(other) { since <= other }
     }
@@ -410,7 +420,8 @@ fn Daemon.make_room(edit self, now: MonotonicTime) {
 
   if @is_any_leaving() { return }
   at = pressure.choose(@stations.map(station => station.desk.idle_since()), now) else return
-  @stations[at].desk.give_way()
+  queued: Text? = @queue.first().map(first => @stations[first].dictionary.name)
+  @stations[at].desk.give_way(queued)
   @take_steps(at, now)
 }
 

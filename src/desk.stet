@@ -13,6 +13,7 @@ pub data Policy { idle_limit: Duration, answer_limit: Duration, rest_time: Durat
 pub type Reason =
   | unused
   | short_of_memory
+  | room_for(name: Text)  // This dictionary was first in the queue.
   | closing
   | finished  // It did some work, and then exited cleanly by itself.
   | crashed(Fault)
@@ -64,7 +65,7 @@ pub type Desk {
   claim every method except [next_step] { @last_asked == old @last_asked }
 
   // Only `next_step` may judge a helper unused, since it checks that nobody is waiting.
-  claim if @phase is :dismissed(reason) { reason is :short_of_memory | :crashed(_) }
+  claim if @phase is :dismissed(reason) { reason is :short_of_memory | :room_for(_) | :crashed(_) }
 
   // A method that's added later can't drop a lookup, or forget a copy that's running.
   claim every method except [add, hang_up, answered, next_step] { @waiting == old @waiting }
@@ -244,12 +245,15 @@ pub fn Desk.idle_since(self) -> MonotonicTime? {
   if @waiting.is_empty() and @phase is :idle(since) { since } else { none }
 }
 
-// Retires the helper to free its memory.
-pub fn Desk.give_way(edit self) {
+// Retires the helper to free its memory, for the queued dictionary of this name if there is one.
+pub fn Desk.give_way(edit self, queued: Text? = none) {
   require @idle_since() is not none
-  claim @phase == :dismissed(:short_of_memory) and @waiting == old @waiting
+  claim @waiting == old @waiting and match queued {
+    some(name) => @phase == :dismissed(:room_for(name))
+    none => @phase == :dismissed(:short_of_memory)
+  }
 
-  @phase = :dismissed(:short_of_memory)
+  @phase = :dismissed(if queued is some(name) { :room_for(name) } else { :short_of_memory })
 }
 
 // The daemon is shutting down.
@@ -350,7 +354,7 @@ pub fn Desk.next_step(edit self, now: MonotonicTime) -> Step? {
     old @phase is not :asleep | :leaving(_) and @phase == :leaving(reason) and match reason {
       :unused =>
         @waiting.is_empty() and old @phase is :idle(since) and now >= since + @policy.idle_limit
-      :short_of_memory => old @phase == :dismissed(reason)
+      :short_of_memory | :room_for(_) => old @phase == :dismissed(reason)
       :closing => @is_closing and @waiting.is_empty()
       :finished => false
       :crashed(fault) =>

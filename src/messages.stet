@@ -32,6 +32,7 @@ pub fn reason(why: Reason) -> Text {
   match why {
     :unused => "it was idle for too long"
     :short_of_memory => "memory ran short"
+    :room_for(name) => "{name} needed room"
     :closing => "the daemon is shutting down"
     :finished => "it exited by itself"
     :crashed(what) => "it {fault(what)}"

@@ -3,7 +3,7 @@ import sim
 import server/scenarios { HostProcess, run_command, start_command, wait, write_file }
 import ./rig {
   answer, dictionary, log_of, look_up, refusal, resize_helper, result_of, set_available_megabytes,
-  set_megabytes, start_lookup, with_config,
+  set_megabytes, start_lookup, status_of, with_config,
 }
 
 const names = ["a", "b", "c", "d", "e", "f"]
@@ -190,5 +190,109 @@ test "at a shutdown a queued lookup gets the usual error, and its helper never s
     expect result_of(calls[0].client) == refusal("c: the daemon is shutting down")
     expect daemon.wait_for_exit(1s) == 0
     expect later_log(daemon).filter(line => line.starts_with("c:")) == ["c: waiting for room"]
+  })
+}
+
+// The log's lines for a helper that gives way.
+fn gives_way(name: Str, to: Str) -> List<Text> {
+  ["{name}: stopping, because {to} needed room", "{name}: gone, because {to} needed room"]
+}
+
+// Has a and b idle for some seconds, and the one that's asked first for longer.
+fn with_two_idle(asked: Str, dictionaries: [Text], scene: fn(HostProcess)) {
+  with_crowd(two_fit, dictionaries, daemon => {
+    expect_answers(ask(asked))
+    wait(3s)
+    scene(daemon)
+  })
+}
+
+test "six that don't fit start in the order that they were asked, two at a time" with scenarios {
+  with_crowd(two_fit, names.reversed().map(name => sized(name)), daemon => {
+    if each(true, false) {
+      expect_answers(ask("a b c d e f"))
+    } else {
+      for name in names { expect_answers(ask(name)) }
+    }
+
+    expect log_of(daemon).filter(line => not line.ends_with("waiting for room"))
+      == [
+        ["a: starting", "b: starting"],
+        gives_way("a", to: "c") + ["c: starting"],
+        gives_way("b", to: "d") + ["d: starting"],
+        gives_way("c", to: "e") + ["e: starting"],
+        gives_way("d", to: "f") + ["f: starting"],
+      ].flat_map(lines => lines)
+  })
+}
+
+test "with no size, room is made afterward the first time, and beforehand the next" with scenarios {
+  unsized = ["a", "b", "c"].map(name => dictionary(name, "--load-time 500ms --exit-time 500ms"))
+  with_crowd(two_fit, unsized, daemon => {
+    for name in ["a", "b", "c"] {
+      expect start_lookup("{name} x").wait_for_exit(510ms) == 0
+      wait(2.5s)
+    }
+
+    expect_answers(ask("a"))
+    wait(1m)
+    expect later_log(daemon)[..4] == [
+      "c: starting",
+      "a: stopping, because memory ran short",
+      "a: gone, because memory ran short",
+      "a: waiting for room",
+    ]
+
+    expect later_log(daemon)[4..] == gives_way("b", to: "a") + ["a: starting"]
+    expect status_of("b").ends_with("because a needed room")
+  })
+}
+
+test "a helper that won't stop counts until it's killed, and no other goes meanwhile"
+    with scenarios {
+  stubborn = dictionary("b", "--load-time 500ms --exit-time 1h", `"size": "210M", "grace": "3s"`)
+  with_two_idle("b a", [sized("a"), stubborn, sized("c", "", `"answer_limit": "2s"`)], daemon => {
+    calls = ask("c")
+    resize_helper("b", each(204, 0))
+    wait(2.9s)
+    expect later_log(daemon) == ["c: waiting for room", "b: stopping, because c needed room"]
+    expect status_of("b").ends_with(" 0 c needed room")
+    wait(100ms)
+    expect later_log(daemon)[2..] == ["b: killed, because c needed room", "c: starting"]
+    expect_answers(calls)
+    wait(1m)
+    expect later_log(daemon).size == 4
+  })
+}
+
+test "for one that can never fit, the others go in turn, and then it starts" with scenarios {
+  with_two_idle("a b", [sized("a"), sized("b"), sized("big", size: "1G")], daemon => {
+    expect start_lookup("big x").wait_for_exit(1510ms) == 0
+    expect later_log(daemon)
+      == ["big: waiting for room"]
+        + gives_way("a", to: "big")
+        + gives_way("b", to: "big")
+        + ["big: starting without room"]
+  })
+}
+
+test "a lookup for the helper that's giving way joins the queue once that copy is gone"
+    with scenarios {
+  with_two_idle("a b", [sized("a"), sized("b"), sized("c")], daemon => {
+    expect_answers(ask("c a a"))
+    expect later_log(daemon)
+      == ["c: waiting for room"]
+        + gives_way("a", to: "c")
+        + ["c: starting", "a: waiting for room"]
+        + gives_way("b", to: "a")
+        + ["a: starting"]
+  })
+}
+
+test "nothing more gives way for a dictionary whose callers have hung up" with scenarios {
+  with_two_idle("a b", [sized("a"), sized("b"), sized("big", size: "1G")], daemon => {
+    ask("big")[0].client.signal(:kill)
+    wait(1m)
+    expect later_log(daemon) == ["big: waiting for room"] + gives_way("a", to: "big")
   })
 }

@@ -6,8 +6,8 @@ import signal
 from rig import *
 
 
-def retired():
-    return re.findall(r"(\w+): stopping, because memory ran short", log())
+def retired(reason="memory ran short"):
+    return re.findall(rf"(\w+): stopping, because {reason}", log())
 
 
 # Two of these fit in the budget. One is behind a shell, so its memory isn't the child's own.
@@ -36,7 +36,7 @@ with daemon(de, es, memory_budget="170M"):
     look_up("es", "a")
     with open("hold", "w"):
         held = send("de", "b")
-        wait_for(lambda: retired() == ["es"])
+        wait_for(lambda: retired("de needed room") == ["es"])
     os.remove("hold")
     expect(receive(held), entry("de", "b"))
 
