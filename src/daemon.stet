@@ -221,7 +221,7 @@ fn Daemon.catch_up(edit self, now: MonotonicTime) {
 
 fn Daemon.report_status(edit self, now: MonotonicTime) -> Reply {
   reading = @measure() catch e { return :error("can't read memory use: {e}") }
-  :answer(status.report(@stations, reading, @memory_limits, now).into_bytes())
+  :answer(status.report(@stations, @queue.order, reading, @memory_limits, now).into_bytes())
 }
 
 fn Daemon.read_output(edit self, at: Int, bytes: [u8], now: MonotonicTime) {

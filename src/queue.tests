@@ -63,6 +63,7 @@ fn with_two_busy(time: Str, keys: Str, others: [Text], scene: fn(HostProcess)) {
 test "with plenty of memory, all start at once" with scenarios {
   with_crowd(`"keep_free": "0"`, names.map(name => sized(name)), daemon => {
     clients = names.map(name => start_lookup("{name} x"))
+    expect not run_command("status").stdout.contains("queued")
     for client in clients { expect client.wait_for_exit(510ms) == 0 }
     expect log_of(daemon).sorted() == names.map(name => "{name}: starting")
   })
@@ -151,11 +152,13 @@ test "one that would fit waits its turn, which comes when the callers ahead have
     (ahead, behind) = (ask("c c"), ask("tiny"))
     for call in ahead {
       expect later_log(daemon) == ["c: waiting for room", "tiny: waiting for room"]
+      expect status_of("tiny") == "queued - - 1 needs 20M; behind c"
       call.client.signal(:kill)
       wait(50ms)
     }
 
     expect later_log(daemon)[2..] == ["tiny: starting"]
+    expect status_of("c") == "asleep - - 0 not needed yet"
     expect_answers(behind)
     wait(1m)
     expect later_log(daemon)[2..] == ["tiny: starting"]
@@ -257,6 +260,7 @@ test "a helper that won't stop counts until it's killed, and no other goes meanw
     wait(2.9s)
     expect later_log(daemon) == ["c: waiting for room", "b: stopping, because c needed room"]
     expect status_of("b").ends_with(" 0 c needed room")
+    expect status_of("c") == "queued - - 1 needs 210M; waiting for room"
     wait(100ms)
     expect later_log(daemon)[2..] == ["b: killed, because c needed room", "c: starting"]
     expect_answers(calls)
@@ -294,5 +298,23 @@ test "nothing more gives way for a dictionary whose callers have hung up" with s
     ask("big")[0].client.signal(:kill)
     wait(1m)
     expect later_log(daemon) == ["big: waiting for room"] + gives_way("a", to: "big")
+  })
+}
+
+test "the status names the one just ahead, and leaves the queued out of its totals" with scenarios {
+  others = [sized("tiny", size: "20M"), sized("c"), sized("big", size: "1.5G")]
+  with_two_busy("5s", two_fit, others, _ => {
+    _ = ask("c big tiny big")
+    expect run_command("status").stdout == """
+      DICTIONARY  STATE         PID  MEMORY  WAITING  WHY
+      a           starting  4000002    204M        1  woken 1s ago for "for-a"
+      b           starting  4000004    204M        1  woken 1s ago for "for-b"
+      tiny        queued          -       -        1  needs 20M; behind big
+      c           queued          -       -        1  needs 210M; waiting for room
+      big         queued          -       -        2  needs 1.5G; behind c
+
+      Helpers use 408M of a budget of 450M. The machine has 7.8G available, and should keep 0M free.
+
+      """
   })
 }

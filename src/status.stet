@@ -9,23 +9,38 @@ const shown_word_bytes = 40
 
 pub fn report(
   stations: [Station],
+  queue: [Int],
   reading: pressure.Reading,
   limits: pressure.Limits,
   now: MonotonicTime,
 ) -> Text {
   var rows: List<List<Text>> = [["DICTIONARY", "STATE", "PID", "MEMORY", "WAITING", "WHY"]]
-  for station in stations { rows.push(row(station, now)) }
+  for at, station in stations {
+    (state, why) = explain_wait(stations, queue, at) else explain(station, now)
+    rows.push(row(station, state, why))
+  }
+
   "{unicode.format_table(rows, [:left, :left, :right, :right, :right])}\n{memory(reading, limits)}"
 }
 
-fn row(station: Station, now: MonotonicTime) -> List<Text> {
-  (state, why) = explain(station, now)
+fn row(station: Station, state: Str, why: Str) -> List<Text> {
   (pid, size): (Text, Text) = match station.latest {
     :woke(waking) => ("{waking.pid}", rounded_size(station.used_bytes))
     :nothing | :went(_, _) => ("-", "-")
   }
 
   [station.dictionary.name, state, pid, size, "{station.desk.waiting.size}", why]
+}
+
+// Returns none unless this dictionary is queued.
+fn explain_wait(stations: [Station], queue: [Int], at: Int) -> (Text, Text)? {
+  place = try queue.find(at)
+  why: Text = match queue.get(place - 1) {
+    some(ahead) => "behind {stations[ahead].dictionary.name}"
+    none => "waiting for room"
+  }
+
+  ("queued", "needs {rounded_size(stations[at].need())}; {why}")
 }
 
 fn explain(station: Station, now: MonotonicTime) -> (Text, Text) {
