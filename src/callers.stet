@@ -45,6 +45,7 @@ pub type Callers {
   visits: Map<Caller, Visit> = Map(),
   last_caller: Caller = 0,
   is_closed: Bool = false,
+  looks_left: Size = 0,  // How many more times `next` checks the connections by itself.
   // The dictionaries that the last `wait` accepted a caller for. Its question hasn't been read yet,
   // and more callers may be behind it.
   pub readonly just_called: List<Int> = [],
@@ -104,7 +105,7 @@ pub fn Callers.next(edit self) -> Event? {
   claim if result is some(:asked(_, lookup)) { not (old @named).has(lookup.caller) }
   claim if result is some(event) { @named.has(event.caller()) }
 
-  while @connections.next() is some(news) {
+  while @next_news() is some(news) {
     invariant @named.has_all(old @named) and @trusted.has_all(old @trusted)
 
     match take news {
@@ -122,6 +123,19 @@ pub fn Callers.next(edit self) -> Event? {
   }
 
   none
+}
+
+// Has `next` report the hang-ups that have already happened, with no `wait`. That takes one look to
+// find that a caller has stopped sending, and two for the write in `check_still_there` to fail.
+pub fn Callers.look_for_hang_ups(edit self) { @looks_left = 3 }
+
+fn Callers.next_news(edit self) -> conns.Event<Caller>? {
+  loop {
+    if @connections.next() is some(news) { return news }
+    if @looks_left == 0 { return none }
+    @looks_left -= 1
+    tasks.limit_waits(0s, () => @connections.wait())
+  }
 }
 
 // Sends the caller its one reply, and ends the connection.

@@ -180,6 +180,9 @@ fn Daemon.catch_up(edit self, now: MonotonicTime) {
   claim after Callers.next returned some(:asked(_, _)) { Desk.add called }
   claim after Callers.next returned some(:hung_up(_, _)) { Desk.hang_up called }
 
+  // If the daemon was held up, the queue mustn't be acted on for callers who have gone meanwhile.
+  if @queue.is_check_due(now) { @callers.look_for_hang_ups() }
+
   var status_callers = List<Caller>()
   while @callers.next() is some(event) {
     match take event {
@@ -209,7 +212,7 @@ fn Daemon.catch_up(edit self, now: MonotonicTime) {
   }
 
   for at in 0..@stations.size { @take_steps(at, now) }
-  if @queue.deadline() is some(time) and now >= time { @start_queued() }
+  if @queue.is_check_due(now) { @start_queued() }
 
   // Only those that couldn't start at once are said to wait, here and in the status.
   for at in @queue.take_newcomers() { @stations[at].log("waiting for room") }

@@ -44,6 +44,10 @@ pub fn Queue.deadline(self) -> MonotonicTime? {
   if @order.is_empty() { none } else { min(@next_check, @first_since + @room_wait) }
 }
 
+pub fn Queue.is_check_due(self, now: MonotonicTime) -> Bool {
+  @deadline() is some(time) and now >= time
+}
+
 pub fn Queue.check_now(edit self, now: MonotonicTime) { @next_check = now }
 
 pub fn Queue.check_later(edit self, now: MonotonicTime) { @next_check = now + check_interval }

@@ -318,3 +318,94 @@ test "the status names the one just ahead, and leaves the queued out of its tota
       """
   })
 }
+
+test "a caller who hung up while the daemon was held up gets no room and no helper" with scenarios {
+  with_two_idle("a b", [sized("a"), sized("b"), sized("big", size: "1G")], daemon => {
+    calls = ask("big")
+    daemon.signal(:stop)
+    calls[0].client.signal(:kill)
+    wait(each(2s, 1m))  // The longer is past room_wait.
+    daemon.signal(:cont)
+    wait(1m)
+    expect later_log(daemon) == ["big: waiting for room"] + gives_way("a", to: "big")
+  })
+}
+
+type Entry = a | b | c | tiny | big
+
+table Pause | time: Duration {
+  brief     | 250ms
+  idling    | 1.1s
+  long      | 6s
+}
+
+type Happening = look_up(Entry) | poison(Entry) | hang_up(u8) | pause(Pause)
+
+type Day = List<Happening> where it.size <= 14
+
+// Goes through the log as a user might, knowing only what each helper counts for.
+fn expect_fair_starts(log: [Text], hung_up_on: Set<Text>, is_patient: Bool) {
+  var running = Set<Text>(), queue = List<Text>()
+  for line in log {
+    (name, some(news)) = line.cut_text(": ") else panic("each line begins with a name")
+    if news == "waiting for room" {
+      expect not running.has(name) and (hung_up_on.has(name) or not queue.has(name))
+      queue.retain(each => each != name)
+      queue.push(name)
+    } else if news.starts_with("starting") {
+      // Whoever was ahead has left, which only a hang-up allows.
+      place = queue.find(name) else queue.size
+      expect queue[..place].all(ahead => hung_up_on.has(ahead))
+      if not hung_up_on.has(name) { queue = queue.split_off(min(place + 1, queue.size)) }
+
+      expect not running.has(name)
+      running.add(name)
+      has_room = not running.has("big") and running.count(each => each != "tiny") <= 2
+      expect (news == "starting") == has_room
+      if is_patient { expect has_room or running.size == 1 }
+    } else if news.starts_with("gone") or news.starts_with("killed") {
+      expect running.has(name)
+      running.swap_remove(name)
+    }
+  }
+}
+
+test "whoever asks, crashes or hangs up, starts are in turn and every lookup gets its reply" (
+  day: Day,
+  is_patient: Bool,
+) with scenarios {
+  dictionaries = Entry.all.map(entry => {
+    size = if entry is :tiny { "20M" } else if entry is :big { "1G" } else { "210M" }
+    sized(entry.name, "--answer-time 700ms --crash-on poison", `"answer_limit": "1300ms"`, size)
+  })
+
+  keys = "{two_fit}, \"room_wait\": \"{if is_patient { "1h" } else { "1s" }}\""
+  with_crowd(keys, dictionaries, daemon => {
+    set_megabytes("big", 1024)
+    var calls = List<Call>(), poisoned = Set<Text>(), hung_up_on = Set<Text>()
+    for happening in day {
+      match happening {
+        :look_up(entry) => calls.append(ask(entry.name))
+        :poison(entry) => {
+          poisoned.add(entry.name)
+          _ = start_lookup("{entry.name} poison")
+        }
+        :hang_up(which) => if not calls.is_empty() {
+          call = calls.remove(Int(which) % calls.size)
+          hung_up_on.add(call.name)
+          call.client.signal(:kill)
+        }
+        :pause(pause) => wait(pause.time)
+      }
+    }
+
+    for call in calls {
+      expect call.client.wait_for_exit(3m) is not none
+      result = result_of(call.client)
+      expect result == answer(call.name, "for-{call.name}")
+        or (poisoned.has(call.name) and result.stderr.contains("keeps crashing"))
+    }
+
+    expect_fair_starts(log_of(daemon), hung_up_on, is_patient)
+  })
+}

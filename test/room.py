@@ -1,0 +1,69 @@
+#!/usr/bin/env python3
+"""Asks more dictionaries than fit, and watches the real memory that they take."""
+import re
+import signal
+from concurrent.futures import ThreadPoolExecutor
+
+from rig import *
+
+names = list("abcdef")
+habits = ["--memory", "200M", "--exit-time", "500ms"]
+six = [pretend(name, *habits, size="210M") for name in names]
+
+# The shell exits at SIGTERM, half a second before the dictionary behind it.
+six[0]["command"] = ["sh", "-c", '"$@"; exit', "sh", *six[0]["command"]]
+
+
+def megabytes_of_helpers(pid):
+    """Returns the size of each pretend dictionary below this process."""
+    try:
+        with open(f"/proc/{pid}/cmdline") as file:
+            if file.read().split("\0")[1:2] == ["pretend"]:
+                with open(f"/proc/{pid}/statm") as sizes:
+                    return [int(sizes.read().split()[1]) * os.sysconf("SC_PAGESIZE") >> 20]
+        children = []
+        for task in os.listdir(f"/proc/{pid}/task"):
+            with open(f"/proc/{pid}/task/{task}/children") as file:
+                children += file.read().split()
+    except (FileNotFoundError, ProcessLookupError):
+        return []
+    return [size for child in children for size in megabytes_of_helpers(child)]
+
+
+def ask_together():
+    connections = []
+    for name in names:
+        connections.append(send(name, name * 2))
+        wait_for(lambda: f"{name}: " in log())
+    return [receive(connection) for connection in connections]
+
+
+def ask_in_turn():
+    return [look_up(name, name * 2) for name in names]
+
+
+for ask in [ask_together, ask_in_turn]:
+    with daemon(*reversed(six), memory_budget="450M") as process, ThreadPoolExecutor(1) as pool:
+        answers, samples = pool.submit(ask), []
+        while not answers.done():
+            samples.append(megabytes_of_helpers(process.pid))
+            time.sleep(0.005)
+        expect(answers.result(), [entry(name, name * 2) for name in names])
+        expect(re.findall(r"(\w+): starting\n", log()), names)
+        expect(max(map(len, samples)), 2)
+        assert 400 <= max(map(sum, samples)) <= 450, max(map(sum, samples))
+
+# A caller hangs up, and its room_wait runs out, while the daemon is held up.
+busy = shell("a", "read word; exec sleep 60", size="1G")
+with daemon(busy, shell("b", "exec cat"), memory_budget="450M", room_wait="2s") as process:
+    with send("a", "x"):
+        wait_for(lambda: "a: starting without room" in log())
+        with send("b", "x"):
+            wait_for(lambda: "b: waiting for room" in log())
+            process.send_signal(signal.SIGSTOP)
+            wait_for(lambda: state_of(process.pid) == "T")
+            started_before = log().count("b: starting")  # None, unless this script was held up too.
+        time.sleep(2.1)
+        process.send_signal(signal.SIGCONT)
+        wait_for(lambda: "queued" not in oncall("status")[1])
+        expect(log().count("b: starting"), started_before)
