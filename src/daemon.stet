@@ -33,12 +33,17 @@ type Daemon {
   helpers: Helpers,
   queue: Queue,
   memory_limits: pressure.Limits,
+  available_bytes: Int = 0,  // When memory was last measured.
   next_memory_check: MonotonicTime = MonotonicTime.distant_past(),
   next_folder_check: MonotonicTime = MonotonicTime.distant_past(),
   ending: Ending? = none,
 }
   // Every lookup came from `Callers.next`. So it's this user's, and the next has a new number.
   claim every station in @stations { @callers.named.has_all(station.desk.known) }
+
+  // A dictionary is queued just while it has lookups and no copy, so none is left out or started
+  // for nobody.
+  claim every at, station in @stations { @queue.order.has(at) == station.desk.needs_copy() }
 
   // Each question meets an empty reader, so its answer has nothing that was read before it was
   // sent.
@@ -68,6 +73,7 @@ pub fn serve(settings: Config, sockets_folder: Path) -> Ending {
   claim never uses Desk.next_step except [Daemon.take_steps]
   claim never uses Daemon.carry_out except [Daemon.take_steps]
   claim never uses Daemon.start_first except [Daemon.start_queued]
+  claim never uses Daemon.start_queued except [Daemon.catch_up]
   claim never uses Desk.start except [Daemon.start_first]
   claim never uses Helpers.start except [Daemon.start_first]
   claim never uses Helpers.stop except [Daemon.carry_out]
@@ -174,8 +180,9 @@ fn Daemon.catch_up(edit self, now: MonotonicTime) {
 
   claim before Station.note_exit(_, _, _) { last Helpers.next returned some(:exited(_, _, _)) }
 
-  // A desk is never replaced, which would lose its line and its count of crashes.
+  // A desk is never replaced, which would lose its line and its count of crashes. Nor is the queue.
   claim never uses Desk.new
+  claim never uses Queue.new
 
   claim after Callers.next returned some(:asked(_, _)) { Desk.add called }
   claim after Callers.next returned some(:hung_up(_, _)) { Desk.hang_up called }
@@ -323,6 +330,13 @@ fn Daemon.carry_out(edit self, at: Int, step: Step) {
 
 // Starts dictionaries from the front of the queue, until one has to wait.
 fn Daemon.start_queued(edit self) {
+  // Memory is measured afresh, and only counts as unreadable if that failed.
+  claim before Daemon.start_first(_, given, _) {
+    last Daemon.try_to_measure returned reading and given == reading?.available
+  }
+
+  claim last Daemon.start_first returned false
+
   available = @try_to_measure()?.available
   now = Clock.monotonic()
   while @start_first(available, now) {}
@@ -333,6 +347,32 @@ fn Daemon.start_queued(edit self) {
 // Returns false if the first has to wait, or there's none. `available` is none if memory use
 // couldn't be read.
 fn Daemon.start_first(edit self, available: Int?, now: MonotonicTime) -> Bool {
+  // Only the first in the queue starts, with its own command, and only if its desk says so.
+  claim Helpers.start.calls.size <= 1
+  claim before Helpers.start(_, key, dictionary) {
+    (old @queue).order.first() == key
+      and dictionary == (old @stations)[key].dictionary
+      and last Desk.start returned true
+  }
+
+  claim after Desk.start returned true { Helpers.start called }
+
+  // Its turn comes if there's room, or in one of the three cases, and never otherwise.
+  claim not Helpers.start called or result
+  claim result
+    == ((old @queue).order.first() is some(first) and match available {
+      none => true
+      some(bytes) => pressure.fits(
+        tally(old @stations, bytes),
+        (old @stations)[first].need(),
+        @memory_limits,
+      )
+        or (every station in old @stations { station.desk.phase is :asleep })
+        or now >= (old @queue).first_since + @queue.room_wait
+    })
+
+  claim Desk.start called == result
+
   at = @queue.first() else return false
   has_room = available is some(bytes)
     and pressure.has_room(tally(@stations, bytes), @stations[at].need(), @memory_limits)
@@ -362,7 +402,6 @@ fn Daemon.check_memory(edit self, signals: sockets.SignalQueue) {
   now = Clock.monotonic()
   @next_memory_check = now + memory_check_interval
   if not @needs_room() { return }
-  first = @queue.first()
 
   // A lookup that came while /proc was read, or while the daemon was held up, is work waiting too.
   loop {
@@ -371,9 +410,6 @@ fn Daemon.check_memory(edit self, signals: sockets.SignalQueue) {
     if not @callers.just_called.any(at => @stations[at].desk.idle_since() is not none) { break }
   }
 
-  // Meanwhile the first in the queue may have started or left, or a helper may have exited.
-  is_stale = @queue.first() != first or @is_memory_check_due()
-  if is_stale and not @needs_room() { return }
   @make_room(now)
 }
 
@@ -387,12 +423,13 @@ fn Daemon.wanted_bytes(self) -> Int {
 fn Daemon.needs_room(edit self) -> Bool {
   claim Daemon.measure called
   claim if result {
-    last Daemon.measure returned reading and pressure.is_short(reading, old @memory_limits)
+    last Daemon.measure returned reading
+      and not pressure.fits(reading, @wanted_bytes(), old @memory_limits)
   }
 
   claim every Daemon.measure returned reading {
     result
-      or not pressure.is_short(reading, old @memory_limits)
+      or pressure.fits(reading, @wanted_bytes(), old @memory_limits)
       or any station in old @stations { station.desk.phase is :leaving(_) }
   }
 
@@ -413,15 +450,38 @@ fn Daemon.make_room(edit self, now: MonotonicTime) {
     }
   }
 
-  // One does give way, unless another is still leaving or none has been idle for a second.
+  // No more go than it takes, for whoever is first in the queue by now.
+  spec is_enough = pressure.fits(
+    tally(old @stations, old @available_bytes),
+    (old self).wanted_bytes(),
+    old @memory_limits,
+  )
+
+  claim before Desk.give_way(_, _) {
+    not is_enough and every station in old @stations { station.desk.phase is not :leaving(_) }
+  }
+
+  // The reason names the first in the queue, if there is one.
+  claim before Desk.give_way(_, named) {
+    match (old @queue).order.first() {
+      some(first) => named == (old @stations)[first].dictionary.name
+      none => named is none
+    }
+  }
+
+  // One does give way, unless that's enough, another is still leaving or none has been idle for a
+  // second.
   claim Desk.give_way.calls.size <= 1
   claim Desk.give_way called
+    or is_enough
     or (any station in old @stations { station.desk.phase is :leaving(_) })
     or every station in old @stations {
       if station.desk.idle_since() is some(since) { now - since < 1s }
     }
 
-  if @is_any_leaving() { return }
+  // While the callers were heard, the first may have started or left, or a helper may have exited.
+  reading = tally(@stations, @available_bytes)
+  if pressure.has_room(reading, @wanted_bytes(), @memory_limits) or @is_any_leaving() { return }
   at = pressure.choose(@stations.map(station => station.desk.idle_since()), now) else return
   queued: Text? = @queue.first().map(first => @stations[first].dictionary.name)
   @stations[at].desk.give_way(queued)
@@ -430,6 +490,12 @@ fn Daemon.make_room(edit self, now: MonotonicTime) {
 
 // The lookups matter more than the measurement, which the next check tries again.
 fn Daemon.try_to_measure(edit self) -> pressure.Reading? {
+  claim Daemon.measure.calls.size == 1
+  claim match result {
+    some(given) => last Daemon.measure returned reading and reading == given
+    none => Daemon.measure failed _
+  }
+
   @measure() catch e {
     Log.line("can't read memory use: {e}")
     return none
@@ -438,7 +504,7 @@ fn Daemon.try_to_measure(edit self) -> pressure.Reading? {
 
 fn Daemon.measure(edit self) -> pressure.Reading {
   processes = proc.processes()
-  available = proc.available_bytes()
+  @available_bytes = proc.available_bytes()
   for at in 0..@stations.size { @stations[at].measure(processes, @helpers.pid(at)) }
-  tally(@stations, available)
+  tally(@stations, @available_bytes)
 }

@@ -133,11 +133,7 @@ pub fn Desk.hang_up(edit self, caller: Caller) {
 }
 
 // Whether lookups are waiting, with no copy to ask.
-pub fn Desk.needs_copy(self) -> Bool {
-  claim result == (@phase is :asleep and not @waiting.is_empty())
-
-  @phase is :asleep and not @waiting.is_empty()
-}
+pub fn Desk.needs_copy(self) -> Bool { @phase is :asleep and not @waiting.is_empty() }
 
 // The dictionary's turn has come. Returns whether to start a copy, which the desk takes as done.
 pub fn Desk.start(edit self, now: MonotonicTime) -> Bool {

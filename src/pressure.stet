@@ -14,7 +14,15 @@ pub fn is_short(reading: Reading, limits: Limits) -> Bool {
     or (limits.budget is some(budget) and reading.used + reading.expected > budget)
 }
 
+// Whether this much more would leave enough free, and stay within any budget.
+pub spec fn fits(reading: Reading, need: Int, limits: Limits) -> Bool {
+  reading.expected + need + limits.keep_free <= reading.available
+    and if limits.budget is some(budget) { reading.used + reading.expected + need <= budget }
+}
+
 pub fn has_room(reading: Reading, need: Int, limits: Limits) -> Bool {
+  claim result == fits(reading, need, limits)
+
   not is_short(Reading { ..reading, expected: reading.expected + need }, limits)
 }
 

@@ -10,6 +10,8 @@ pub type Queue {
   next_check: MonotonicTime = MonotonicTime.distant_past(),
   newcomers: List<Int> = [],
 }
+  claim every method except [update] { @order == old @order and @first_since == old @first_since }
+  claim every method { @room_wait == old @room_wait }
 
 pub fn Queue.new(room_wait: Duration) -> Queue { Queue { room_wait } }
 
@@ -17,6 +19,23 @@ pub fn Queue.first(self) -> Int? { @order.first() }
 
 // Has the dictionary join at the back, keep its place or leave.
 pub fn Queue.update(edit self, dictionary: Int, is_waiting: Bool, now: MonotonicTime) {
+  // Nobody else joins, leaves or changes places, so nobody is overtaken.
+  claim @order
+    == if not is_waiting {
+      (old @order).filter(each => each != dictionary)
+    } else if (old @order).has(dictionary) {
+      old @order
+    } else {
+      old @order + [dictionary]
+    }
+
+  claim every other: Int {
+    @order.has(other) == if other == dictionary { is_waiting } else { (old @order).has(other) }
+  }
+
+  // A dictionary's time begins when it becomes first, and nothing behind it begins that again.
+  claim @first_since == if @order.first() == (old @order).first() { old @first_since } else { now }
+
   if is_waiting == @order.has(dictionary) { return }
   was_first = @first()
   if is_waiting {
@@ -45,6 +64,8 @@ pub fn Queue.deadline(self) -> MonotonicTime? {
 }
 
 pub fn Queue.is_check_due(self, now: MonotonicTime) -> Bool {
+  claim if not @order.is_empty() and now >= @first_since + @room_wait { result }
+
   @deadline() is some(time) and now >= time
 }
 

@@ -31,10 +31,20 @@ pub fn Station.log(self, message: Str) {
   Log.line("{system.unquoted_line("{@dictionary.name}: {message}")}")
 }
 
-pub fn Station.need(self) -> Int { max(@dictionary.size.bytes, @reached_bytes) }
+pub fn Station.need(self) -> Int {
+  claim result >= @dictionary.size.bytes and result >= @reached_bytes
+  claim result == @dictionary.size.bytes or result == @reached_bytes
+
+  max(@dictionary.size.bytes, @reached_bytes)
+}
 
 // How much its helper counts for, beyond what it uses.
 fn Station.expected_bytes(self) -> Int {
+  claim result >= 0
+  claim if @desk.phase is not :asleep and not @desk.has_answered {
+    @used_bytes + result == max(@used_bytes, @need())
+  }
+
   least = match @desk.phase {
     :asleep => 0
     _ if not @desk.has_answered => @need()
@@ -75,6 +85,7 @@ pub fn Station.note_exit(edit self, result: exec.RunResult, now: MonotonicTime) 
   @reader = @dictionary.new_reader()
   reason = @desk.exited(helper.ending(result), now)
   @latest = :went(now, reason)
+  @used_bytes = 0
   @log(
     "{if helper.was_forced(result) { "killed" } else { "gone" }}, because {messages.reason(reason)}"
   )
