@@ -3,6 +3,7 @@
 `oncall` is a Linux daemon that holds a Unix socket open for each of your dictionaries. The first
 lookup starts that dictionary's program, its *helper*, and later ones take turns with it. A helper
 is retired when it has been idle for a while or memory runs short, by SIGTERM and then by SIGKILL.
+One that wouldn't fit waits until room has been made for it.
 
 ## Trying it
 
@@ -43,6 +44,30 @@ lookup got an error, and with 2 if it couldn't reach the daemon. `--sockets FOLD
 $XDG_RUNTIME_DIR/oncall, and `serve --config FILE` names another config. `oncall pretend --help`
 lists the pretend dictionary's bad habits.
 
+## Making room
+
+A dictionary's *need* is the larger of its `size` and the size that it last reached since the daemon
+started, or zero with neither. Its helper starts at once if memory wouldn't be short with that need
+added, and no dictionary is queued. Until its first answer a helper counts at its need, if that's more
+than it uses, and one that's stopping counts until it's gone.
+
+Otherwise the dictionary is *queued*, and its lookups wait, with no cost to their `answer_limit`.
+Queued dictionaries start in the order that they joined, even if a later one would fit. Idle helpers
+give way for the first, longest idle first and one at a time, "because c needed room".
+
+```console
+DICTIONARY  STATE   PID  MEMORY  WAITING  WHY
+c           queued    -       -        1  needs 210M; waiting for room
+tiny        queued    -       -        1  needs 20M; behind c
+```
+
+A lookup is never refused for lack of memory. The first in the queue starts without room if no other
+helper is running, if it has been first for `room_wait`, or if memory use can't be read. The log then
+says "starting without room".
+
+**The budget can still be passed,** by a start without room, or by a helper that outgrows its need.
+So can `keep_free`. A dictionary with no `size` outgrows its need the first time that it starts.
+
 ## When the sockets are gone
 
 The daemon notices within five seconds if its folder, a socket or the lock has been removed, renamed
@@ -60,14 +85,16 @@ of a dictionary can run for those few seconds and the old one's `grace`.
 |-|-|-|
 | `keep_free` | `"512M"` | Memory is short when the machine has less than this available |
 | `memory_budget` | none | It's also short when the helpers together use more than this |
+| `room_wait` | `"30s"` | How long a dictionary may be first in the queue before it starts without room |
 | `dictionaries` | | A list, whose entries have the keys below |
 | `name` | | Letters, digits, `-` and `_`. Its socket is NAME.sock |
 | `command` | | The program and its arguments, run with no shell. Its errors go to the daemon's log |
+| `size` | none | How much memory to find before it starts, such as `"210M"` |
 | `terminal` | `false` | Use a pseudo-terminal in place of pipes, for a helper that buffers its answers |
 | `answers` | `"paragraph"` | What ends an answer: an empty line. Or `"line"` for one line each, or `{"until": "END"}` |
 | `greeting_lines` | `0` | How many lines the helper prints when it starts, to be skipped |
 | `idle_limit` | `"10m"` | How long it may be idle |
-| `answer_limit` | `"2m"` | How long an answer may take. For the first, this includes starting |
+| `answer_limit` | `"2m"` | How long an answer may take. For the first, this includes starting, but not the queue |
 | `grace` | `"5s"` | The time from SIGTERM to SIGKILL |
 | `rest` | `"30s"` | How long lookups are refused after three crashes in a row |
 
@@ -101,8 +128,8 @@ The numbers are those of the rules in NOTES.md.
    answer cross the pipes or the terminal unchanged, skipping the greeting, finding the first ending,
    noticing hang-ups, and the reply's format.
 3. **No lookup dropped.** Proved: a lookup leaves the line only with an answer, an error or a hang-up,
-   and the daemon hands each answer and error to that caller's connection. A lookup only waits for
-   the helper to finish an answer or to exit. Only tested: that the daemon wakes for each event and
+   and the daemon hands each answer and error to that caller's connection. A lookup only waits in
+   the queue, or for the helper to finish an answer or to exit. Only tested: that the daemon wakes for each event and
    time limit, and takes each to the right dictionary.
 4. **One copy.** Proved: a copy is started only when a lookup is waiting and the desk has been told
    that the last one exited, which it's told only after the system reports an exit. Only tested: that
@@ -110,12 +137,13 @@ The numbers are those of the rules in NOTES.md.
    other copy. The rule has two limits. An old daemon may overlap with a new one, as above. And if a
    helper's watcher, named stet-exec, is killed, the daemon doesn't hunt down what it leaves, so a
    dictionary behind a wrapper that ignores the end of its input runs on beside the next copy.
-5. **Who gives way.** Proved: a helper is chosen only if memory was found short, no lookup that the
-   daemon has read is waiting for it, and none has been idle for longer. A check that finds memory
-   short does choose one, unless another is still leaving or none has been idle for a second. The
-   only other reasons to stop a helper are that it has had no work for its idle limit, it was late or
-   misbehaved, or the daemon is closing. Only tested: that every lookup sent by then has been read,
-   reading /proc, what counts as short, how often that's checked, and that helpers go one at a time.
+5. **Who gives way.** Proved: a helper is chosen only if memory was found short, counting the need of
+   the first in the queue, no lookup that the daemon has read is waiting for it, none has been idle for
+   longer, and no other is still leaving. A check that finds memory short does choose one, unless
+   another is still leaving, none has been idle for a second, or there's room by then. The only other
+   reasons to stop a helper are that it has had no work for its idle limit, it was late or misbehaved,
+   or the daemon is closing. Only tested: that every lookup sent by then has been read, reading /proc
+   and adding it up, and how often that's checked.
 6. **Asked, then killed.** Proved: to stop a helper the daemon sends SIGTERM, and only then sets the
    time limit that kills it, to its `grace`. Only tested: that the signals and the kill arrive, also
    for what a wrapper leaves behind, and that nothing else ends it sooner. NOTES.md has two cases
@@ -131,6 +159,15 @@ The numbers are those of the rules in NOTES.md.
 9. **An intact folder.** Proved: the daemon only begins to shut down on a signal, or after the system
    said that a path which it noted leads nowhere or to another file. No other failure counts. Only
    tested: that it notes the right files at the start.
+10. **Room first.** Proved: a helper only starts just after a measurement, and only if its need fits
+    both limits, no other helper is running, it has been first for `room_wait`, or that measurement
+    failed. Only tested: reading /proc, the size that a dictionary last reached, and adding up what
+    the helpers count for.
+11. **In turn.** Proved: a dictionary is queued just while it has lookups and no copy. It joins at the
+    back, nobody changes places, and only the first starts. Its time begins when it becomes first,
+    and a check of the queue gives it its turn in each case of rule 10. Only tested: that the daemon
+    makes those checks in time, and so that no lookup waits forever.
+12. **Room costs no work.** The proofs of rules 3 and 5 cover making room too, with the same limits.
 
 It's also proved that a question is passed on only if it's a single line, and that the client sends
 just one line for each word. The proofs don't rule out a panic, and they take on trust what the kernel
