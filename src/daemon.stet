@@ -187,7 +187,21 @@ fn Daemon.catch_up(edit self, now: MonotonicTime) {
   claim after Callers.next returned some(:asked(_, _)) { Desk.add called }
   claim after Callers.next returned some(:hung_up(_, _)) { Desk.hang_up called }
 
+  while @helpers.next() is some(event) {
+    match event {
+      :output(at, bytes) => @read_output(at, bytes, now)
+      :exited(at, last_output, result) => {
+        if last_output is some(bytes) { @read_output(at, bytes, now) }
+        @stations[at].note_exit(result, now)
+        @queue.update(at, @stations[at].desk.needs_copy(), now)
+        @queue.check_now(now)
+        @next_memory_check = now
+      }
+    }
+  }
+
   // If the daemon was held up, the queue mustn't be acted on for callers who have gone meanwhile.
+  // This comes after the exits, since each of them makes a check due.
   if @queue.is_check_due(now) { @callers.look_for_hang_ups() }
 
   var status_callers = List<Caller>()
@@ -202,19 +216,6 @@ fn Daemon.catch_up(edit self, now: MonotonicTime) {
         @queue.update(at, @stations[at].desk.needs_copy(), now)
       }
       :wants_status(caller) => status_callers.push(caller)
-    }
-  }
-
-  while @helpers.next() is some(event) {
-    match event {
-      :output(at, bytes) => @read_output(at, bytes, now)
-      :exited(at, last_output, result) => {
-        if last_output is some(bytes) { @read_output(at, bytes, now) }
-        @stations[at].note_exit(result, now)
-        @queue.update(at, @stations[at].desk.needs_copy(), now)
-        @queue.check_now(now)
-        @next_memory_check = now
-      }
     }
   }
 

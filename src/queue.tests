@@ -331,6 +331,18 @@ test "a caller who hung up while the daemon was held up gets no room and no help
   })
 }
 
+test "a caller who hung up just before an exit left room gets no helper" with scenarios {
+  with_two_idle("a b", [sized("a"), sized("b"), sized("c")], daemon => {
+    calls = ask("c")
+    daemon.signal(:stop)
+    calls[0].client.signal(:kill)
+    wait(600ms)  // By then a has exited, but the queue's next check isn't due.
+    daemon.signal(:cont)
+    wait(1m)
+    expect later_log(daemon) == ["c: waiting for room"] + gives_way("a", to: "c")
+  })
+}
+
 type Entry = a | b | c | tiny | big
 
 table Pause | time: Duration {
