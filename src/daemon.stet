@@ -405,8 +405,10 @@ fn Daemon.check_memory(edit self, signals: sockets.SignalQueue) {
   if not @needs_room() { return }
 
   // A lookup that came while /proc was read, or while the daemon was held up, is work waiting too.
+  // And a caller who has gone meanwhile needs no room.
   loop {
     @wait(signals, at_most: 0s)
+    @callers.look_for_hang_ups()
     @catch_up(Clock.monotonic())
     if not @callers.just_called.any(at => @stations[at].desk.idle_since() is not none) { break }
   }

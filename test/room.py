@@ -67,3 +67,15 @@ with daemon(busy, shell("b", "exec cat"), memory_budget="450M", room_wait="2s") 
         process.send_signal(signal.SIGCONT)
         wait_for(lambda: "queued" not in oncall("status")[1])
         expect(log().count("b: starting"), started_before)
+
+# A caller asks and hangs up before the daemon has read its question. Nothing gives way for it.
+with daemon(shell("a", "exec cat"), shell("b", "exec cat", size="1G"), memory_budget="450M") as process:
+    expect(look_up("a", "x"), "x\n")
+    time.sleep(1.1)
+    process.send_signal(signal.SIGSTOP)
+    wait_for(lambda: state_of(process.pid) == "T")
+    send("b", "x").close()
+    process.send_signal(signal.SIGCONT)
+    time.sleep(0.5)
+    wait_for(lambda: "queued" not in oncall("status")[1])
+    expect(re.findall(r"\w+: (?:starting|stopping)", log()), ["a: starting"])
