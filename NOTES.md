@@ -33,10 +33,13 @@ None.
 - Every start goes through the queue. After a crash, or a lookup that came while the last copy was
   stopping, a dictionary joins at the back once that copy is gone.
 - A dictionary whose callers have all hung up leaves the queue, and a later lookup joins at the back.
+- Dictionaries join the queue as their lookups are read, so those asked in the same instant may join in
+  any order.
 - Time in the queue costs no try and no crash. A resting dictionary refuses at once, and isn't queued.
 - The log says "waiting for room" once for each wait, also for a dictionary that only waits its turn.
 - Idle helpers give way for the first in the queue even if all of them together won't be enough.
 - A caller who closed its sending side keeps its turn. If it hangs up later, its answer goes to nobody.
+  Its dictionary stays queued, so room is still made for it.
 - When a caller hangs up mid-answer, the helper finishes that answer, and counts as busy until then.
 - A lookup gets a second try if its helper dies, but not if it was too slow or wrote too much.
 - A helper that exits with 0 after at least one answer hasn't crashed, and is started again as needed.
