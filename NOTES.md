@@ -1,7 +1,10 @@
 # Notes
 
 ## Open questions
-None.
+- **Should a wake start its helper "straight away" when there's no room?** Here rules 10 and 11 win.
+  `wake` prints "waking", and the dictionary is queued and has room made for it, as for a lookup.
+- **Should a woken copy's crashes count toward a rest?** Here they do, by rule 7, and so does its
+  exiting with 0 before any answer. So after three such wakes, a lookup is told of the rest.
 
 ## Rules that must always hold
 1. Nobody but me can use my dictionaries.
@@ -24,6 +27,8 @@ None.
     in the queue for `room_wait`, or memory use can't be read.
 11. No lookup waits for room forever, and no queued dictionary is overtaken.
 12. Making room never stops a helper that has work, and never drops a lookup.
+13. A wake sends the helper no question.
+14. A lookup gets the same answer whether or not its dictionary was woken first.
 
 ## Other rules
 - Root is another user, and is refused too. The client also refuses a daemon that runs as another user.
@@ -32,7 +37,8 @@ None.
 - A lookup is never refused for lack of memory. If every other helper has work, it waits its turn.
 - Every start goes through the queue. After a crash, or a lookup that came while the last copy was
   stopping, a dictionary joins at the back once that copy is gone.
-- A dictionary whose callers have all hung up leaves the queue, and a later lookup joins at the back.
+- A dictionary whose callers have all hung up leaves the queue, unless it was woken too. A later lookup
+  joins at the back.
 - Dictionaries join the queue as their lookups are read, so those asked in the same instant may join in
   any order.
 - Time in the queue costs no try and no crash. A resting dictionary refuses at once, and isn't queued.
@@ -45,6 +51,15 @@ None.
 - A helper that exits with 0 after at least one answer hasn't crashed, and is started again as needed.
 - A run of crashes is broken by a rest, or by a minute between two crashes with an answer in it.
 - When a rest begins, the lookups in line get its error too.
+- A wake for a helper that's stopping prints "waking", and one fresh copy follows it. A wake for a
+  queued dictionary prints "waking" too, and it keeps its place. A wake can't be withdrawn.
+- A copy is "woken by request" if a wake was waiting when it started, even if lookups were too.
+- `wake` exits with 1 if the dictionary is resting, the daemon is shutting down, or the command can't
+  be started. If the start has to wait, only the log and the status tell of a failure, and a shutdown
+  meanwhile cancels it.
+- A woken helper that's still loading is idle, so it may give way after a second, like any other.
+- A woken helper that writes more than `greeting_lines` before it's asked is stopped, and the reason
+  says to check that setting. For rule 14 that's no crash, and the next lookup gets a fresh copy.
 - Memory is short when the machine has less available than `keep_free`, or the helpers together use
   more than `memory_budget`.
 - Helpers give way one at a time, and only after a second of idleness.
