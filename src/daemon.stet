@@ -41,8 +41,8 @@ type Daemon {
   // Every lookup came from `Callers.next`. So it's this user's, and the next has a new number.
   claim every station in @stations { @callers.named.has_all(station.desk.known) }
 
-  // A dictionary is queued just while it has lookups and no copy, so none is left out or started
-  // for nobody.
+  // A dictionary is queued just while it has lookups or a wake, and no copy. So none is left out or
+  // started for nobody.
   claim every at, station in @stations { @queue.order.has(at) == station.desk.needs_copy() }
 
   // Each question meets an empty reader, so its answer has nothing that was read before it was
@@ -166,7 +166,10 @@ fn Daemon.wait(edit self, signals: sockets.SignalQueue, at_most: Duration) {
 fn Daemon.close(edit self, ending: Ending) {
   @ending = ending
   @callers.close()
-  for edit station in @stations { station.desk.close() }
+  for at in 0..@stations.size {
+    @stations[at].desk.close()
+    @queue.update(at, @stations[at].desk.needs_copy(), Clock.monotonic())
+  }
 }
 
 // Every event is taken before any step. So output that has already arrived is never taken

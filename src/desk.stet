@@ -28,6 +28,8 @@ pub type Phase =
 
 pub type Refusal = closing | crashed(Fault) | resting(Fault, left: Duration)
 
+pub type WakeOutcome = waking | already_awake | refused(Refusal)
+
 pub type Step =
   | ask(Lookup)              // Send the helper this question.
   | stop(Reason)             // Ask it to exit, and kill it if it doesn't.
@@ -42,7 +44,8 @@ pub type Desk {
   // A lookup stays here until it has a reply, so it outlasts the copy that was asked.
   pub readonly waiting: List<Lookup> = [],
   pub readonly crashes: Crashes = Crashes.new(),
-  pub readonly has_answered: Bool = false,  // Whether the present copy has.
+  pub readonly has_answered: Bool = false,     // Whether the present copy has.
+  pub readonly is_wake_pending: Bool = false,  // Whether a wake is waiting for the next copy.
   mishap: Mishap? = none,
   is_closing: Bool = false,
   pub readonly known: ProofOnly<SpecSet<Caller>> = proof_only(SpecSet<Caller>()),  // All so far.
@@ -71,6 +74,9 @@ pub type Desk {
   claim every method except [add, hang_up, answered, next_step] { @waiting == old @waiting }
   claim every method except [exited] { old @phase is :asleep or @phase is not :asleep }
   claim every method except [start] { old @phase is not :asleep or @phase is :asleep }
+
+  // Only a wake asks for a copy with no lookup, and only a start or a shutdown ends its wait.
+  claim every method except [wake, start, close] { @is_wake_pending == old @is_wake_pending }
 
   // Each reason to stop a helper has one source.
   claim every method except [give_way, misbehaved] {
@@ -132,12 +138,39 @@ pub fn Desk.hang_up(edit self, caller: Caller) {
   @waiting.retain(lookup => lookup.caller != caller)
 }
 
-// Whether lookups are waiting, with no copy to ask.
-pub fn Desk.needs_copy(self) -> Bool { @phase is :asleep and not @waiting.is_empty() }
+// The user wants the helper running, but has nothing to ask it yet.
+pub fn Desk.wake(edit self, now: MonotonicTime) -> WakeOutcome {
+  // It adds no question, and all that it does to a copy is to begin its idle time again.
+  claim @waiting == old @waiting
+  claim @phase
+    == if result is :already_awake and old @phase is :idle(_) { :idle(now) } else { old @phase }
+  claim @is_wake_pending == (old @is_wake_pending or result is :waking)
+
+  claim (result is :refused(_)) == (@is_closing or (old self).rest(now) is not none)
+  claim result is :refused(_)
+    or (result is :already_awake) == (old @phase is :idle(_) | :answering(_, _))
+
+  if @general_refusal(now) is some(refusal) { return :refused(refusal) }
+  match @phase {
+    :idle(_) => @phase = :idle(now)
+    :answering(_, _) => {}
+    :asleep | :dismissed(_) | :leaving(_) => {
+      @is_wake_pending = true
+      return :waking
+    }
+  }
+
+  :already_awake
+}
+
+// Whether lookups or a wake are waiting, and there's no copy.
+pub fn Desk.needs_copy(self) -> Bool {
+  @phase is :asleep and (@is_wake_pending or not @waiting.is_empty())
+}
 
 // The dictionary's turn has come. Returns whether to start a copy, which the desk takes as done.
 pub fn Desk.start(edit self, now: MonotonicTime) -> Bool {
-  // A copy starts only when a lookup needs one and the last is gone.
+  // A copy starts only when a lookup or a wake needs one and the last is gone.
   claim if result { (old self).needs_copy() and @phase == :idle(now) } else { @phase == old @phase }
 
   // It isn't started during a rest or a shutdown, or for a lookup with no tries left.
@@ -145,9 +178,14 @@ pub fn Desk.start(edit self, now: MonotonicTime) -> Bool {
     == ((old self).needs_copy()
       and (old self).rest(now) is none
       and not @is_closing
-      and @tries_left(@waiting[0].caller) > 0)
+      and (@waiting.is_empty() or @tries_left(@waiting[0].caller) > 0))
 
-  if not @needs_copy() or @refusal(now) is not none { return false }
+  // A wake is good for one turn.
+  claim @is_wake_pending == (old @is_wake_pending and old @phase is not :asleep)
+
+  if not @needs_copy() { return false }
+  @is_wake_pending = false
+  if @general_refusal(now) is not none or @refusal(now) is not none { return false }
   @phase = :idle(now)
   true
 }
@@ -233,7 +271,7 @@ fn Desk.note_crash(edit self, fault: Fault, may_retry: Bool, now: MonotonicTime)
   if @phase is :answering(caller, _) { @mishap = Mishap { caller, fault, may_retry } }
 }
 
-// When the helper last finished an answer, if it has had nothing to do since.
+// When the helper last finished an answer or was woken, if it has had nothing to do since.
 pub fn Desk.idle_since(self) -> MonotonicTime? {
   claim (result is not none) == (@waiting.is_empty() and @phase is :idle(_))
   claim if result is some(since) { @phase == :idle(since) }
@@ -254,9 +292,10 @@ pub fn Desk.give_way(edit self, queued: Text? = none) {
 
 // The daemon is shutting down.
 pub fn Desk.close(edit self) {
-  claim @waiting == old @waiting and @phase == old @phase and @is_closing
+  claim @waiting == old @waiting and @phase == old @phase and @is_closing and not @is_wake_pending
 
   @is_closing = true
+  @is_wake_pending = false
 }
 
 // When `next_step` will have something to do, if nothing else happens first.
@@ -398,11 +437,15 @@ spec fn Desk.is_late(self, now: MonotonicTime) -> Bool {
   @phase is :answering(_, since) and now >= since + @policy.answer_limit
 }
 
+// Why no lookup or wake is being taken.
+fn Desk.general_refusal(self, now: MonotonicTime) -> Refusal? {
+  if @is_closing { :closing } else { @rest(now) }
+}
+
 // Why the first lookup in the line won't be answered.
 fn Desk.refusal(self, now: MonotonicTime) -> Refusal? {
   first = try @waiting.first()
-  if @is_closing { return :closing }
-  if @rest(now) is some(resting) { return resting }
+  if @general_refusal(now) is some(refusal) { return refusal }
   mishap = try @mishap
   if mishap.caller == first.caller and not mishap.may_retry { :crashed(mishap.fault) } else { none }
 }

@@ -195,3 +195,54 @@ test "one copy serves the longest line that there can be" {
     expect desk.steps(1s * caller) == if caller < 9_999 { [:ask(lookup(caller + 1))] } else { [] }
   }
 }
+
+// Returns a desk whose helper was started by a wake at 0s.
+fn woken_desk() -> Desk {
+  var desk = Desk.new(policy)
+  expect desk.wake(at(0s)) == :waking and desk.steps(0s) == [:start]
+  desk
+}
+
+test "a woken helper is asked nothing, and is idle from its start or the last wake" {
+  var desk = woken_desk()
+  expect desk.idle_since() == at(0s)
+  expect desk.wake(at(10m)) == :already_awake and desk.steps(20m - 1us) == []
+  expect desk.steps(20m) == [:stop(:unused)]
+}
+
+test "a wake gives an answer no more time" {
+  var desk = desk_with([1])
+  expect desk.wake(at(1m)) == :already_awake and desk.deadline() == at(2m)
+}
+
+test "a wake is good for one start" {
+  var desk = woken_desk()
+  if each(false, true) { expect desk.wake(at(0s)) == :already_awake }
+  expect desk.crash(1s) == []
+}
+
+test "wakes that come while a helper is stopping get one fresh copy" {
+  var desk = idle_desk()
+  desk.give_way()
+  expect desk.wake(at(1s)) == :waking and desk.steps(1s) == [:stop(:short_of_memory)]
+  expect desk.wake(at(2s)) == :waking and desk.steps(2s) == []
+  _ = desk.exited(:killed(15), at(3s))
+  expect desk.steps(3s) == [:start] and desk.crash(4s) == []
+}
+
+test "woken copies that keep crashing earn a rest, which no wake cuts short or outlasts" {
+  var desk = Desk.new(policy)
+  for _ in 0..3 {
+    expect desk.wake(at(0s)) == :waking and desk.steps(0s) == [:start] and desk.crash(0s) == []
+  }
+
+  expect desk.wake(at(29s)) == :refused(:resting(:exited(1), 1s)) and desk.steps(30s) == []
+  expect desk.wake(at(30s)) == :waking and desk.steps(30s) == [:start]
+}
+
+test "closing cancels a wake, and refuses the next" {
+  var desk = Desk.new(policy)
+  expect desk.wake(at(0s)) == :waking
+  desk.close()
+  expect desk.wake(at(0s)) == :refused(:closing) and not desk.needs_copy()
+}
