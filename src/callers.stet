@@ -28,19 +28,22 @@ pub type Event =
   | asked(dictionary: Int, Lookup)
   | hung_up(dictionary: Int, Caller)
   | wants_status(Caller)
+  | wants_wake(dictionary: Int, Caller)
 
 spec fn Event.caller(self) -> Caller {
   match self {
     :asked(_, lookup) => lookup.caller
-    :hung_up(_, caller) | :wants_status(caller) => caller
+    :hung_up(_, caller) | :wants_status(caller) | :wants_wake(_, caller) => caller
   }
 }
 
 // A caller who hasn't been sent a reply. `sent` is none once its question has been passed on.
-data Visit { dictionary: Int, sent: List<u8>? }
+// `dictionary` is none on the wake socket.
+data Visit { dictionary: Int?, sent: List<u8>? }
 
 pub type Callers {
-  listeners: List<net.Conn>,  // One for each dictionary, and then the status socket's.
+  names: List<Text>,
+  listeners: List<net.Conn>,  // One for each dictionary, then the wake socket's and the status's.
   connections: conns.Conns<Caller>,
   visits: Map<Caller, Visit> = Map(),
   last_caller: Caller = 0,
@@ -86,8 +89,9 @@ fn connection_limits(max_connections: Size) -> conns.Limits {
 pub fn Callers.listen(sockets: Path, names: [Text]) -> Callers {
   limits = connection_limits(room_for_callers(names.size))
   var listeners = names.map(name => net.listen_at(folder.dictionary_socket(sockets, name)))
+  listeners.push(net.listen_at(folder.wake_socket(sockets)))
   listeners.push(net.listen_at(folder.status_socket(sockets)))
-  Callers { listeners, connections: conns.Conns<Caller>.new(limits) }
+  Callers { names, listeners, connections: conns.Conns<Caller>.new(limits) }
 }
 
 // Waits until `next` may have an event. Canceling it loses nothing.
@@ -114,9 +118,9 @@ pub fn Callers.next(edit self) -> Event? {
       }
       :data(caller, bytes) => if @receive(caller, bytes) is some(event) { return event }
       :read_closed(caller) => @check_still_there(caller)
-      :closed(caller, _) => if @visits.swap_remove(caller) is some(visit) {
+      :closed(caller, _) => if @visits.swap_remove(caller)?.dictionary is some(dictionary) {
         @named = proof_only(@named.with_key(caller))
-        return :hung_up(visit.dictionary, caller)
+        return :hung_up(dictionary, caller)
       }
       :writable(_) => {}
     }
@@ -237,19 +241,22 @@ fn Callers.admit(edit self, take connection: net.Conn, listener: net.ConnId) -> 
       return :wants_status(caller)
     }
 
-    @just_called.push(at)
-    @visits[caller] = Visit { dictionary: at, sent: [] }
+    dictionary: Int? = if at < @names.size { at } else { none }
+    if dictionary is not none { @just_called.push(at) }
+    @visits[caller] = Visit { dictionary, sent: [] }
   }
 
   none
 }
 
 fn Callers.receive(edit self, caller: Caller, bytes: [u8]) -> Event? {
-  // A question goes under its own connection's number, to the dictionary that it called.
+  // A question goes under its own connection's number, to the dictionary that it called. No word
+  // is taken for a wake, and no wake for a question.
   claim if result is some(event) {
-    event is :asked(dictionary, lookup)
-      and lookup.caller == caller
-      and (old @visits).get(caller)?.dictionary == dictionary
+    event.caller() == caller and match (old @visits).get(caller)?.dictionary {
+      some(called) => event is :asked(dictionary, _) and dictionary == called
+      none => event is :wants_wake(_, _)
+    }
   }
 
   claim match result {
@@ -260,17 +267,32 @@ fn Callers.receive(edit self, caller: Caller, bytes: [u8]) -> Event? {
   edit visit = try @visits.get(caller)
   edit sent = try visit.sent
   sent.extend(bytes)
-  match wire.read_question(sent) {
+  request = wire.read_question(sent)
+  dictionary = visit.dictionary else return @receive_wake(caller, request)
+  match take request {
     :line(question) => {
       visit.sent = none
       @named = proof_only(@named.with_key(caller))
-      return :asked(visit.dictionary, Lookup { caller, question })
+      return :asked(dictionary, Lookup { caller, question })
     }
     :too_long => @reply(caller, :error("a lookup can't be over {wire.max_question_bytes} bytes"))
     :several_lines => @reply(caller, :error(wire.not_one_line))
     :unfinished => {}
   }
 
+  none
+}
+
+fn Callers.receive_wake(edit self, caller: Caller, request: wire.Question) -> Event? {
+  proved require @trusted.has(caller)
+
+  if request is :line(name) and @names.find_where(each => each.bytes == name) is some(dictionary) {
+    @visits.swap_remove(caller)  // Hanging up doesn't withdraw a wake.
+    @named = proof_only(@named.with_key(caller))
+    return :wants_wake(dictionary, caller)
+  }
+
+  if request is not :unfinished { @reply(caller, :error(wire.no_such_dictionary)) }
   none
 }
 

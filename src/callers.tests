@@ -83,15 +83,27 @@ test "this user may ask for the status" with scenarios {
   })
 }
 
+test "a wake is passed on once its name is whole, and a hang-up doesn't withdraw it"
+    with scenarios {
+  with_callers((edit callers) => {
+    connection = net.connect_at(folder.wake_socket("run")) catch e { panic("{e}") }
+    expect Net.write(connection, "fr") is :sent and callers.events() == []
+    is_whole = each(true, false)
+    if is_whole { expect Net.write(connection, "\n") is :sent }
+    Net.close(connection)
+    expect callers.events() == if is_whole { [:wants_wake(1, 1)] } else { [] }
+  })
+}
+
 test "a caller who isn't known to be this user is refused, on every socket" with scenarios {
   with_callers((edit callers) => {
     stranger = sockets.Credentials { process: 77, user: Process.user() + 1, group: 0 }
     Sockets.peer_credentials.answer_next(each(:known(stranger), :unknown))
-    connection = net.connect_at("run/{each("de.sock", "fr.sock", "status")}") catch e {
+    connection = net.connect_at("run/{each("de.sock", "fr.sock", "status", "wake")}") catch e {
       panic("{e}")
     }
 
-    expect Net.write(connection, each("secret\n", "", "a\nb\n")) is :sent
+    expect Net.write(connection, each("secret\n", "de\n", "", "a\nb\n")) is :sent
     expect callers.events() == []
     expect reply_on(connection) == :error("these dictionaries belong to another user")
   })
@@ -155,6 +167,7 @@ table Socket | file: Str {
   de         | "de.sock"
   fr         | "fr.sock"
   status     | "status"
+  wake       | "wake"
 }
 
 table Progress | sent: Str | is_half_closed: Bool {

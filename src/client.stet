@@ -33,6 +33,16 @@ fn ask(socket: Path, word: [u8]) -> Reply {
 // Prints the daemon's report, and returns whether it gave one.
 pub fn show_status(sockets: Path) -> Bool { print(call(folder.status_socket(sockets), "")) }
 
+// Returns whether the dictionary is now awake, or on its way.
+pub fn wake(sockets: Path, dictionary: Str) -> Bool {
+  reply = ask(folder.wake_socket(sockets), dictionary)
+  if reply == :error(wire.no_such_dictionary) {
+    fail error.other("there's no dictionary named {dictionary}")
+  }
+
+  print(reply)
+}
+
 // Returns whether the reply was an answer.
 fn print(reply: Reply) -> Bool {
   match reply {

@@ -5,8 +5,12 @@ import ./rig { dictionary, log_of, refusal, with_daemon }
 
 test "the client tells nothing to a daemon that isn't known to be this user's" with scenarios {
   with_daemon([dictionary("de")], daemon => {
-    (arguments, socket) =
-      each(("lookup de a", "de.sock"), ("lookup de", "de.sock"), ("status", "status"))
+    (arguments, socket) = each(
+      ("lookup de a", "de.sock"),
+      ("lookup de", "de.sock"),
+      ("status", "status"),
+      ("wake de", "wake"),
+    )
     stranger = sockets.Credentials { process: 77, user: Process.user() + 1, group: 0 }
     Sockets.peer_credentials.answer_next(each(:known(stranger), :unknown))
     expect run_command(arguments, input: "a\n") == CommandResult {

@@ -9,7 +9,7 @@ import tasks
 import ./answers { Reader }
 import ./callers { Callers }
 import ./config { Config }
-import ./desk { Caller, Desk, Step }
+import ./desk { Caller, Desk, Step, WakeOutcome }
 import ./folder { Occupancy }
 import ./helper { Helpers }
 import ./messages
@@ -25,6 +25,9 @@ const folder_check_interval = 1s
 
 // Why the daemon shuts down.
 pub type Ending = signaled | lost_sockets
+
+// A wake that hasn't had its reply yet.
+data Wake { caller: Caller, dictionary: Int, outcome: WakeOutcome }
 
 type Daemon {
   occupancy: Occupancy,
@@ -64,6 +67,7 @@ pub fn serve(settings: Config, sockets_folder: Path) -> Ending {
   claim never uses Desk.give_way except [Daemon.make_room]
   claim never uses Daemon.make_room except [Daemon.check_memory]
   claim never uses Desk.hang_up except [Daemon.catch_up]
+  claim never uses Desk.wake except [Daemon.catch_up]
   claim never uses Desk.answered except [Daemon.read_output]
   claim never uses Desk.exited except [Station.note_exit]
   claim never uses Station.note_exit except [Daemon.catch_up]
@@ -183,6 +187,14 @@ fn Daemon.catch_up(edit self, now: MonotonicTime) {
 
   claim before Station.note_exit(_, _, _) { last Helpers.next returned some(:exited(_, _, _)) }
 
+  // A desk is woken just when a caller asks for that, and only a lookup puts a question in its
+  // line.
+  claim before Desk.wake(_, _) { last Callers.next returned some(:wants_wake(_, _)) }
+  claim after Callers.next returned some(:wants_wake(_, _)) { Desk.wake called }
+  claim before Desk.add(_, added) {
+    last Callers.next returned some(:asked(_, lookup)) and lookup == added
+  }
+
   // A desk is never replaced, which would lose its line and its count of crashes. Nor is the queue.
   claim never uses Desk.new
   claim never uses Queue.new
@@ -207,7 +219,7 @@ fn Daemon.catch_up(edit self, now: MonotonicTime) {
   // This comes after the exits, since each of them makes a check due.
   if @queue.is_check_due(now) { @callers.look_for_hang_ups() }
 
-  var status_callers = List<Caller>()
+  var status_callers = List<Caller>(), wakes = List<Wake>()
   while @callers.next() is some(event) {
     match take event {
       :asked(at, lookup) => {
@@ -219,11 +231,18 @@ fn Daemon.catch_up(edit self, now: MonotonicTime) {
         @queue.update(at, @stations[at].desk.needs_copy(), now)
       }
       :wants_status(caller) => status_callers.push(caller)
+      :wants_wake(at, caller) => {
+        wakes.push(Wake { caller, dictionary: at, outcome: @stations[at].desk.wake(now) })
+        @queue.update(at, @stations[at].desk.needs_copy(), now)
+      }
     }
   }
 
   for at in 0..@stations.size { @take_steps(at, now) }
   if @queue.is_check_due(now) { @start_queued() }
+  for wake in wakes {
+    @callers.reply(wake.caller, @stations[wake.dictionary].wake_reply(wake.outcome))
+  }
 
   // Only those that couldn't start at once are said to wait, here and in the status.
   for at in @queue.take_newcomers() { @stations[at].log("waiting for room") }
@@ -326,9 +345,7 @@ fn Daemon.carry_out(edit self, at: Int, step: Step) {
       station.log("stopping, because {messages.reason(reason)}")
       @helpers.stop(at, station.dictionary.grace.duration)
     }
-    :refuse(caller, why) => {
-      @callers.reply(caller, :error("{station.dictionary.name}: {messages.refusal(why)}"))
-    }
+    :refuse(caller, why) => @callers.reply(caller, station.refusal(why))
   }
 }
 
@@ -384,12 +401,13 @@ fn Daemon.start_first(edit self, available: Int?, now: MonotonicTime) -> Bool {
   if not (has_room or is_alone or @queue.is_overdue(now) or available is none) { return false }
 
   edit station = @stations[at]
+  is_by_request = station.desk.is_wake_pending
   if station.desk.start(now) {
     @helpers.start(at, station.dictionary)
-    station.note_start(@helpers.pid(at) else 0, has_room, now)
-    @queue.update(at, false, now)
+    station.note_start(@helpers.pid(at) else 0, has_room, is_by_request, now)
   }
 
+  @queue.update(at, station.desk.needs_copy(), now)
   @take_steps(at, now)
   true
 }

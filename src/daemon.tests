@@ -32,13 +32,14 @@ test "when the folder is removed the daemon stops, so the next one has the only 
 }
 
 // All that a caller, or the next daemon, has to go through to find this one.
-type Target = parent | folder | lock | status | first_socket | last_socket
+type Target = parent | folder | lock | status | wake | first_socket | last_socket
 
 table path_of(target: Target) -> Path {
   :parent       => "/run"
   :folder       => "/run/oncall"
   :lock         => "/run/oncall/lock"
   :status       => "/run/oncall/status"
+  :wake         => "/run/oncall/wake"
   :first_socket => "/run/oncall/de.sock"
   :last_socket  => "/run/oncall/fr.sock"
 }

@@ -18,6 +18,8 @@ pub fn dictionary_socket(folder: Path, name: Str) -> Path { "{folder}/{name}.soc
 
 pub fn status_socket(folder: Path) -> Path { "{folder}/status" }
 
+pub fn wake_socket(folder: Path) -> Path { "{folder}/wake" }
+
 // The folder, or a file that the daemon keeps in it, as it was at the start. If `path` was a link
 // even then, this is what it led to.
 data Kept { path: Path, is_link: Bool, original: unix.Metadata }
@@ -50,10 +52,11 @@ pub fn occupy(folder: Path) -> Occupancy {
   Occupancy { folder, lock, kept: [Kept.at(folder), Kept.at(lock_file)] }
 }
 
-// Call this once the sockets of these dictionaries, and the status socket, are listening.
+// Call this once the sockets of these dictionaries, and those for status and wake, are listening.
 pub fn Occupancy.note_sockets(edit self, names: [Text]) {
   for name in names { @kept.push(Kept.at(dictionary_socket(@folder, name))) }
   @kept.push(Kept.at(status_socket(@folder)))
+  @kept.push(Kept.at(wake_socket(@folder)))
 }
 
 // Whether the folder, or any file that's kept there, is known to have gone from its path.

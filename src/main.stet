@@ -20,8 +20,9 @@ type Command =
   | serve(Serve)  // run the daemon
   // look up each word, or else each line of input
   | lookup(dictionary: config.Name, words: List<Text>)
-  | status                    // show what's awake, and why
-  | pretend(pretend.Options)  // be a slow-starting dictionary, for trying the daemon out
+  | wake(dictionary: config.Name)  // start a dictionary before it's needed
+  | status                         // show what's awake, and why
+  | pretend(pretend.Options)       // be a slow-starting dictionary, for trying the daemon out
 
 data Serve {
   config: cli.File?,  // the list of dictionaries (~/.config/oncall/config.json by default)
@@ -38,6 +39,7 @@ fn run(options: Options) -> u8 {
     :lookup(dictionary, words) => {
       if client.look_up(folder.find(options.sockets), dictionary, words) { 0 } else { 1 }
     }
+    :wake(dictionary) => if client.wake(folder.find(options.sockets), dictionary) { 0 } else { 1 }
     :status => if client.show_status(folder.find(options.sockets)) { 0 } else { 1 }
     :pretend(habits) => pretend.run(habits)
   }

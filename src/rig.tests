@@ -80,6 +80,10 @@ pub fn look_up(arguments: Str) -> CommandResult { run_command("lookup {arguments
 
 pub fn start_lookup(arguments: Str) -> HostProcess { start_command("lookup {arguments}") }
 
+pub fn wake(name: Str) -> CommandResult { run_command("wake {name}") }
+
+pub fn waking(name: Str) -> CommandResult { CommandResult { stdout: "{name}: waking\n" } }
+
 pub fn result_of(client: HostProcess) -> CommandResult {
   exit_code = client.wait_for_exit(1h) else panic("the lookup was dropped")
   CommandResult { exit_code, stdout: client.stdout(), stderr: client.stderr() }

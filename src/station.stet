@@ -3,13 +3,15 @@ import exec
 import system
 import ./answers
 import ./config { Dictionary }
-import ./desk { Desk, Reason }
+import ./desk { Desk, Reason, Refusal, WakeOutcome }
 import ./helper
 import ./messages
 import ./pressure
 import ./proc
+import ./wire { Reply }
 
-pub data Waking { time: MonotonicTime, question: List<u8>, pid: Int }
+// `question` is none if the copy was woken by request.
+pub data Waking { time: MonotonicTime, question: List<u8>?, pid: Int }
 
 // The last time that a copy came or went.
 pub type News = nothing | woke(Waking) | went(MonotonicTime, Reason)
@@ -29,6 +31,18 @@ pub fn Station.new(dictionary: Dictionary) -> Station {
 
 pub fn Station.log(self, message: Str) {
   Log.line("{system.unquoted_line("{@dictionary.name}: {message}")}")
+}
+
+pub fn Station.refusal(self, why: Refusal) -> Reply {
+  :error("{@dictionary.name}: {messages.refusal(why)}")
+}
+
+pub fn Station.wake_reply(self, outcome: WakeOutcome) -> Reply {
+  match outcome {
+    :waking => :answer("{@dictionary.name}: waking\n".into_bytes())
+    :already_awake => :answer("{@dictionary.name}: already awake\n".into_bytes())
+    :refused(why) => @refusal(why)
+  }
 }
 
 pub fn Station.need(self) -> Int {
@@ -75,8 +89,15 @@ pub fn Station.measure(edit self, processes: proc.Processes, pid: Int?) {
   }
 }
 
-pub fn Station.note_start(edit self, pid: Int, has_room: Bool, now: MonotonicTime) {
-  @latest = :woke(Waking { time: now, question: @desk.waiting[0].question, pid })
+pub fn Station.note_start(
+  edit self,
+  pid: Int,
+  has_room: Bool,
+  is_by_request: Bool,
+  now: MonotonicTime,
+) {
+  question: List<u8>? = if is_by_request { none } else { @desk.waiting[0].question }
+  @latest = :woke(Waking { time: now, question, pid })
   @log(if has_room { "starting" } else { "starting without room" })
 }
 

@@ -65,7 +65,8 @@ fn latest_news(station: Station, now: MonotonicTime) -> Text {
   match station.latest {
     :nothing => "not needed yet"
     :woke(waking) => {
-      word = waking.question.utf8_lossy()
+      question = waking.question else return "woken {ago(waking.time, now)} by request"
+      word = question.utf8_lossy()
       more = if word.size > shown_word_bytes { "..." } else { "" }
       "woken {ago(waking.time, now)} for \"{word.first_bytes(shown_word_bytes)}{more}\""
     }

@@ -50,7 +50,7 @@ test "another user is sent the same refusal, whatever has been looked up" with s
     if each(false, true) { expect look_up("de Geheimnis").exit_code == 0 }
     stranger = sockets.Credentials { process: 77, user: Process.user() + 1, group: 0 }
     Sockets.peer_credentials.answer_next(each(:known(stranger), :unknown))
-    socket = each("status", "de.sock")
+    socket = each("status", "wake", "de.sock")
     received = main_host().run_function(() => {
       connection = net.connect_at("/run/oncall/{socket}") catch e { panic("{e}") }
       expect Net.write(connection, "a\n") is :sent

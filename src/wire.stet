@@ -3,11 +3,13 @@
 //     ok SIZE\n, and then that many bytes
 //     error MESSAGE\n
 //
-// Empty lines before the reply mean nothing.
+// Empty lines before the reply mean nothing. The wake socket works in the same way, and its line is
+// a dictionary's name.
 
 pub const max_question_bytes = 64 << 10
 
 pub const not_one_line = "a lookup has to be one line"
+pub const no_such_dictionary = "there's no such dictionary"
 
 pub type Question = unfinished | line(List<u8>) | too_long | several_lines
 
