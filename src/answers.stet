@@ -26,8 +26,10 @@ pub type Reader {
 }
   claim @greeting_lines == 0 or @answer.is_empty()
 
-// The output that has been fed, and neither passed on nor skipped as a greeting.
-pub spec fn Reader.held(self) -> [u8] { @answer + @line }
+// The output that has been fed, and is neither passed on nor part of the greeting.
+pub spec fn Reader.held(self) -> [u8] {
+  if @greeting_lines > 0 { [] } else { @answer + @line }
+}
 
 // Whether this is what comes after an answer to end it.
 spec fn is_ending(ending: [u8], framing: Framing) -> Bool {
@@ -77,6 +79,23 @@ pub fn Reader.feed(edit self, chunk: [u8]) -> Progress {
 
   @line.extend(rest)
   if @line.size > max_answer_bytes { :too_long } else { :unfinished }
+}
+
+// Takes output that came before the first question, and returns whether it was all greeting.
+pub fn Reader.skip_greeting(edit self, chunk: [u8]) -> Bool {
+  // None of it becomes part of an answer.
+  claim @held() == old @held()
+
+  var rest = chunk
+  while @greeting_lines > 0 and rest.find('\n') is some(end) {
+    rest = rest[end + 1..]
+    @line.clear()
+    @greeting_lines -= 1
+  }
+
+  if @greeting_lines == 0 { return rest.is_empty() }
+  @line.extend(rest)
+  @line.size <= max_answer_bytes
 }
 
 // Takes the line that has just been completed, and returns whether it ends the answer.

@@ -89,3 +89,21 @@ test "the reader agrees with a plain version that starts afresh after each answe
     }
   }
 }
+
+test "wherever the question comes in the greeting, the answer is the same" {
+  greeting = "Welcome\r\n\nready\n"
+  output = "{greeting}a\n\n"
+  asked_at = each(0..=output.size)
+  var reader = Reader.new(:paragraph, 3), is_greeting = true
+  for chunk in output.bytes[..asked_at].chunks(each(1, 3, 99)) {
+    if not reader.skip_greeting(chunk) { is_greeting = false }
+  }
+
+  expect is_greeting == (asked_at <= greeting.size)
+  if is_greeting { expect reader.feed(output[asked_at..]) == finished("a\n") }
+}
+
+test "a greeting that never ends its line doesn't fill the memory" {
+  var reader = Reader.new(:line, 1)
+  expect reader.skip_greeting("a".repeat(max_answer_bytes)) and not reader.skip_greeting("a")
+}

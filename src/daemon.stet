@@ -72,6 +72,7 @@ pub fn serve(settings: Config, sockets_folder: Path) -> Ending {
   claim never uses Desk.exited except [Station.note_exit]
   claim never uses Station.note_exit except [Daemon.catch_up]
   claim never uses Desk.misbehaved except [Daemon.read_output, Desk.next_step]
+  claim never uses Desk.spoke_first except [Daemon.read_output]
   claim never uses Desk.close except [Daemon.close]
   claim never uses Daemon.close except [Daemon.wait]
   claim never uses Desk.next_step except [Daemon.take_steps]
@@ -273,13 +274,19 @@ fn Daemon.read_output(edit self, at: Int, bytes: [u8], now: MonotonicTime) {
   }
 
   // A helper has misbehaved if it wrote when it wasn't asked, or too much, and not otherwise.
-  spec was_idle = (old @stations)[at].desk.phase is :idle(_)
+  spec desk_before = (old @stations)[at].desk
+  spec was_idle = desk_before.phase is :idle(_) and desk_before.has_answered
   claim before Desk.misbehaved(_, _, _) {
     was_idle or last Reader.feed returned :overran | :too_long
   }
 
   claim if was_idle { Desk.misbehaved called }
   claim after Reader.feed returned :overran | :too_long { Desk.misbehaved called }
+
+  // A woken copy may write its greeting before its first question, and is stopped for any more.
+  spec was_unasked = desk_before.phase is :idle(_) and not desk_before.has_answered
+  claim Reader.skip_greeting.calls.size == if was_unasked { 1 } else { 0 }
+  claim (Desk.spoke_first called) == (Reader.skip_greeting returned false)
 
   // No answer is lost on the way.
   claim if (old @stations)[at].desk.phase is :answering(_, _) { Reader.feed.calls.size == 1 }
@@ -297,6 +304,9 @@ fn Daemon.read_output(edit self, at: Int, bytes: [u8], now: MonotonicTime) {
       }
       :overran => station.desk.misbehaved(:out_of_step(station.dictionary.answers), now)
       :too_long => station.desk.misbehaved(:too_long, now)
+    }
+    :idle(_) if not station.desk.has_answered => {
+      if not station.reader.skip_greeting(bytes) { station.desk.spoke_first() }
     }
     :idle(_) => station.desk.misbehaved(:out_of_step(station.dictionary.answers), now)
     :dismissed(_) | :leaving(_) => {}

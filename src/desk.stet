@@ -14,6 +14,7 @@ pub type Reason =
   | unused
   | short_of_memory
   | room_for(name: Text)  // This dictionary was first in the queue.
+  | spoke_first  // It was woken, and wrote more than its greeting before it was asked anything.
   | closing
   | finished  // It did some work, and then exited cleanly by itself.
   | crashed(Fault)
@@ -68,7 +69,9 @@ pub type Desk {
   claim every method except [next_step] { @last_asked == old @last_asked }
 
   // Only `next_step` may judge a helper unused, since it checks that nobody is waiting.
-  claim if @phase is :dismissed(reason) { reason is :short_of_memory | :room_for(_) | :crashed(_) }
+  claim if @phase is :dismissed(reason) {
+    reason is :short_of_memory | :room_for(_) | :spoke_first | :crashed(_)
+  }
 
   // A method that's added later can't drop a lookup, or forget a copy that's running.
   claim every method except [add, hang_up, answered, next_step] { @waiting == old @waiting }
@@ -79,7 +82,7 @@ pub type Desk {
   claim every method except [wake, start, close] { @is_wake_pending == old @is_wake_pending }
 
   // Each reason to stop a helper has one source.
-  claim every method except [give_way, misbehaved] {
+  claim every method except [give_way, misbehaved, spoke_first] {
     if @phase is :dismissed(_) { @phase == old @phase }
   }
 
@@ -226,6 +229,15 @@ pub fn Desk.misbehaved(edit self, fault: Fault, now: MonotonicTime) {
 
   @note_crash(fault, may_retry: false, now)
   @phase = :dismissed(:crashed(fault))
+}
+
+// The copy can't be trusted, but this is no crash. One that's asked as it starts is never caught at
+// it, so a rest would refuse lookups that would have been answered with no wake.
+pub fn Desk.spoke_first(edit self) {
+  require @phase is :idle(_) and not @has_answered
+  claim @phase == :dismissed(:spoke_first)
+
+  @phase = :dismissed(:spoke_first)
 }
 
 // The helper, and every process that it started, is gone. `ending` says how it went, which is only
@@ -389,7 +401,7 @@ pub fn Desk.next_step(edit self, now: MonotonicTime) -> Step? {
     old @phase is not :asleep | :leaving(_) and @phase == :leaving(reason) and match reason {
       :unused =>
         @waiting.is_empty() and old @phase is :idle(since) and now >= since + @policy.idle_limit
-      :short_of_memory | :room_for(_) => old @phase == :dismissed(reason)
+      :short_of_memory | :room_for(_) | :spoke_first => old @phase == :dismissed(reason)
       :closing => @is_closing and @waiting.is_empty()
       :finished => false
       :crashed(fault) =>

@@ -34,6 +34,7 @@ pub fn reason(why: Reason) -> Text {
     :short_of_memory => "memory ran short"
     :room_for(name) => "{name} needed room"
     :closing => "the daemon is shutting down"
+    :spoke_first => "it wrote more than it was asked for (check \"greeting_lines\" in the config)"
     :finished => "it exited by itself"
     :crashed(what) => "it {fault(what)}"
   }

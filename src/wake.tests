@@ -124,3 +124,44 @@ test "a wake needs a daemon and one of its names, and no word is taken for one" 
     expect wake("de") is CommandResult { exit_code: 2, stdout: "", .. }
   })
 }
+
+test "a greeting is skipped, whether it comes before the lookup, after it or around it"
+    with scenarios {
+  with_daemon([scripted(`, "greeting_lines": 2`)], daemon => {
+    Exec.register("scripted", Script {
+      steps: [
+        :sleep(2s),
+        :stdout("Hello\nrea"),
+        :sleep(2s),
+        :stdout("dy\n"),
+        :read_until("Haus\n"),
+        :stdout("house\n\n"),
+        :sleep(1h),
+      ],
+    })
+
+    if each(true, false) { expect wake("de") == waking("de") }
+    wait(each(1s, 3s, 5s))
+    expect look_up("de Haus") == CommandResult { stdout: "house\n" }
+    expect log_of(daemon) == ["de: starting"]
+  })
+}
+
+test "a woken copy that writes past its greeting is stopped, at no cost to a lookup"
+    with scenarios {
+  with_daemon([scripted(each("", `, "greeting_lines": 1`))], _ => {
+    Exec.register("scripted", Script {
+      steps: [:stdout("Hello\nready\n"), :read_until("\n"), :stdout("house\n\n")],
+    })
+
+    unwoken = look_up("de Haus")
+    for _ in 0..4 {
+      wait(1s)
+      expect wake("de") == waking("de")
+      wait(1s)
+      expect status_of("de").ends_with(`asked for (check "greeting_lines" in the config)`)
+    }
+
+    expect unwoken.exit_code == 0 and look_up("de Haus") == unwoken
+  })
+}
