@@ -26,7 +26,7 @@ const folder_check_interval = 1s
 // Why the daemon shuts down.
 pub type Ending = signaled | lost_sockets
 
-// A wake that hasn't had its reply yet.
+// A wake's reply is held until the queue has been checked, so that it can tell of a failed start.
 data Wake { caller: Caller, dictionary: Int, outcome: WakeOutcome }
 
 type Daemon {
@@ -413,7 +413,7 @@ fn Daemon.start_first(edit self, available: Int?, now: MonotonicTime) -> Bool {
   edit station = @stations[at]
   is_by_request = station.desk.is_wake_pending
   if station.desk.start(now) {
-    @helpers.start(at, station.dictionary)
+    station.start_failure = @helpers.start(at, station.dictionary)
     station.note_start(@helpers.pid(at) else 0, has_room, is_by_request, now)
   }
 

@@ -10,6 +10,8 @@ import ./crashes { Fault }
 // A terminal ends just after its helper, unless a process that got away still has it open.
 const last_output_time = 200ms
 
+const not_a_program = "it isn't a program"
+
 // A copy's exit is its last event.
 pub type Event =
   | output(key: Int, List<u8>)
@@ -37,8 +39,8 @@ pub fn Helpers.is_empty(self) -> Bool { @processes.is_empty() }
 
 pub fn Helpers.pid(self, key: Int) -> Int? { Exec.pid(try @processes.child(key)) }
 
-// If the copy can't be started, `next` reports that as its exit.
-pub fn Helpers.start(edit self, key: Int, dictionary: Dictionary) {
+// If the copy can't be started, this returns why, and `next` reports that as its exit too.
+pub fn Helpers.start(edit self, key: Int, dictionary: Dictionary) -> Fault? {
   claim run.calls.size <= 1
   claim before run(started, _) { started == dictionary }
   claim before Children<Int>.add(_, added, _, time_limit, _) {
@@ -51,9 +53,17 @@ pub fn Helpers.start(edit self, key: Int, dictionary: Dictionary) {
     run(dictionary, :pipe)
   }
 
+  failure: Fault? = match started {
+    :started(_) => none
+    :not_runnable => :cannot_start(not_a_program)
+    :failed(cause) => :cannot_start("{cause}")
+  }
+
   if not @processes.add(key, started) {
     panic("a desk starts a copy only after the last has exited")
   }
+
+  failure
 }
 
 // `Stdio.terminal` won't do, since it makes a controlling terminal. When a wrapper script exited,
@@ -183,7 +193,7 @@ pub fn ending(result: exec.RunResult) -> Fault {
   match result.status {
     :exited(code) => :exited(code)
     :killed(signal) => :killed(signal)
-    :not_runnable => :cannot_start("it isn't a program")
+    :not_runnable => :cannot_start(not_a_program)
     :failed(cause) => :cannot_start("{cause}")
     :needs_terminal => :needs_terminal
     :timed_out => :killed(9)

@@ -3,6 +3,7 @@ import exec
 import system
 import ./answers
 import ./config { Dictionary }
+import ./crashes { Fault }
 import ./desk { Desk, Reason, Refusal, WakeOutcome }
 import ./helper
 import ./messages
@@ -21,6 +22,7 @@ pub data Station {
   desk: Desk,
   reader: answers.Reader,
   latest: News = :nothing,
+  start_failure: Fault? = none,  // Why the present copy never ran, until its exit is noted.
   used_bytes: Int = 0,
   reached_bytes: Int = 0,  // The size that it last reached.
 }
@@ -38,6 +40,7 @@ pub fn Station.refusal(self, why: Refusal) -> Reply {
 }
 
 pub fn Station.wake_reply(self, outcome: WakeOutcome) -> Reply {
+  if @start_failure is some(fault) { return @refusal(:crashed(fault)) }
   match outcome {
     :waking => :answer("{@dictionary.name}: waking\n".into_bytes())
     :already_awake => :answer("{@dictionary.name}: already awake\n".into_bytes())
@@ -106,6 +109,7 @@ pub fn Station.note_exit(edit self, result: exec.RunResult, now: MonotonicTime) 
   @reader = @dictionary.new_reader()
   reason = @desk.exited(helper.ending(result), now)
   @latest = :went(now, reason)
+  @start_failure = none
   @used_bytes = 0
   @log(
     "{if helper.was_forced(result) { "killed" } else { "gone" }}, because {messages.reason(reason)}"

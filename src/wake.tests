@@ -165,3 +165,12 @@ test "a woken copy that writes past its greeting is stopped, at no cost to a loo
     expect unwoken.exit_code == 0 and look_up("de Haus") == unwoken
   })
 }
+
+test "a wake says so if the command can't be started, and works once it can" with scenarios {
+  with_daemon([scripted()], _ => {
+    Exec.register_once("scripted", Script { runnable: false })
+    Exec.register("scripted", Script { steps: [:sleep(1h)] })
+    expect wake("de") == refusal("de: the helper couldn't start (it isn't a program)")
+    expect wake("de") == waking("de")
+  })
+}
