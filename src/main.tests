@@ -2,7 +2,7 @@ import exec { Script }
 import net
 import sockets
 import unix
-import server/scenarios { HostProcess, main_host, run_command, wait, write_file }
+import server/scenarios { HostProcess, main_host, run_command, start_command, wait, write_file }
 import ./rig {
   answer, dictionary, log_of, look_up, refusal, result_of, set_available_megabytes, start_lookup,
   with_daemon,
@@ -447,6 +447,7 @@ type Language = de | fr
 type Happening =
   | look_up(Language)
   | look_up_poison(Language)
+  | wake(Language)
   | hang_up(u8)
   | pause(Pause)
   | memory_short
@@ -495,6 +496,7 @@ test "the rules hold together, through crashes, hang-ups, shortages and a shutdo
             word,
           })
         }
+        :wake(language) => _ = start_command("wake {language.name}")
         :hang_up(which) => if not calls.is_empty() {
           calls.remove(Int(which) % calls.size).client.signal(:kill)
         }

@@ -3,7 +3,7 @@ import sim
 import server/scenarios { HostProcess, run_command, start_command, wait, write_file }
 import ./rig {
   answer, dictionary, log_of, look_up, refusal, resize_helper, result_of, set_available_megabytes,
-  set_megabytes, start_lookup, status_of, with_config,
+  set_megabytes, start_lookup, status_of, wake, waking, with_config,
 }
 
 const names = ["a", "b", "c", "d", "e", "f"]
@@ -343,6 +343,39 @@ test "a caller who hung up just before an exit left room gets no helper" with sc
   })
 }
 
+test "room is made for a woken dictionary before it starts" with scenarios {
+  with_two_idle("a b", [sized("a"), sized("b"), sized("c")], daemon => {
+    expect wake("a").stdout == "a: already awake\n"  // So b has now been idle for longer.
+    wait(2s)
+    expect wake("c") == waking("c")
+    expect status_of("c") == "queued - - 0 needs 210M; waiting for room"
+    wait(1m)
+    expect later_log(daemon) == ["c: waiting for room"] + gives_way("b", to: "c") + ["c: starting"]
+    expect status_of("c").contains("by request")
+  })
+}
+
+test "a wake overtakes nobody, and keeps its place when the lookups hang up" with scenarios {
+  with_two_busy("5s", two_fit, [sized("tiny", size: "20M"), sized("c")], daemon => {
+    calls = ask("c")
+    for name in ["tiny", "c", "tiny"] { expect wake(name) == waking(name) }
+    calls[0].client.signal(:kill)
+    wait(1s)
+    expect status_of("tiny") == "queued - - 0 needs 20M; behind c"
+    wait(1m)
+    expect later_log(daemon).filter(line => line.contains("starting"))
+      == ["c: starting", "tiny: starting"]
+  })
+}
+
+test "at a shutdown a queued wake starts nothing" with scenarios {
+  with_two_idle("a b", [sized("a"), sized("b"), sized("c")], daemon => {
+    expect wake("c") == waking("c")
+    daemon.signal(:term)
+    expect daemon.wait_for_exit(1s) == 0 and not daemon.stderr().contains("c: starting")
+  })
+}
+
 type Entry = a | b | c | tiny | big
 
 table Pause | time: Duration {
@@ -351,7 +384,7 @@ table Pause | time: Duration {
   long      | 6s
 }
 
-type Happening = look_up(Entry) | poison(Entry) | hang_up(u8) | pause(Pause)
+type Happening = look_up(Entry) | wake(Entry) | poison(Entry) | hang_up(u8) | pause(Pause)
 
 type Day = List<Happening> where it.size <= 14
 
@@ -382,7 +415,7 @@ fn expect_fair_starts(log: [Text], hung_up_on: Set<Text>, is_patient: Bool) {
   }
 }
 
-test "whoever asks, crashes or hangs up, starts are in turn and every lookup gets its reply" (
+test "whoever asks, wakes, crashes or hangs up, starts are in turn and every lookup gets its reply" (
   day: Day,
   is_patient: Bool,
 ) with scenarios {
@@ -398,6 +431,7 @@ test "whoever asks, crashes or hangs up, starts are in turn and every lookup get
     for happening in day {
       match happening {
         :look_up(entry) => calls.append(ask(entry.name))
+        :wake(entry) => _ = start_command("wake {entry.name}")
         :poison(entry) => {
           poisoned.add(entry.name)
           _ = start_lookup("{entry.name} poison")

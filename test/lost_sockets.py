@@ -39,6 +39,7 @@ for loss in [
     "rm run/*",
     "rm run/fr.sock",
     "rm run/status",
+    "rm run/wake",
     "rm run/lock",
     "rm run/lock; touch run/lock",
     "ln -sf /etc run/lock",
