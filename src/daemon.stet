@@ -67,6 +67,7 @@ pub fn serve(settings: Config, sockets_folder: Path) -> Ending {
   claim never uses Desk.give_way except [Daemon.make_room]
   claim never uses Daemon.make_room except [Daemon.check_memory]
   claim never uses Desk.hang_up except [Daemon.catch_up]
+  claim never uses Desk.add except [Daemon.catch_up]
   claim never uses Desk.wake except [Daemon.catch_up]
   claim never uses Desk.answered except [Daemon.read_output]
   claim never uses Desk.exited except [Station.note_exit]
@@ -222,6 +223,8 @@ fn Daemon.catch_up(edit self, now: MonotonicTime) {
 
   var status_callers = List<Caller>(), wakes = List<Wake>()
   while @callers.next() is some(event) {
+    invariant every wake in wakes { @callers.trusted.has(wake.caller) }
+
     match take event {
       :asked(at, lookup) => {
         @stations[at].desk.add(lookup)
