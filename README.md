@@ -44,6 +44,25 @@ lookup got an error, and with 2 if it couldn't reach the daemon. `--sockets FOLD
 $XDG_RUNTIME_DIR/oncall, and `serve --config FILE` names another config. `oncall pretend --help`
 lists the pretend dictionary's bad habits.
 
+## Waking a dictionary
+
+`wake` has a dictionary load before you need it. It asks the helper nothing, and doesn't wait for it.
+
+```console
+$ oncall wake elvish
+elvish: waking
+$ oncall wake elvish
+elvish: already awake
+```
+
+A woken helper is idle from its start, and the status says "woken 3s ago by request". So it retires
+after `idle_limit` if you never use it, and may give way if memory runs short. Waking an idle helper
+begins its idle time again. A wake is good for one start. Like a lookup, it waits in the daemon for
+room, or for a copy that's stopping to go.
+
+`wake` exits with 1 if the daemon can't do it, as when the helper is resting or its command is missing.
+It exits with 2 if it couldn't reach the daemon, or wasn't given the name of exactly one dictionary.
+
 ## Making room
 
 A dictionary's *need* is the larger of its `size` and the size that it last reached since the daemon
@@ -51,7 +70,7 @@ started, or zero with neither. Its helper starts at once if memory wouldn't be s
 added, and no dictionary is queued. Until its first answer a helper counts at its need, if that's more
 than it uses, and one that's stopping counts until it's gone.
 
-Otherwise the dictionary is *queued*, and its lookups wait, with no cost to their `answer_limit`.
+Otherwise the dictionary is *queued*, and its lookups or its wake wait, with no cost to `answer_limit`.
 Queued dictionaries start in the order that they joined, even if a later one would fit. Idle helpers
 give way for the first, longest idle first and one at a time, "because c needed room".
 
@@ -92,9 +111,9 @@ of a dictionary can run for those few seconds and the old one's `grace`.
 | `size` | none | How much memory to find before it starts, such as `"210M"` |
 | `terminal` | `false` | Use a pseudo-terminal in place of pipes, for a helper that buffers its answers |
 | `answers` | `"paragraph"` | What ends an answer: an empty line. Or `"line"` for one line each, or `{"until": "END"}` |
-| `greeting_lines` | `0` | How many lines the helper prints when it starts, to be skipped |
+| `greeting_lines` | `0` | How many lines the helper prints when it starts, to be skipped. A woken one that prints more is stopped |
 | `idle_limit` | `"10m"` | How long it may be idle |
-| `answer_limit` | `"2m"` | How long an answer may take. For the first, this includes starting, but not the queue |
+| `answer_limit` | `"2m"` | How long an answer may take. For the first, this includes any loading that's left, but not the queue |
 | `grace` | `"5s"` | The time from SIGTERM to SIGKILL |
 | `rest` | `"30s"` | How long lookups are refused after three crashes in a row |
 
@@ -110,40 +129,43 @@ output unless its command begins with `"env", "TERM=dumb"`.
 Connect to NAME.sock, and send one line of up to 64 KiB. The reply is `ok SIZE`, a newline and that
 many bytes, or else one line, `error MESSAGE`. Skip any empty lines before it. Each connection
 carries one lookup, and closing it withdraws the lookup, unless you had closed its sending side
-earlier. The socket named `status` replies in the same way, without being asked.
+earlier. The socket named `status` replies in the same way, without being asked. The one named
+`wake` takes a dictionary's name as its line, and closing the connection doesn't withdraw the wake.
 
 ## What's proved, and what's tested
 
 The numbers are those of the rules in NOTES.md.
 
-1. **Only you.** Proved: on every socket, the status included, a caller is sent nothing but one fixed
-   refusal unless the kernel gave the daemon's own user for it, and no such caller's lookup is
-   taken. The client neither writes nor reads until it has made the same check. The daemon only
-   listens once it has found its folder to be yours and closed to others. The tests of this use
+1. **Only you.** Proved: on every socket, `status` and `wake` too, a caller is sent nothing but one
+   fixed refusal unless the kernel gave the daemon's own user for it, and no such caller's lookup or
+   wake is taken. The client neither writes nor reads until it has made the same check. The daemon
+   only listens once it has found its folder to be yours and closed to others. The tests of this use
    simulated credentials, and never a real second user.
 2. **Your own answer.** Proved: no caller's number is used twice. A helper has one question at a time,
    in order, and its answer goes unchanged to the caller who asked, or to nobody if the desk was told
-   of a hang-up. No earlier output is held when a question is sent, and once any greeting is over,
-   an answer is exactly what was read since, less its ending. Only tested: that a word and its
-   answer cross the pipes or the terminal unchanged, skipping the greeting, finding the first ending,
-   noticing hang-ups, and the reply's format.
+   of a hang-up. No earlier output but part of a greeting is held when a question is sent, and once
+   any greeting is over, an answer is exactly what was read since, less its ending. Only tested: that
+   a word and its answer cross the pipes or the terminal unchanged, skipping the greeting, finding the
+   first ending, noticing hang-ups, and the reply's format.
 3. **No lookup dropped.** Proved: a lookup leaves the line only with an answer, an error or a hang-up,
    and the daemon hands each answer and error to that caller's connection. A lookup only waits in
    the queue, or for the helper to finish an answer or to exit. Only tested: that the daemon wakes for each event and
    time limit, and takes each to the right dictionary.
-4. **One copy.** Proved: a copy is started only when a lookup is waiting and the desk has been told
-   that the last one exited, which it's told only after the system reports an exit. Only tested: that
-   by then all of that copy's processes are gone. The daemon also checks at run time that it holds no
-   other copy. The rule has two limits. An old daemon may overlap with a new one, as above. And if a
-   helper's watcher, named stet-exec, is killed, the daemon doesn't hunt down what it leaves, so a
-   dictionary behind a wrapper that ignores the end of its input runs on beside the next copy.
+4. **One copy.** Proved: a copy is started only when a lookup or a wake is waiting and the desk has
+   been told that the last one exited, which it's told only after the system reports an exit. Only
+   tested: that by then all of that copy's processes are gone. The daemon also checks at run time that
+   it holds no other copy. The rule has two limits. An old daemon may overlap with a new one, as
+   above. And if a helper's watcher, named stet-exec, is killed, the daemon doesn't hunt down what it
+   leaves, so a dictionary behind a wrapper that ignores the end of its input runs on beside the next
+   copy.
 5. **Who gives way.** Proved: a helper is chosen only if memory was found short, counting the need of
-   the first in the queue, no lookup that the daemon has read is waiting for it, none has been idle for
-   longer, and no other is still leaving. A check that finds memory short does choose one, unless
+   the first in the queue, no lookup that the daemon has read is waiting for it, none has been idle
+   for longer, and no other is still leaving. A check that finds memory short does choose one, unless
    another is still leaving, none has been idle for a second, or there's room by then. The only other
    reasons to stop a helper are that it has had no work for its idle limit, it was late or misbehaved,
-   or the daemon is closing. Only tested: that every lookup sent by then has been read, reading /proc
-   and adding it up, and how often that's checked.
+   it wrote more than its greeting before it was asked, or the daemon is closing. Only tested: telling
+   what's a greeting, that every lookup sent by then has been read, reading /proc and adding it up,
+   and how often that's checked.
 6. **Asked, then killed.** Proved: to stop a helper the daemon sends SIGTERM, and only then sets the
    time limit that kills it, to its `grace`. Only tested: that the signals and the kill arrive, also
    for what a wrapper leaves behind, and that nothing else ends it sooner. NOTES.md has two cases
@@ -163,11 +185,16 @@ The numbers are those of the rules in NOTES.md.
     both limits, no other helper is running, it has been first for `room_wait`, or that measurement
     failed. Only tested: reading /proc, the size that a dictionary last reached, and adding up what
     the helpers count for.
-11. **In turn.** Proved: a dictionary is queued just while it has lookups and no copy. It joins at the
-    back, nobody changes places, and only the first starts. Its time begins when it becomes first,
-    and a check of the queue gives it its turn in each case of rule 10. Only tested: that the daemon
-    makes those checks in time, and so that no lookup waits forever.
+11. **In turn.** Proved: a dictionary is queued just while it has lookups or a wake, and no copy. It
+    joins at the back, nobody changes places, and only the first starts. Its time begins when it
+    becomes first, and a check of the queue gives it its turn in each case of rule 10. Only tested:
+    that the daemon makes those checks in time, and so that no lookup waits forever.
 12. **Room costs no work.** The proofs of rules 3 and 5 cover making room too, with the same limits.
+13. **A wake asks nothing.** Proved: a helper is only sent the questions in its line, and a wake adds
+    nothing to that. A line that's read as a wake is never passed on as a lookup. Only tested: that the
+    client calls the right socket, and the daemon tells its sockets apart.
+14. **The same answer.** The proofs of rules 2 and 3 cover woken helpers too. That the answer is the
+    same as with no wake is only tested. A woken copy's crashes count toward a rest, by rule 7.
 
 It's also proved that a question is passed on only if it's a single line, and that the client sends
 just one line for each word. The proofs don't rule out a panic, and they take on trust what the kernel
@@ -175,5 +202,5 @@ and Stet's libraries do with the calls that they're given.
 
 The config, terminals, the limit on callers, the status, the log and shutting down are only tested.
 The tests in src/ run the daemon, clients and helpers together on a simulated machine, including on
-generated days of crashes, hang-ups and shortages. The scripts in test/ use real processes, terminals
-and memory, and over 10,000 callers at once.
+generated days of wakes, crashes, hang-ups and shortages. The scripts in test/ use real processes,
+terminals and memory, and over 10,000 callers at once.
