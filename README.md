@@ -134,71 +134,74 @@ earlier. The socket named `status` replies in the same way, without being asked.
 
 ## What's proved, and what's tested
 
+The proofs are about what the daemon decides, given what it has noticed. These gaps apply throughout:
+
+- **Events and times are only tested:** that the daemon notices each lookup, wake, hang-up, exit and
+  time limit, acts on it promptly and for the right dictionary, and counts each time from the right
+  moment. So it isn't proved that a helper that's called late really had its whole `answer_limit`.
+- **Memory figures are only tested:** reading /proc, adding it up, and the size that a dictionary
+  last reached.
+- **A helper is trusted to write one answer to each question.** Whatever it writes next is taken for
+  that answer.
+- The proofs don't rule out a panic, and they trust the kernel and Stet's libraries.
+
 The numbers are those of the rules in NOTES.md.
 
-1. **Only you.** Proved: on every socket, `status` and `wake` too, a caller is sent nothing but one
-   fixed refusal unless the kernel gave the daemon's own user for it, and no such caller's lookup or
-   wake is taken. The client neither writes nor reads until it has made the same check. The daemon
-   only listens once it has found its folder to be yours and closed to others. The tests of this use
-   simulated credentials, and never a real second user.
-2. **Your own answer.** Proved: no caller's number is used twice. A helper has one question at a time,
-   in order, and its answer goes unchanged to the caller who asked, or to nobody if the desk was told
-   of a hang-up. No earlier output but part of a greeting is held when a question is sent, and once
-   any greeting is over, an answer is exactly what was read since, less its ending. Only tested: that
-   a word and its answer cross the pipes or the terminal unchanged, skipping the greeting, finding the
-   first ending, noticing hang-ups, and the reply's format.
-3. **No lookup dropped.** Proved: a lookup leaves the line only with an answer, an error or a hang-up,
-   and the daemon hands each answer and error to that caller's connection. A lookup only waits in
-   the queue, or for the helper to finish an answer or to exit. Only tested: that the daemon wakes for each event and
-   time limit, and takes each to the right dictionary.
-4. **One copy.** Proved: a copy is started only when a lookup or a wake is waiting and the desk has
-   been told that the last one exited, which it's told only after the system reports an exit. Only
-   tested: that by then all of that copy's processes are gone. The daemon also checks at run time that
-   it holds no other copy. The rule has two limits. An old daemon may overlap with a new one, as
-   above. And if a helper's watcher, named stet-exec, is killed, the daemon doesn't hunt down what it
-   leaves, so a dictionary behind a wrapper that ignores the end of its input runs on beside the next
-   copy.
-5. **Who gives way.** Proved: a helper is chosen only if memory was found short, counting the need of
-   the first in the queue, no lookup that the daemon has read is waiting for it, none has been idle
-   for longer, and no other is still leaving. A check that finds memory short does choose one, unless
-   another is still leaving, none has been idle for a second, or there's room by then. The only other
-   reasons to stop a helper are that it has had no work for its idle limit, it was late or misbehaved,
-   it wrote more than its greeting before it was asked, or the daemon is closing. Only tested: telling
-   what's a greeting, that every lookup sent by then has been read, reading /proc and adding it up,
-   and how often that's checked.
-6. **Asked, then killed.** Proved: to stop a helper the daemon sends SIGTERM, and only then sets the
-   time limit that kills it, to its `grace`. Only tested: that the signals and the kill arrive, also
-   for what a wrapper leaves behind, and that nothing else ends it sooner. NOTES.md has two cases
-   where it gets no grace.
-7. **Rests.** Proved: every exit counts as a crash, except a retired helper's and a clean one after
-   an answer, and so does being late or misbehaving. Only a rest breaks a run, or a minute between
-   two crashes with an answer in it. From the third crash until the rest is over the helper isn't
-   started, and every lookup is refused at once. A lookup has two tries, loses one to each crash
-   over it or both if the helper was late or misbehaved, and is refused when it has none.
+1. **Only you.** Proved: unless the kernel says that a caller is you, its lookup or wake isn't taken,
+   and it's sent nothing but a fixed refusal, on any socket. The client checks the daemon in the same
+   way before it writes or reads. The daemon only listens once it has found its folder to be yours and
+   closed to others. The tests simulate a second user, and never use a real one.
+2. **Your own answer.** Proved: a helper has one question at a time, in order. Its answer goes
+   unchanged to the caller who asked, or to nobody if that caller was seen to hang up. Once any
+   greeting is over, an answer is exactly what was read since its question, less its ending. Only
+   tested: that a word and its answer cross the socket and the pipes or terminal unchanged, skipping
+   the greeting, and stopping at the first ending.
+3. **No lookup dropped.** Proved: once the daemon has taken a lookup, it keeps it until it hands the
+   caller an answer or an error, or the caller hangs up. It only decides to leave one waiting for the
+   queue, an answer or a helper's exit. Only tested: that every valid lookup is taken. It isn't proved
+   that a lookup gets a fresh copy if its helper had begun to exit by itself.
+4. **One copy.** Proved: a copy is started only when a lookup or a wake is waiting, and the system has
+   reported the last copy's exit. Only tested: that all of that copy's processes are gone by then. The
+   daemon also checks at each start that it holds no other copy. The rule has two limits. An old daemon
+   may overlap with a new one, as above. And if a helper's watcher, named stet-exec, is killed, the
+   daemon doesn't hunt down what it leaves, so a dictionary behind a wrapper that ignores the end of
+   its input runs on beside the next copy.
+5. **Who gives way.** Proved: a helper gives way only if memory was found short, counting the need of
+   the first in the queue. It's the one idle longest, and never one with a lookup that the daemon has
+   read. One does give way then, unless another is still stopping, none has been idle for a second, or
+   there's room after all. Otherwise a helper is only stopped for reaching `idle_limit`, answering
+   late or writing too much, or at a shutdown. Only tested: that every lookup that has been sent is
+   read before the choice, and telling what's too much.
+6. **Asked, then killed.** Proved: to stop a helper the daemon sends SIGTERM, and only then sets it to
+   be killed after its `grace`. Only tested: that the signals arrive, also for what a wrapper leaves
+   behind, and that nothing else ends it sooner. NOTES.md has two cases where it gets no grace.
+7. **Rests.** Proved: after three crashes in a row the helper isn't started, and every lookup is
+   refused, until its rest is over. The count only begins again after a rest, or a minute between two
+   crashes with an answer in it. Every exit is a crash, except a retired helper's and a clean one after
+   an answer. So is answering late, or writing too much once it has been asked. A lookup is refused
+   after two crashes during its turn, or after one if the helper was late or wrote too much.
 8. **Lost sockets.** Proved: a check that finds a file gone begins the shutdown, and the daemon
-   only makes its folder and its sockets once. Only tested: that every file is checked, and in time,
-   and the shutdown itself.
-9. **An intact folder.** Proved: the daemon only begins to shut down on a signal, or after the system
-   said that a path which it noted leads nowhere or to another file. No other failure counts. Only
-   tested: that it notes the right files at the start.
-10. **Room first.** Proved: a helper only starts just after a measurement, and only if its need fits
-    both limits, no other helper is running, it has been first for `room_wait`, or that measurement
-    failed. Only tested: reading /proc, the size that a dictionary last reached, and adding up what
-    the helpers count for.
+   only makes its folder and its sockets once. Only tested: that every file is checked.
+9. **An intact folder.** Proved: the daemon only begins to shut down on a signal, or when the system
+   says that a file which it watches is gone or replaced. No other failure counts. Only tested: that it
+   watches the right files.
+10. **Room first.** Proved: memory is measured just before a helper starts. It only starts if its need
+    fits both limits, no other helper is running, it has been first in the queue for `room_wait`, or
+    that measurement failed.
 11. **In turn.** Proved: a dictionary is queued just while it has lookups or a wake, and no copy. It
-    joins at the back, nobody changes places, and only the first starts. Its time begins when it
-    becomes first, and a check of the queue gives it its turn in each case of rule 10. Only tested:
-    that the daemon makes those checks in time, and so that no lookup waits forever.
+    joins at the back, nobody changes places, and only the first starts. Its `room_wait` begins when it
+    becomes first, and a check of the queue gives it its turn in each case of rule 10. That no lookup
+    waits forever is only tested, since it rests on those checks being made.
 12. **Room costs no work.** The proofs of rules 3 and 5 cover making room too, with the same limits.
-13. **A wake asks nothing.** Proved: a helper is only sent the questions in its line, and a wake adds
-    nothing to that. A line that's read as a wake is never passed on as a lookup. Only tested: that the
-    client calls the right socket, and the daemon tells its sockets apart.
-14. **The same answer.** The proofs of rules 2 and 3 cover woken helpers too. That the answer is the
-    same as with no wake is only tested. A woken copy's crashes count toward a rest, by rule 7.
+13. **A wake asks nothing.** Proved: a helper is only sent the questions of its lookups, and a wake
+    never becomes one. Only tested: that the client calls the right socket, the daemon tells its
+    sockets apart, and a wake starts the dictionary that it names.
+14. **The same answer.** Rules 2 and 3 cover woken helpers too. That the answer is the same as with no
+    wake is only tested, and isn't always so. A woken copy that exits by itself before it's asked has
+    crashed, even with code 0, so after three such wakes in a row a lookup is refused by rule 7.
 
-It's also proved that a question is passed on only if it's a single line, and that the client sends
-just one line for each word. The proofs don't rule out a panic, and they take on trust what the kernel
-and Stet's libraries do with the calls that they're given.
+It's also proved that the client never sends a word as more than one line, and that the daemon's check
+of a question only accepts a single line. That it passes on just what it checked is only tested.
 
 The config, terminals, the limit on callers, the status, the log and shutting down are only tested.
 The tests in src/ run the daemon, clients and helpers together on a simulated machine, including on
