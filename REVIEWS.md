@@ -72,3 +72,68 @@ I saw each of these. README.md or NOTES.md allows the first three.
 
 The two gaps that the owner has accepted are as described: late stray output goes to the next
 caller, and what a killed watcher leaves runs on.
+
+## 2027-01-06, at e9908dd
+
+The code is the same as above, so I looked elsewhere, again with the built program. These were right:
+
+- **Stopping:** dictionaries behind `timeout`, `setsid`, a pipeline or `kill 0`, on pipes and
+  terminals; a suspended helper; Ctrl-C once and twice, Ctrl-Z, and closing the daemon's terminal.
+- **Files:** linked configs and folders, a plain file where a socket goes, odd and broken configs, a
+  closed or full log, and removing the daemon's program or working folder while it runs.
+- **Size and time:** a load of five and a half minutes, 1 GB of answers from one copy, a flooding
+  helper beside a good one, 50,000 words piped from `lookup` into `lookup`, and a line of 200 MB.
+- **Text:** word lists with a BOM, CRLF or NUL, words like options, escapes in the status, entries
+  with lines that resemble their ending, and helpers that use readline or close their streams.
+
+I didn't try a second user either, since I may not become one here.
+
+### Bugs
+
+Each needs an uncommon setup, and none gives a wrong entry. They're numbered on from those above.
+
+**4. A helper whose main thread has exited counts as using no memory.** A threaded program may end
+`main` with `pthread_exit`, and serve from its other threads, as this dict.py does:
+
+```python
+import ctypes, sys, threading
+pages = b"x" * (300 << 20)
+def serve():
+    for word in sys.stdin: print(word, end="", flush=True)
+threading.Thread(target=serve).start()
+ctypes.CDLL(None).pthread_exit(0)
+```
+
+Give a, b and c the command `["python3", "dict.py"]`, `"answers": "line"` and a `size` of 320M, under
+a `memory_budget` of 450M. Look up a word in each, two seconds apart. By rules 5 and 10 each should
+give way for the next, as they do without the script's last line. Instead all three stayed awake, and
+held 942M by /proc/PID/task/\*/status. The status gave each 2M, and said "Helpers use 6M of a budget
+of 450M". A helper written in C was miscounted in the same way.
+
+**5. With `--sockets .`, a renamed folder isn't noticed, and two copies run.** In a folder run/ of
+mode 700, start `oncall --sockets . serve`, and look up a word. Rename run/ to old/. README.md says
+that the daemon then exits with 1 within five seconds. Ten seconds later it was still running, and had
+logged nothing about it. A new daemon on run/ then started a second copy beside the first.
+
+**6. Under `stty tostop`, a helper is killed for writing to its standard error.** Run
+`stty tostop; oncall serve` in the foreground of a terminal. De is `sh -c "echo loading >&2; exec …"`,
+with a working dictionary at the end. README.md says that a helper's errors go to the daemon's log,
+and NOTES.md only excepts one that *reads* the terminal, so a lookup should be answered. It got "the
+helper tried to use the daemon's terminal", after two crashes. Without `tostop` it's answered. This is
+slight, as the error is clear, and it may be the note that should change.
+
+### For the owner to decide
+
+I saw each of these, and NOTES.md allows them.
+
+- **Should shared memory count once for each process?** A Python helper that loads 200M and then makes
+  a `multiprocessing.Pool(4)` uses 219M by its Pss, but counts as 1.0G. Under a budget of 500M it was
+  retired about a second after its answer, "because memory ran short", and so was an idle helper of
+  5M. So a dictionary that fits well has to load again after every pause.
+- **Should retrying one bad word rest the whole dictionary?** With `pretend --crash-on gift`,
+  `lookup de gift a b gift c` answers a and b, and then refuses c, with a rest of 30s. The daemon's own
+  second try counts as a crash, and the good answers between don't break the run.
+- **Should a helper's size be learned however briefly it runs?** Three helpers of 215M with no `size`
+  each loaded for half a second, answered once and left at once by `os._exit`. After each had run, I
+  asked all three together, and they used 646M of a budget of 300M. With Python's slower ordinary exit,
+  their sizes were learned, and two were queued.
