@@ -2,9 +2,11 @@
 import contextlib
 import json
 import os
+import re
 import socket
 import subprocess
 import time
+from concurrent.futures import ThreadPoolExecutor
 
 PROGRAM = os.environ["PROGRAM"]
 ONCALL = [PROGRAM, "--sockets", "run"]
@@ -101,3 +103,26 @@ def receive(connection):
 
 def look_up(name, word):
     return receive(send(name, word))
+
+
+def news(name):
+    """Returns what the log says of this dictionary."""
+    return re.findall(rf"^{re.escape(name)}: (.*)", log(), re.MULTILINE)
+
+
+def status_of(name):
+    """Returns the dictionary's row in the status, without its name, and with single spaces."""
+    [row] = [line.split() for line in oncall("status")[1].splitlines() if line.startswith(f"{name} ")]
+    return " ".join(row[1:])
+
+
+def side_by_side(*cases, **settings):
+    """Runs each (dictionary, check) on pipes and on a terminal, all at once under one daemon."""
+    runs = [
+        ({**dictionary, "name": f"{dictionary['name']}-{way}", "terminal": way == "terminal"}, check)
+        for dictionary, check in cases
+        for way in ["pipes", "terminal"]
+    ]
+    with daemon(*[dictionary for dictionary, _ in runs], **settings), ThreadPoolExecutor(len(runs)) as pool:
+        for done in [pool.submit(check, dictionary["name"]) for dictionary, check in runs]:
+            done.result()

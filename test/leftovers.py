@@ -1,0 +1,41 @@
+#!/usr/bin/env python3
+"""Helpers that exit by themselves, and leave a process behind that takes a while to stop."""
+from rig import *
+
+one_life = ["starting", "gone, because it exited by itself"]
+
+
+def leaver(name, trap, ending="", **settings):
+    background = f"(trap '{trap}' TERM; while :; do sleep 1; done) &"
+    return shell(name, f"{background} sleep 1; read w; echo $w{ending}", **settings)
+
+
+def look_up_later(name):
+    expect(look_up(name, "Haus"), "Haus\n")
+    time.sleep(0.5)
+    expect(look_up(name, "Baum"), "Baum\n")
+    expect(news(name)[:3], one_life + ["starting"])
+
+
+def look_up_at_once(name):
+    expect(oncall("lookup", name, "Haus", "Baum"), (0, "Haus\nBaum\n", ""))
+    expect(news(name)[:3], one_life + ["starting"])
+
+
+def wake_later(name):
+    expect(look_up(name, "Haus"), "Haus\n")
+    time.sleep(0.5)
+    expect(oncall("wake", name), (0, f"{name}: waking\n", ""))
+    time.sleep(1)
+    expect(status_of(name).split()[0], "stopping")
+    time.sleep(3.5)
+    assert re.match("idle .* by request", status_of(name)), status_of(name)
+    expect(news(name), one_life + ["starting"])
+
+
+side_by_side(
+    (leaver("saves", "sleep 2; echo saved; exit"), look_up_later),
+    (leaver("asked", "sleep 2; echo saved; exit", "; sleep 0.2"), look_up_at_once),
+    (leaver("slow", "sleep 3; exit", answer_limit="2s"), look_up_later),
+    (leaver("woken", "sleep 3; exit", answer_limit="2s"), wake_later),
+)
