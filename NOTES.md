@@ -5,6 +5,9 @@
   `wake` prints "waking", and the dictionary is queued and has room made for it, as for a lookup.
 - **Should a woken copy's crashes count toward a rest?** Here they do, by rule 7, and so does its
   exiting with 0 before any answer. So after three such wakes, a lookup is told of the rest.
+- **What if the daemon is held up while a helper answers, exits and leaves another process?** Then it
+  can't tell that answer from words written over a second after the exit. Here it's never taken for an
+  entry, so the helper counts as having exited without answering, and the lookup gets its second try.
 
 ## Rules that must always hold
 1. Nobody but me can use my dictionaries.
@@ -29,6 +32,7 @@
 12. Making room never stops a helper that has work, and never drops a lookup.
 13. A wake sends the helper no question.
 14. A lookup gets the same answer whether or not its dictionary was woken first.
+15. A lookup or wake that comes after a helper has exited never goes to what that copy left behind.
 
 ## Other rules
 - Root is another user, and is refused too. The client also refuses a daemon that runs as another user.
@@ -69,8 +73,10 @@
   exited leaves it alone.
 - A helper that's stopping counts at no less than it did before, until it's gone.
 - If /proc can't be read while the daemon runs, it logs that and goes on answering.
-- If a helper's first process exits by itself, the others get SIGTERM and then `grace`. The next copy
-  waits for them.
+- A helper whose first process has exited counts as stopping, for memory too. The log only tells of the
+  exit, and a crash only counts, once the rest have gone. What they write while no lookup is unanswered
+  is ignored.
+- While a helper's entry in /proc can't be read, its exit is only noticed once the rest have gone.
 - A helper's pseudo-terminal is its input and output, but isn't its /dev/tty, and sends it no signals.
 - A helper that reads the daemon's own terminal, as for a password, is suspended by the kernel. It's
   then killed with no grace, which counts as a crash.

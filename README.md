@@ -87,6 +87,20 @@ says "starting without room".
 **The budget can still be passed,** by a start without room, or by a helper that outgrows its need.
 So can `keep_free`. A dictionary with no `size` outgrows its need the first time that it starts.
 
+## When a helper exits by itself
+
+Once a helper's first process has exited, that copy is *stopping*. Any other processes that it left
+get SIGTERM, and then `grace`. Later lookups and wakes wait until they've all gone, and get one fresh
+copy. So does a lookup that it left unanswered, at no cost to `answer_limit`.
+
+An answer that was written before the exit is still delivered, and what's written more than a second
+after it is never an entry. **Anything sooner may be taken for the entry,** but only by a lookup that
+the helper had been sent before it exited, and hadn't answered.
+
+Output doesn't say when it was written. So if the helper left other processes, and the daemon was held
+up for about a second or more as it exited, even its own last answer is set aside, and that lookup
+gets its second try.
+
 ## When the sockets are gone
 
 The daemon notices within five seconds if its folder, a socket or the lock has been removed, renamed

@@ -10,6 +10,7 @@ import ./answers { Reader }
 import ./callers { Callers }
 import ./config { Config }
 import ./desk { Caller, Desk, Step, WakeOutcome }
+import ./exits { ExitWatch }
 import ./folder { Occupancy }
 import ./helper { Helpers }
 import ./messages
@@ -70,6 +71,7 @@ pub fn serve(settings: Config, sockets_folder: Path) -> Ending {
   claim never uses Desk.add except [Daemon.catch_up]
   claim never uses Desk.wake except [Daemon.catch_up]
   claim never uses Desk.answered except [Daemon.read_output]
+  claim never uses Desk.began_to_exit except [Daemon.look_for_exit]
   claim never uses Desk.exited except [Station.note_exit]
   claim never uses Station.note_exit except [Daemon.catch_up]
   claim never uses Desk.misbehaved except [Daemon.read_output, Desk.next_step]
@@ -149,6 +151,10 @@ fn Daemon.wait(edit self, signals: sockets.SignalQueue, at_most: Duration) {
   claim after Occupancy.is_lost returned true { Daemon.close(ending: :lost_sockets) called }
 
   var deadlines = @stations.filter_map(station => station.desk.deadline())
+  for station in @stations {
+    if station.desk.asker() is not none { deadlines.push(station.exit_watch.next_look) }
+  }
+
   if not @helpers.is_empty() { deadlines.push(@next_memory_check) }
   if @queue.deadline() is some(time) { deadlines.push(time) }
   if @ending is none { deadlines.push(@next_folder_check) }
@@ -197,6 +203,11 @@ fn Daemon.catch_up(edit self, now: MonotonicTime) {
     last Callers.next returned some(:asked(_, lookup)) and lookup == added
   }
 
+  // A wake is never taken for a copy that had exited by the time that the wake was read.
+  claim before Desk.wake(_, _) {
+    after Callers.next returned _ { Daemon.look_for_exit called }
+  }
+
   // A desk is never replaced, which would lose its line and its count of crashes. Nor is the queue.
   claim never uses Desk.new
   claim never uses Queue.new
@@ -206,9 +217,10 @@ fn Daemon.catch_up(edit self, now: MonotonicTime) {
 
   while @helpers.next() is some(event) {
     match event {
-      :output(at, bytes) => @read_output(at, bytes, now)
+      :output(at, bytes) => @take_output(at, bytes, now)
       :exited(at, last_output, result) => {
-        if last_output is some(bytes) { @read_output(at, bytes, now) }
+        if last_output is some(bytes) { @take_output(at, bytes, now) }
+        @read_parting_words(at, left_nothing: result.complete, now)
         @stations[at].note_exit(result, now)
         @queue.update(at, @stations[at].desk.needs_copy(), now)
         @queue.check_now(now)
@@ -236,13 +248,18 @@ fn Daemon.catch_up(edit self, now: MonotonicTime) {
       }
       :wants_status(caller) => status_callers.push(caller)
       :wants_wake(at, caller) => {
+        @look_for_exit(at)
         wakes.push(Wake { caller, dictionary: at, outcome: @stations[at].desk.wake(now) })
         @queue.update(at, @stations[at].desk.needs_copy(), now)
       }
     }
   }
 
-  for at in 0..@stations.size { @take_steps(at, now) }
+  for at in 0..@stations.size {
+    @follow_exit(at, now)
+    @take_steps(at, now)
+  }
+
   if @queue.is_check_due(now) { @start_queued() }
   for wake in wakes {
     @callers.reply(wake.caller, @stations[wake.dictionary].wake_reply(wake.outcome))
@@ -257,8 +274,74 @@ fn Daemon.catch_up(edit self, now: MonotonicTime) {
 }
 
 fn Daemon.report_status(edit self, now: MonotonicTime) -> Reply {
+  for at in 0..@stations.size { @look_for_exit(at) }
   reading = @measure() catch e { return :error("can't read memory use: {e}") }
   :answer(status.report(@stations, @queue.order, reading, @memory_limits, now).into_bytes())
+}
+
+// Tells the desk if its copy's first process has exited, which no event does.
+fn Daemon.look_for_exit(edit self, at: Int) {
+  claim (Helpers.has_exited called)
+    == ((old @stations)[at].desk.phase is :idle(_) | :answering(_, _))
+  claim before Helpers.has_exited(_, key) { key == at }
+  claim (Desk.began_to_exit called) == (Helpers.has_exited returned true)
+
+  edit station = @stations[at]
+  if station.desk.phase is not :idle(_) | :answering(_, _) { return }
+  time = Clock.monotonic()
+  if @helpers.has_exited(at) {
+    station.desk.began_to_exit()
+    station.exit_watch.look_later(time)
+  } else {
+    station.exit_watch = ExitWatch.new(seen_running: time)
+  }
+}
+
+// Looks for an exit every so often, and always before a copy is asked or its time is up.
+fn Daemon.follow_exit(edit self, at: Int, now: MonotonicTime) {
+  spec desk_before = (old @stations)[at].desk
+  claim if desk_before.phase is :idle(_) and not desk_before.waiting.is_empty() {
+    Daemon.look_for_exit(at: at) called
+  }
+
+  edit station = @stations[at]
+  is_due = now >= station.exit_watch.next_look
+  if station.desk.phase is not :exiting(_) {
+    has_question = station.desk.phase is :idle(_) and not station.desk.waiting.is_empty()
+    if is_due or has_question or station.desk.is_overdue(now) { @look_for_exit(at) }
+  } else if is_due {
+    // With nothing left behind it would be gone by now. Its answer needn't wait for the rest.
+    station.exit_watch.look_later(now)
+    @read_parting_words(at, left_nothing: false, now)
+  }
+}
+
+fn Daemon.take_output(edit self, at: Int, bytes: [u8], now: MonotonicTime) {
+  @look_for_exit(at)
+  if @stations[at].desk.phase is :exiting(_) {
+    @stations[at].exit_watch.hold(bytes, Clock.monotonic())
+  } else {
+    @read_output(at, bytes, now)
+  }
+}
+
+// Reads what was held since a copy's first process exited.
+fn Daemon.read_parting_words(edit self, at: Int, left_nothing: Bool, now: MonotonicTime) {
+  // Then it was all written before the exit, however late it was read.
+  if left_nothing {
+    all = @stations[at].exit_watch.take_all()
+    if not all.is_empty() { @read_output(at, all, now) }
+    return
+  }
+
+  // It's read by lines, since what follows the end of an answer needn't be the helper's doing.
+  timely = @stations[at].exit_watch.take_timely()
+  var rest = timely[..]
+  while not rest.is_empty() and @stations[at].desk.asker() is not none {
+    line = rest.first_items(rest.find_or_end('\n') + 1)
+    @read_output(at, line, now)
+    rest = rest[line.size..]
+  }
 }
 
 fn Daemon.read_output(edit self, at: Int, bytes: [u8], now: MonotonicTime) {
@@ -278,7 +361,7 @@ fn Daemon.read_output(edit self, at: Int, bytes: [u8], now: MonotonicTime) {
 
   // A helper has misbehaved if it wrote when it wasn't asked, or too much, and not otherwise.
   spec desk_before = (old @stations)[at].desk
-  spec was_idle = desk_before.phase is :idle(_) and desk_before.has_answered
+  spec was_idle = desk_before.phase is :idle(_) | :exiting(none) and desk_before.has_answered
   claim before Desk.misbehaved(_, _, _) {
     was_idle or last Reader.feed returned :overran | :too_long
   }
@@ -287,18 +370,18 @@ fn Daemon.read_output(edit self, at: Int, bytes: [u8], now: MonotonicTime) {
   claim after Reader.feed returned :overran | :too_long { Desk.misbehaved called }
 
   // A woken copy may write its greeting before its first question, and is stopped for any more.
-  spec was_unasked = desk_before.phase is :idle(_) and not desk_before.has_answered
+  spec was_unasked = desk_before.phase is :idle(_) | :exiting(none) and not desk_before.has_answered
   claim Reader.skip_greeting.calls.size == if was_unasked { 1 } else { 0 }
   claim (Desk.spoke_first called) == (Reader.skip_greeting returned false)
 
   // No answer is lost on the way.
-  claim if (old @stations)[at].desk.phase is :answering(_, _) { Reader.feed.calls.size == 1 }
+  claim if desk_before.asker() is not none { Reader.feed.calls.size == 1 }
   claim after Reader.feed returned :finished(_) { Desk.answered called }
   claim after Desk.answered returned some(_) { Callers.reply called }
 
   edit station = @stations[at]
   match station.desk.phase {
-    :answering(_, _) => match take station.reader.feed(bytes) {
+    :answering(_, _) | :exiting(some(_)) => match take station.reader.feed(bytes) {
       :unfinished => {}
       :finished(answer) => {
         // It has loaded, and might be retired before the next check could learn its size.
@@ -308,10 +391,11 @@ fn Daemon.read_output(edit self, at: Int, bytes: [u8], now: MonotonicTime) {
       :overran => station.desk.misbehaved(:out_of_step(station.dictionary.answers), now)
       :too_long => station.desk.misbehaved(:too_long, now)
     }
-    :idle(_) if not station.desk.has_answered => {
+    :idle(_) | :exiting(none) if not station.desk.has_answered => {
       if not station.reader.skip_greeting(bytes) { station.desk.spoke_first() }
     }
-    :idle(_) => station.desk.misbehaved(:out_of_step(station.dictionary.answers), now)
+    :idle(_) | :exiting(none) =>
+      station.desk.misbehaved(:out_of_step(station.dictionary.answers), now)
     :dismissed(_) | :leaving(_) => {}
     :asleep => panic("a helper's exit is its last event")
   }
@@ -467,7 +551,7 @@ fn Daemon.needs_room(edit self) -> Bool {
   claim every Daemon.measure returned reading {
     result
       or pressure.fits(reading, @wanted_bytes(), old @memory_limits)
-      or any station in old @stations { station.desk.phase is :leaving(_) }
+      or any station in old @stations { station.desk.phase is :exiting(_) | :leaving(_) }
   }
 
   reading = @try_to_measure() else return false
@@ -476,7 +560,7 @@ fn Daemon.needs_room(edit self) -> Bool {
 
 // Helpers give way one at a time, since the memory of the one that's leaving may be enough.
 fn Daemon.is_any_leaving(self) -> Bool {
-  @stations.any(station => station.desk.phase is :leaving(_))
+  @stations.any(station => station.desk.phase is :exiting(_) | :leaving(_))
 }
 
 fn Daemon.make_room(edit self, now: MonotonicTime) {
@@ -495,7 +579,8 @@ fn Daemon.make_room(edit self, now: MonotonicTime) {
   )
 
   claim before Desk.give_way(_, _) {
-    not is_enough and every station in old @stations { station.desk.phase is not :leaving(_) }
+    not is_enough
+      and every station in old @stations { station.desk.phase is not :exiting(_) | :leaving(_) }
   }
 
   // The reason names the first in the queue, if there is one.
@@ -511,7 +596,7 @@ fn Daemon.make_room(edit self, now: MonotonicTime) {
   claim Desk.give_way.calls.size <= 1
   claim Desk.give_way called
     or is_enough
-    or (any station in old @stations { station.desk.phase is :leaving(_) })
+    or (any station in old @stations { station.desk.phase is :exiting(_) | :leaving(_) })
     or every station in old @stations {
       if station.desk.idle_since() is some(since) { now - since < 1s }
     }

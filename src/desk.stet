@@ -24,6 +24,9 @@ pub type Phase =
   | idle(since: MonotonicTime)
   // The caller may have hung up since. The helper still has to finish that answer.
   | answering(caller: Caller, since: MonotonicTime)
+  // Its first process has exited by itself, and the rest are stopping. It gets no more questions,
+  // but may have written this caller's answer first.
+  | exiting(asker: Caller?)
   | dismissed(Reason)  // It's about to be told to stop.
   | leaving(Reason)    // It has been told to stop, and gets no more questions.
 
@@ -59,7 +62,7 @@ pub type Desk {
   }
 
   // The number of the caller who's being answered belongs to no other lookup, even after a hang-up.
-  claim if @phase is :answering(asker, _) {
+  claim if @asker() is some(asker) {
     @known.has(asker) and every i, lookup in @waiting {
       if lookup.caller == asker { i == 0 and @last_asked == lookup }
     }
@@ -77,6 +80,11 @@ pub type Desk {
   claim every method except [add, hang_up, answered, next_step] { @waiting == old @waiting }
   claim every method except [exited] { old @phase is :asleep or @phase is not :asleep }
   claim every method except [start] { old @phase is not :asleep or @phase is :asleep }
+
+  // A copy that has begun to exit is never put back to work.
+  claim every method {
+    if old @phase is :exiting(_) { @phase is not :idle(_) | :answering(_, _) }
+  }
 
   // Only a wake asks for a copy with no lookup, and only a start or a shutdown ends its wait.
   claim every method except [wake, start, close] { @is_wake_pending == old @is_wake_pending }
@@ -96,7 +104,7 @@ pub type Desk {
   claim if @mishap is some(mishap) {
     @known.has(mishap.caller) and every i, lookup in @waiting {
       if lookup.caller == mishap.caller {
-        i == 0 and if @phase is :answering(asker, _) { asker == mishap.caller }
+        i == 0 and if @asker() is some(asker) { asker == mishap.caller }
       }
     }
   }
@@ -120,6 +128,15 @@ spec fn Desk.tries_left(self, caller: Caller) -> Int {
 }
 
 pub fn Desk.new(policy: Policy) -> Desk { Desk { policy } }
+
+// The caller whose question the copy was sent, and hasn't answered.
+pub fn Desk.asker(self) -> Caller? {
+  match @phase {
+    :answering(caller, _) => caller
+    :exiting(asker) => asker
+    :asleep | :idle(_) | :dismissed(_) | :leaving(_) => none
+  }
+}
 
 pub fn Desk.add(edit self, take lookup: Lookup) {
   proved require not @known.has(lookup.caller)
@@ -157,7 +174,7 @@ pub fn Desk.wake(edit self, now: MonotonicTime) -> WakeOutcome {
   match @phase {
     :idle(_) => @phase = :idle(now)
     :answering(_, _) => {}
-    :asleep | :dismissed(_) | :leaving(_) => {
+    :asleep | :exiting(_) | :dismissed(_) | :leaving(_) => {
       @is_wake_pending = true
       return :waking
     }
@@ -195,8 +212,8 @@ pub fn Desk.start(edit self, now: MonotonicTime) -> Bool {
 
 // The helper has finished an answer. Returns who gets it, or none if that caller has hung up.
 pub fn Desk.answered(edit self, now: MonotonicTime) -> Caller? {
-  require @phase is :answering(_, _)
-  claim old @phase is :answering(asker, _) and match result {
+  require @asker() is not none
+  claim (old self).asker() is some(asker) and match result {
     some(caller) => caller == asker
       and (old @waiting).first()?.caller == asker
       and (old @waiting).first() == @last_asked
@@ -204,24 +221,25 @@ pub fn Desk.answered(edit self, now: MonotonicTime) -> Caller? {
     none => @waiting == old @waiting and every lookup in @waiting { lookup.caller != asker }
   }
 
-  claim @phase == :idle(now) and @has_answered
+  claim @phase == (if old @phase is :exiting(_) { :exiting(none) } else { :idle(now) })
+  claim @has_answered
   claim @crashes.adds_answer(old @crashes) and @mishap == old @mishap
 
-  is_still_there = @phase is :answering(asker, _) and @waiting.first()?.caller == asker
-  @phase = :idle(now)
+  is_still_there = @asker() is some(asker) and @waiting.first()?.caller == asker
+  @phase = if @phase is :exiting(_) { :exiting(none) } else { :idle(now) }
   @has_answered = true
   @crashes.note_answer()
   if is_still_there { @waiting.remove(0).caller } else { none }
 }
 
-// The helper is still running, but its output can't be trusted any more.
+// The copy isn't gone yet, but its output can't be trusted any more.
 pub fn Desk.misbehaved(edit self, fault: Fault, now: MonotonicTime) {
-  require @phase is :idle(_) | :answering(_, _)
+  require @phase is :idle(_) | :answering(_, _) | :exiting(_)
   claim @phase == :dismissed(:crashed(fault)) and @waiting == old @waiting
 
   // It counts as a crash, and the lookup isn't tried again.
   claim @crashes.adds_crash(old @crashes, fault, now) and @has_answered == old @has_answered
-  claim if old @phase is :answering(caller, _) {
+  claim if (old self).asker() is some(caller) {
     @mishap == Mishap { caller, fault, may_retry: false }
   } else {
     @mishap == old @mishap
@@ -234,10 +252,18 @@ pub fn Desk.misbehaved(edit self, fault: Fault, now: MonotonicTime) {
 // The copy can't be trusted, but this is no crash. One that's asked as it starts is never caught at
 // it, so a rest would refuse lookups that would have been answered with no wake.
 pub fn Desk.spoke_first(edit self) {
-  require @phase is :idle(_) and not @has_answered
+  require @phase is :idle(_) | :exiting(none) and not @has_answered
   claim @phase == :dismissed(:spoke_first)
 
   @phase = :dismissed(:spoke_first)
+}
+
+// The copy's first process has exited. Only `exited` tells how, so nothing is held against it yet.
+pub fn Desk.began_to_exit(edit self) {
+  require @phase is :idle(_) | :answering(_, _)
+  claim @phase == :exiting((old self).asker())
+
+  @phase = :exiting(@asker())
 }
 
 // The helper, and every process that it started, is gone. `ending` says how it went, which is only
@@ -255,7 +281,7 @@ pub fn Desk.exited(edit self, ending: Fault, now: MonotonicTime) -> Reason {
   }
 
   // A crash uses one try of the lookup that was being answered, and costs nobody else.
-  claim if is_crash and old @phase is :answering(asker, _) {
+  claim if is_crash and (old self).asker() is some(asker) {
     @tries_left(asker) == max((old self).tries_left(asker) - 1, 0) and @mishap?.fault == ending
   } else {
     @mishap == old @mishap
@@ -267,7 +293,7 @@ pub fn Desk.exited(edit self, ending: Fault, now: MonotonicTime) -> Reason {
       :finished
     } else {
       // It may have been dying already when it was asked, so the lookup gets one more try.
-      is_retry = @phase is :answering(asker, _) and @mishap?.caller == asker
+      is_retry = @asker() is some(asker) and @mishap?.caller == asker
       @note_crash(ending, may_retry: not is_retry, now)
       :crashed(ending)
     }
@@ -280,7 +306,7 @@ pub fn Desk.exited(edit self, ending: Fault, now: MonotonicTime) -> Reason {
 
 fn Desk.note_crash(edit self, fault: Fault, may_retry: Bool, now: MonotonicTime) {
   @crashes.add(fault, now)
-  if @phase is :answering(caller, _) { @mishap = Mishap { caller, fault, may_retry } }
+  if @asker() is some(caller) { @mishap = Mishap { caller, fault, may_retry } }
 }
 
 // When the helper last finished an answer or was woken, if it has had nothing to do since.
@@ -321,7 +347,7 @@ pub fn Desk.deadline(self) -> MonotonicTime? {
   match @phase {
     :idle(since) => since + @policy.idle_limit
     :answering(_, since) => since + @policy.answer_limit
-    :asleep | :dismissed(_) | :leaving(_) => none
+    :asleep | :exiting(_) | :dismissed(_) | :leaving(_) => none
   }
 }
 
@@ -362,7 +388,7 @@ pub fn Desk.next_step(edit self, now: MonotonicTime) -> Step? {
   }
 
   claim @last_asked == if result is some(:ask(lookup)) { lookup } else { old @last_asked }
-  claim if old @phase is :answering(_, _) | :dismissed(_) | :leaving(_) {
+  claim if old @phase is :answering(_, _) | :exiting(_) | :dismissed(_) | :leaving(_) {
     @phase == old @phase or @phase is :dismissed(_) | :leaving(_)
   }
 
@@ -371,7 +397,7 @@ pub fn Desk.next_step(edit self, now: MonotonicTime) -> Step? {
     match @phase {
       :answering(_, _) => result is some(:ask(_))
       :leaving(_) => result is some(:stop(_))
-      :asleep | :idle(_) | :dismissed(_) => false
+      :asleep | :idle(_) | :exiting(_) | :dismissed(_) => false
     }
   }
 
@@ -398,15 +424,17 @@ pub fn Desk.next_step(edit self, now: MonotonicTime) -> Step? {
 
   // A helper is told to stop just once, and only for a reason that's true.
   claim if result is some(:stop(reason)) {
-    old @phase is not :asleep | :leaving(_) and @phase == :leaving(reason) and match reason {
-      :unused =>
-        @waiting.is_empty() and old @phase is :idle(since) and now >= since + @policy.idle_limit
-      :short_of_memory | :room_for(_) | :spoke_first => old @phase == :dismissed(reason)
-      :closing => @is_closing and @waiting.is_empty()
-      :finished => false
-      :crashed(fault) =>
-        old @phase == :dismissed(reason) or (fault is :too_slow and (old self).is_late(now))
-    }
+    old @phase is not :asleep | :exiting(_) | :leaving(_)
+      and @phase == :leaving(reason)
+      and match reason {
+        :unused =>
+          @waiting.is_empty() and old @phase is :idle(since) and now >= since + @policy.idle_limit
+        :short_of_memory | :room_for(_) | :spoke_first => old @phase == :dismissed(reason)
+        :closing => @is_closing and @waiting.is_empty()
+        :finished => false
+        :crashed(fault) =>
+          old @phase == :dismissed(reason) or (fault is :too_slow and (old self).is_late(now))
+      }
   }
 
   // An answer is never cut off while it's in time, unless the daemon is shutting down.
@@ -418,10 +446,11 @@ pub fn Desk.next_step(edit self, now: MonotonicTime) -> Step? {
   // overdue.
   claim if result is none {
     @phase == old @phase
-      and (@waiting.is_empty() or @phase is :asleep | :answering(_, _) | :leaving(_))
+      and (@waiting.is_empty() or @phase is :asleep | :answering(_, _) | :exiting(_) | :leaving(_))
       and not @is_overdue(now)
       and @phase is not :dismissed(_)
-      and (not @is_closing or (@waiting.is_empty() and @phase is :asleep | :leaving(_)))
+      and (not @is_closing
+        or (@waiting.is_empty() and @phase is :asleep | :exiting(_) | :leaving(_)))
   }
 
   if @refusal(now) is some(refusal) { return :refuse(@waiting.remove(0).caller, refusal) }
@@ -440,7 +469,7 @@ pub fn Desk.next_step(edit self, now: MonotonicTime) -> Step? {
       @last_asked = proof_only(first)
       :ask(first)
     }
-    :asleep | :answering(_, _) | :dismissed(_) | :leaving(_) => none
+    :asleep | :answering(_, _) | :exiting(_) | :dismissed(_) | :leaving(_) => none
   }
 }
 
@@ -462,7 +491,7 @@ fn Desk.refusal(self, now: MonotonicTime) -> Refusal? {
   if mishap.caller == first.caller and not mishap.may_retry { :crashed(mishap.fault) } else { none }
 }
 
-fn Desk.is_overdue(self, now: MonotonicTime) -> Bool {
+pub fn Desk.is_overdue(self, now: MonotonicTime) -> Bool {
   claim result == (@is_late(now) or (@phase is :idle(since) and now >= since + @policy.idle_limit))
 
   @deadline() is some(deadline) and now >= deadline
@@ -470,7 +499,7 @@ fn Desk.is_overdue(self, now: MonotonicTime) -> Bool {
 
 fn Desk.reason_to_stop(self, now: MonotonicTime) -> Reason? {
   match @phase {
-    :asleep | :leaving(_) => none
+    :asleep | :exiting(_) | :leaving(_) => none
     :dismissed(reason) => reason
     :idle(_) | :answering(_, _) if @is_closing => :closing
     :idle(_) if @waiting.is_empty() and @is_overdue(now) => :unused

@@ -246,3 +246,26 @@ test "closing cancels a wake, and refuses the next" {
   desk.close()
   expect desk.wake(at(0s)) == :refused(:closing) and not desk.needs_copy()
 }
+
+test "a copy that has begun to exit is never late, and its crash costs the usual try" {
+  var desk = desk_with([1])
+  desk.began_to_exit()
+  expect desk.steps(1h) == [] and desk.crash(1h) == [:start, :ask(lookup(1))]
+  desk.began_to_exit()
+  expect desk.crash(2h) == [:refuse(1, :crashed(:exited(1)))]
+}
+
+test "a lookup that comes after a copy has begun to exit keeps both its tries" {
+  var desk = idle_desk()
+  desk.began_to_exit()
+  desk.add(lookup(2))
+  expect desk.steps(1s) == [] and desk.crash(2s) == [:start, :ask(lookup(2))]
+  expect desk.crash(3s) == [:start, :ask(lookup(2))]
+}
+
+test "closing tells the caller of a copy that has begun to exit, and doesn't renew its grace" {
+  var desk = desk_with([1])
+  desk.began_to_exit()
+  desk.close()
+  expect desk.steps(1s) == [:refuse(1, :closing)]
+}

@@ -6,6 +6,7 @@ import system
 import tasks
 import ./config { Dictionary }
 import ./crashes { Fault }
+import ./proc
 
 // A terminal ends just after its helper, unless a process that got away still has it open.
 const last_output_time = 200ms
@@ -38,6 +39,12 @@ pub fn Helpers.new() -> Helpers {
 pub fn Helpers.is_empty(self) -> Bool { @processes.is_empty() }
 
 pub fn Helpers.pid(self, key: Int) -> Int? { Exec.pid(try @processes.child(key)) }
+
+// Whether the copy's first process has exited. `next` only reports that once the rest have too.
+pub fn Helpers.has_exited(self, key: Int) -> Bool {
+  pid = @pid(key) else return true
+  pid == 0 or proc.has_exited(pid)
+}
 
 // If the copy can't be started, this returns why, and `next` reports that as its exit too.
 pub fn Helpers.start(edit self, key: Int, dictionary: Dictionary) -> Fault? {

@@ -1,4 +1,4 @@
-// Reads memory use from /proc.
+// Reads memory use from /proc, and whether a process has exited.
 import error
 import io
 import unix
@@ -35,6 +35,17 @@ pub fn processes() -> Processes {
   Processes { entries, own_pid: Process.pid() }
 }
 
+// A process that has exited is a zombie until it's reaped. But so is one whose main thread alone
+// has ended, and that's still running.
+pub fn has_exited(pid: Int) -> Bool {
+  require pid > 0
+
+  // A file that can't be read says nothing either way, as the process may be hidden from us.
+  status = io.read("/proc/{pid}/status") catch _ { [] }
+  is_zombie = word_in(status, "State:") == "Z".bytes and number_in(status, "Threads:") == 1
+  is_zombie or not Process.is_alive(pid)
+}
+
 // A process that's exiting is still listed, but with no memory.
 pub fn Processes.is_running(self, pid: Int) -> Bool {
   @entries.get(pid) is some(entry) and entry.resident_bytes > 0
@@ -67,10 +78,12 @@ fn Processes.family_head(self, pid: Int) -> Int? {
 }
 
 // Finds a line such as "PPid:  12".
-fn number_in(file: [u8], label: Str) -> Int? {
+fn word_in(file: [u8], label: Str) -> [u8]? {
   line = try file.split('\n').first_where(each => each.starts_with(label))
-  (try line[label.size..].words().first()).parse_digits(10)
+  line[label.size..].words().first()
 }
+
+fn number_in(file: [u8], label: Str) -> Int? { (try word_in(file, label)).parse_digits(10) }
 
 // Finds a line such as "VmRSS:  12 kB".
 fn bytes_in(file: [u8], label: Str) -> Int? { (try number_in(file, label)).checked_mul(1024) }

@@ -5,6 +5,7 @@ import ./answers
 import ./config { Dictionary }
 import ./crashes { Fault }
 import ./desk { Desk, Reason, Refusal, WakeOutcome }
+import ./exits { ExitWatch }
 import ./helper
 import ./messages
 import ./pressure
@@ -21,6 +22,7 @@ pub data Station {
   dictionary: Dictionary,
   desk: Desk,
   reader: answers.Reader,
+  exit_watch: ExitWatch = ExitWatch.new(MonotonicTime.distant_past()),
   latest: News = :nothing,
   start_failure: Fault? = none,  // Why the present copy never ran, until its exit is noted.
   used_bytes: Int = 0,
@@ -66,7 +68,7 @@ fn Station.expected_bytes(self) -> Int {
     :asleep => 0
     _ if not @desk.has_answered => @need()
     // /proc stops showing a process's memory before the machine has it back.
-    :dismissed(_) | :leaving(_) => @reached_bytes
+    :exiting(_) | :dismissed(_) | :leaving(_) => @reached_bytes
     :idle(_) | :answering(_, _) => 0
   }
 
@@ -101,12 +103,14 @@ pub fn Station.note_start(
 ) {
   question: List<u8>? = if is_by_request { none } else { @desk.waiting[0].question }
   @latest = :woke(Waking { time: now, question, pid })
+  @exit_watch = ExitWatch.new(now)
   @log(if has_room { "starting" } else { "starting without room" })
 }
 
 pub fn Station.note_exit(edit self, result: exec.RunResult, now: MonotonicTime) {
   // Half an answer from this copy mustn't become the start of the next one's.
   @reader = @dictionary.new_reader()
+  @exit_watch = ExitWatch.new(now)
   reason = @desk.exited(helper.ending(result), now)
   @latest = :went(now, reason)
   @start_failure = none

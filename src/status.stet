@@ -57,6 +57,7 @@ fn explain(station: Station, now: MonotonicTime) -> (Text, Text) {
       ("idle", "{story}; last used {ago(since, now)}, and retires in {span(left)}")
     }
     :answering(_, _) => (if desk.has_answered { "answering" } else { "starting" }, story)
+    :exiting(_) => ("stopping", messages.reason(:finished))
     :dismissed(reason) | :leaving(reason) => ("stopping", messages.reason(reason))
   }
 }

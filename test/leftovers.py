@@ -1,5 +1,7 @@
 #!/usr/bin/env python3
 """Helpers that exit by themselves, and leave a process behind that takes a while to stop."""
+import signal
+
 from rig import *
 
 one_life = ["starting", "gone, because it exited by itself"]
@@ -39,3 +41,29 @@ side_by_side(
     (leaver("slow", "sleep 3; exit", answer_limit="2s"), look_up_later),
     (leaver("woken", "sleep 3; exit", answer_limit="2s"), wake_later),
 )
+
+
+# The last of a large answer is read after the exit, often together with parting words.
+def look_up_sizes(name):
+    for size in [0, 4095, 60_000, 1_000_000] * 2:
+        expect(look_up(name, size), "\0" * size + "\n")
+    assert set(news(name)) == set(one_life), news(name)
+
+
+hasty = "(trap 'echo saved; exit' TERM; sleep 60 & wait) & read size; head -c $size /dev/zero; echo"
+side_by_side((shell("hasty", hasty), look_up_sizes))
+
+# Both exit, and are wholly gone, while the daemon is suspended. Only one has answered.
+waits = "read w; test -e go && exec echo fresh; echo asked >&2; until test -e go; do sleep 0.02; done"
+saves = "(trap 'sleep 1.2; echo saved; exit' TERM; sleep 60 & wait) & sleep 0.2"
+for terminal in [False, True]:
+    answers = shell("answers", f"{waits}; echo $w", terminal=terminal)
+    with daemon(answers, shell("leaves", f"{saves}; {waits}", terminal=terminal)) as process:
+        connections = [send(name, "Haus") for name in ["answers", "leaves"]]
+        wait_for(lambda: log().count("asked") == 2)
+        process.send_signal(signal.SIGSTOP)
+        open("go", "w").close()
+        time.sleep(2)
+        process.send_signal(signal.SIGCONT)
+        expect([receive(each) for each in connections], ["Haus\n", "fresh\n"])
+    os.remove("go")
