@@ -31,3 +31,33 @@ with daemon(pretend("de")), ThreadPoolExecutor(20) as pool:
     replies = list(pool.map(wake_and_ask, range(200)))
     expect(replies, [(0, entry("de", str(number))) for number in range(200)])
     expect(log().splitlines()[1:], ["de: starting"])
+
+
+def wake_three_times(name):
+    for _ in range(3):
+        expect(oncall("wake", name), (0, f"{name}: waking\n", ""))
+        wait_for(lambda: status_of(name).split()[0] in ["asleep", "resting"])
+
+
+def stays_on_call(name):
+    wake_three_times(name)
+    expect(look_up(name, "Haus"), "Haus\n")
+    expect(news(name).count("starting"), 4)
+
+
+def rests_after_wakes(name):
+    wake_three_times(name)
+    assert "keeps crashing" in look_up(name, "Haus")
+
+
+def rests_after_lookups(name):
+    expect(look_up(name, "Haus"), f"error {name}: the helper exited with code 0")
+    assert "keeps crashing" in look_up(name, "Haus")
+
+
+# A helper that leaves when it's left alone is healthy. One that fails, or won't answer, isn't.
+side_by_side(
+    (shell("shy", "exec bash -c 'while read -t 1 w; do echo $w; done'"), stays_on_call),
+    (shell("broken", "sleep 0.2; exit 3"), rests_after_wakes),
+    (shell("mute", "exit 0"), rests_after_lookups),
+)
