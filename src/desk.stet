@@ -280,6 +280,9 @@ pub fn Desk.exited(edit self, ending: Fault, now: MonotonicTime) -> Reason {
     @crashes == old @crashes
   }
 
+  // A helper that exits cleanly and owes nobody an answer is never brought nearer to a rest.
+  claim if ending is :exited(0) and (old self).asker() is none { @crashes == old @crashes }
+
   // A crash uses one try of the lookup that was being answered, and costs nobody else.
   claim if is_crash and (old self).asker() is some(asker) {
     @tries_left(asker) == max((old self).tries_left(asker) - 1, 0) and @mishap?.fault == ending

@@ -269,3 +269,27 @@ test "closing tells the caller of a copy that has begun to exit, and doesn't ren
   desk.close()
   expect desk.steps(1s) == [:refuse(1, :closing)]
 }
+
+// What may befall a helper that answers all that it's asked, and only ever exits with 0.
+type Event = wake | look_up | greets_too_much | gives_way | begins_to_exit | exits | idles
+
+test "however a healthy helper is woken and left, it never crashes" (events: List<Event>) {
+  var desk = Desk.new(policy), time = 0s
+  for number, event in events {
+    is_idle = desk.idle_since() is not none
+    match event {
+      :wake => { expect desk.wake(at(time)) is not :refused(_) }
+      :look_up => desk.add(lookup(number))
+      :greets_too_much => if is_idle and not desk.has_answered { desk.spoke_first() }
+      :gives_way => if is_idle { desk.give_way() }
+      :begins_to_exit => if is_idle { desk.began_to_exit() }
+      :exits => if desk.phase is not :asleep { _ = desk.exited(:exited(0), at(time)) }
+      :idles => time += 10m
+    }
+
+    is_needed = desk.is_wake_pending or not desk.waiting.is_empty()
+    expect is_needed or not desk.steps(time).has(:start)
+    while desk.steps(time).any(deed => deed is :ask(_)) { _ = desk.answered(at(time)) }
+    expect desk.crashes.in_a_row == 0
+  }
+}
