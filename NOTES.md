@@ -3,8 +3,6 @@
 ## Open questions
 - **Should a wake start its helper "straight away" when there's no room?** Here rules 10 and 11 win.
   `wake` prints "waking", and the dictionary is queued and has room made for it, as for a lookup.
-- **Should a woken copy's crashes count toward a rest?** Here they do, by rule 7, and so does its
-  exiting with 0 before any answer. So after three such wakes, a lookup is told of the rest.
 - **What if the daemon is held up while a helper answers, exits and leaves another process?** Then it
   can't tell that answer from words written over a second after the exit. Here it's never taken for an
   entry, so the helper counts as having exited without answering, and the lookup gets its second try.
@@ -31,8 +29,10 @@
 11. No lookup waits for room forever, and no queued dictionary is overtaken.
 12. Making room never stops a helper that has work, and never drops a lookup.
 13. A wake sends the helper no question.
-14. A lookup gets the same answer whether or not its dictionary was woken first.
+14. A lookup gets the same answer whether or not its dictionary was woken first. But a woken
+    copy's crashes count toward a rest, like any other's.
 15. A lookup or wake that comes after a helper has exited never goes to what that copy left behind.
+16. An unused wake of a healthy helper never brings on a rest.
 
 ## Other rules
 - Root is another user, and is refused too. The client also refuses a daemon that runs as another user.
@@ -52,7 +52,8 @@
   Its dictionary stays queued, so room is still made for it.
 - When a caller hangs up mid-answer, the helper finishes that answer, and counts as busy until then.
 - A lookup gets a second try if its helper dies, but not if it was too slow or wrote too much.
-- A helper that exits with 0 after at least one answer hasn't crashed, and is started again as needed.
+- A helper that exits with 0 hasn't crashed if it gave at least one answer, or was woken and never
+  asked. It isn't started again until it's asked or woken.
 - A run of crashes is broken by a rest, or by a minute between two crashes with an answer in it.
 - When a rest begins, the lookups in line get its error too.
 - A wake for a helper that's stopping prints "waking", and one fresh copy follows it. A wake for a

@@ -58,7 +58,8 @@ elvish: already awake
 A woken helper is idle from its start, and the status says "woken 3s ago by request". So it retires
 after `idle_limit` if you never use it, and may give way if memory runs short. Waking an idle helper
 begins its idle time again. A wake is good for one start. Like a lookup, it waits in the daemon for
-room, or for a copy that's stopping to go.
+room, or for a copy that's stopping to go. A woken helper that exits with 0 before it's asked anything
+hasn't crashed, and stays asleep until it's next asked or woken.
 
 `wake` exits with 1 if the daemon can't do it, as when the helper is resting or its command is missing.
 It exits with 2 if it couldn't reach the daemon, or wasn't given the name of exactly one dictionary.
@@ -192,8 +193,9 @@ The numbers are those of the rules in NOTES.md.
 7. **Rests.** Proved: after three crashes in a row the helper isn't started, and every lookup is
    refused, until its rest is over. The count only begins again after a rest, or a minute between two
    crashes with an answer in it. Every exit is a crash, except a retired helper's and a clean one after
-   an answer. So is answering late, or writing too much once it has been asked. A lookup is refused
-   after two crashes during its turn, or after one if the helper was late or wrote too much.
+   an answer or before any question. So is answering late, or writing too much once it has been asked.
+   A lookup is refused after two crashes during its turn, or after one if the helper was late or wrote
+   too much.
 8. **Lost sockets.** Proved: a check that finds a file gone begins the shutdown, and the daemon
    only makes its folder and its sockets once. Only tested: that every file is checked.
 9. **An intact folder.** Proved: the daemon only begins to shut down on a signal, or when the system
@@ -211,8 +213,8 @@ The numbers are those of the rules in NOTES.md.
     never becomes one. Only tested: that the client calls the right socket, the daemon tells its
     sockets apart, and a wake starts the dictionary that it names.
 14. **The same answer.** Rules 2 and 3 cover woken helpers too. That the answer is the same as with no
-    wake is only tested, and isn't always so. A woken copy that exits by itself before it's asked has
-    crashed, even with code 0, so after three such wakes in a row a lookup is refused by rule 7.
+    wake is only tested, and isn't always so. A woken copy that crashes counts toward a rest, so after
+    three such wakes in a row a lookup is refused by rule 7.
 
 It's also proved that the client never sends a word as more than one line, and that the daemon's check
 of a question only accepts a single line. That it passes on just what it checked is only tested.

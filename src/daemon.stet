@@ -505,6 +505,9 @@ fn Daemon.start_first(edit self, available: Int?, now: MonotonicTime) -> Bool {
   }
 
   @queue.update(at, station.desk.needs_copy(), now)
+
+  // It's asked without a look for its exit. A copy that's never asked may exit with 0 at no cost,
+  // so one that does so at once would be started again and again.
   @take_steps(at, now)
   true
 }

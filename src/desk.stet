@@ -16,7 +16,7 @@ pub type Reason =
   | room_for(name: Text)  // This dictionary was first in the queue.
   | spoke_first  // It was woken, and wrote more than its greeting before it was asked anything.
   | closing
-  | finished  // It did some work, and then exited cleanly by itself.
+  | finished  // It exited cleanly by itself, after an answer or before it was asked anything.
   | crashed(Fault)
 
 pub type Phase =
@@ -271,9 +271,10 @@ pub fn Desk.began_to_exit(edit self) {
 pub fn Desk.exited(edit self, ending: Fault, now: MonotonicTime) -> Reason {
   claim @phase is :asleep and @waiting == old @waiting and not @has_answered
 
-  // Being retired is no crash, and nor is a clean exit after an answer. Every other exit is.
+  // Being retired is no crash, and nor is a clean exit after an answer or before any question.
+  // Every other exit is.
   spec is_crash = old @phase is not :dismissed(_) | :leaving(_)
-    and not (old @has_answered and ending is :exited(0))
+    and not (ending is :exited(0) and (old @has_answered or (old self).asker() is none))
   claim if is_crash {
     @crashes.adds_crash(old @crashes, ending, now)
   } else {
@@ -292,7 +293,7 @@ pub fn Desk.exited(edit self, ending: Fault, now: MonotonicTime) -> Reason {
 
   reason: Reason = match @phase {
     :dismissed(given) | :leaving(given) => given
-    else => if @has_answered and ending is :exited(0) {
+    else => if ending is :exited(0) and (@has_answered or @asker() is none) {
       :finished
     } else {
       // It may have been dying already when it was asked, so the lookup gets one more try.
