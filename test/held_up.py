@@ -1,0 +1,43 @@
+#!/usr/bin/env python3
+"""The daemon is suspended, or blocked on its log, for longer than a helper has to answer."""
+import signal
+
+from rig import *
+
+padded = 'while read w; do sleep 1; printf "%{}s\\n" $w; done'
+for terminal in [False, True]:
+    scripts = {"large": padded.format(200_000), "small": padded.format(5000), "mute": "sleep 100"}
+    dictionaries = [shell(*each, terminal=terminal, answer_limit="2s") for each in scripts.items()]
+    with daemon(*dictionaries) as process:
+        large, small, mute = [send(name, "Haus") for name in scripts]
+        time.sleep(0.5)
+        process.send_signal(signal.SIGSTOP)
+        time.sleep(3)
+        process.send_signal(signal.SIGCONT)
+        resumed = time.monotonic()
+        expect(receive(large), f"{'Haus':>200000}\n")
+        expect(receive(small), f"{'Haus':>5000}\n")
+        expect(receive(mute), "error mute: the helper didn't answer in time")
+        assert time.monotonic() - resumed < 2.5
+        expect(news("large") + news("small"), ["starting"] * 2)
+
+# Nothing reads the log for five seconds, while a helper fills it.
+os.remove("log")
+os.mkfifo("log")
+noisy = shell("noisy", "yes warning >&2")
+with open("config.json", "w") as file:
+    json.dump({"dictionaries": [pretend("de", answer_limit="2s"), noisy], "keep_free": "0"}, file)
+reader = subprocess.Popen("exec <log; read ready; touch ready; sleep 5; grep -a 'de: ' >kept", shell=True)
+with open("log", "w") as file:
+    process = subprocess.Popen([*ONCALL, "serve", "--config", "config.json"], stderr=file)
+try:
+    wait_for(lambda: os.path.exists("ready"))
+    expect(oncall("wake", "noisy")[0], 0)
+    time.sleep(0.5)
+    expect(look_up("de", "Haus"), entry("de", "Haus"))
+finally:
+    process.kill()
+    process.wait()
+    reader.wait(30)
+with open("kept") as file:
+    expect(re.findall("de: .*", file.read()), ["de: starting"])
