@@ -33,6 +33,8 @@
     copy's crashes count toward a rest, like any other's.
 15. A lookup or wake that comes after a helper has exited never goes to what that copy left behind.
 16. An unused wake of a healthy helper never brings on a rest.
+17. A helper that's still running is never called late for the daemon's own delay. One that never
+    answers is still stopped, at most `answer_limit` after the daemon carries on.
 
 ## Other rules
 - Root is another user, and is refused too. The client also refuses a daemon that runs as another user.
@@ -92,6 +94,9 @@
 - A shutdown sends its error to those who wait to be accepted too, up to the 4,097 that Linux
   ordinarily queues on a socket. One who connects in the instant before the socket closes is cut off.
 - A caller who reads none of its reply for a minute is cut off.
+- The daemon is held up if it's suspended, or is away from its helpers or late to wake by 50ms or more.
+  `answer_limit` stands still meanwhile, and for up to a tenth of a second before. Shorter work only
+  stops it while a question waits to be sent or a large answer is coming in.
 - If the log goes to a pipe that's full, lookups wait until it's read.
 - The daemon never logs the words that were looked up, though a helper's own errors may have them. The
   status shows the one that woke each helper.

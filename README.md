@@ -128,7 +128,7 @@ of a dictionary can run for those few seconds and the old one's `grace`.
 | `answers` | `"paragraph"` | What ends an answer: an empty line. Or `"line"` for one line each, or `{"until": "END"}` |
 | `greeting_lines` | `0` | How many lines the helper prints when it starts, to be skipped. A woken one that prints more is stopped |
 | `idle_limit` | `"10m"` | How long it may be idle |
-| `answer_limit` | `"2m"` | How long an answer may take. For the first, this includes any loading that's left, but not the queue |
+| `answer_limit` | `"2m"` | How long an answer may take. For the first, this includes any loading that's left, but not the queue. Time for which the daemon is held up, as when it's suspended, doesn't count |
 | `grace` | `"5s"` | The time from SIGTERM to SIGKILL |
 | `rest` | `"30s"` | How long lookups are refused after three crashes in a row |
 

@@ -6,6 +6,7 @@ import exec
 import net
 import sockets
 import tasks
+import unix
 import ./answers { Reader }
 import ./callers { Callers }
 import ./config { Config }
@@ -24,6 +25,14 @@ import ./wire { Reply }
 const memory_check_interval = 1s
 const folder_check_interval = 1s
 
+// A shorter delay is ordinary work. If that were excused too, callers could keep a helper that
+// never answers from being stopped.
+const shortest_hold_up = 50ms
+
+// A helper that has written less than this can't have filled its terminal, which holds twice as
+// much.
+const large_output_bytes = 2048
+
 // Why the daemon shuts down.
 pub type Ending = signaled | lost_sockets
 
@@ -37,7 +46,9 @@ type Daemon {
   helpers: Helpers,
   queue: Queue,
   memory_limits: pressure.Limits,
-  available_bytes: Int = 0,  // When memory was last measured.
+  listened_until: MonotonicTime,                             // When the last wait ended.
+  carried_on: MonotonicTime = MonotonicTime.distant_past(),  // When one was last excused.
+  available_bytes: Int = 0,                                  // When memory was last measured.
   next_memory_check: MonotonicTime = MonotonicTime.distant_past(),
   next_folder_check: MonotonicTime = MonotonicTime.distant_past(),
   ending: Ending? = none,
@@ -76,6 +87,7 @@ pub fn serve(settings: Config, sockets_folder: Path) -> Ending {
   claim never uses Station.note_exit except [Daemon.catch_up]
   claim never uses Desk.misbehaved except [Daemon.read_output, Desk.next_step]
   claim never uses Desk.spoke_first except [Daemon.read_output]
+  claim never uses Desk.excuse except [Daemon.listen]
   claim never uses Desk.close except [Daemon.close]
   claim never uses Daemon.close except [Daemon.wait]
   claim never uses Desk.next_step except [Daemon.take_steps]
@@ -103,7 +115,7 @@ pub fn serve(settings: Config, sockets_folder: Path) -> Ending {
     Children.wait,
   ]
 
-  sockets.receive_signals([:int, :term, :hup], signals => {
+  sockets.receive_signals([:int, :term, :hup, :cont], signals => {
     var occupancy = folder.occupy(sockets_folder)
     _ = proc.available_bytes()  // Without /proc, it's better not to start.
     names = settings.dictionaries.map(each => each.name)
@@ -116,12 +128,13 @@ pub fn serve(settings: Config, sockets_folder: Path) -> Ending {
       helpers: Helpers.new(),
       queue: Queue.new(settings.room_wait.duration),
       memory_limits: settings.memory_limits(),
+      listened_until: Clock.monotonic(),
     }
 
     Log.line("ready, with sockets in {sockets_folder.display()}")
     while not daemon.is_finished() and not tasks.is_canceled() {
       daemon.wait(signals, at_most: forever)
-      daemon.catch_up(Clock.monotonic())
+      daemon.catch_up(daemon.listened_until)
       if daemon.is_memory_check_due() { daemon.check_memory(signals) }
     }
 
@@ -143,13 +156,58 @@ fn Daemon.wait(edit self, signals: sockets.SignalQueue, at_most: Duration) {
   // The daemon only stops by itself once its sockets were found to be lost, and then it does.
   claim before Daemon.close(_, why) {
     match why {
-      :signaled => sockets.SignalQueue.next returned some(_)
+      :signaled => Daemon.listen returned some(:int | :term | :hup)
       :lost_sockets => Occupancy.is_lost returned true
     }
   }
 
   claim after Occupancy.is_lost returned true { Daemon.close(ending: :lost_sockets) called }
 
+  signal = @listen(signals, at_most)
+  if @ending is not none { return }
+  if signal is some(:int | :term | :hup) {
+    @close(:signaled)
+  } else if Clock.monotonic() >= @next_folder_check {
+    @next_folder_check = Clock.monotonic() + folder_check_interval
+    if not @occupancy.is_lost() { return }
+    Log.line("stopping, because its sockets are gone from {@occupancy.folder.display()}")
+    @close(:lost_sockets)
+  }
+}
+
+// This is the only time that questions are sent and answers are read. So it also excuses the
+// helpers for any hold-up since the last time, and lateness is only judged as of `listened_until`.
+fn Daemon.listen(edit self, signals: sockets.SignalQueue, at_most: Duration) -> unix.SignalKind? {
+  claim if result is some(kind) { sockets.SignalQueue.next returned some(kind) }
+
+  began = Clock.monotonic()
+  was_away_long = began - @listened_until >= shortest_hold_up
+  for edit station in @stations {
+    if was_away_long or station.is_in_transit { station.desk.excuse(@listened_until, began) }
+    station.is_in_transit = false
+  }
+
+  // Waits are short just after one was excused, so that some time counts between hold-ups.
+  timeout = min(min(@time_to_next_deadline(), at_most), max(began - @carried_on, 1ms))
+  (_, first_signal) = tasks.race(
+    () => tasks.cancel_when_with(edit @helpers, () => @callers.wait(), (edit all) => all.wait()),
+    () => signals.next(timeout),
+  )
+
+  // After a suspension, SIGCONT may lose the race to the events that came meanwhile.
+  signal = first_signal else signals.next(0s)
+  @listened_until = Clock.monotonic()
+
+  // Nothing says when a hold-up began, so the whole wait is excused. It's short during an answer.
+  if signal is some(:cont) or @listened_until - began >= timeout + shortest_hold_up {
+    for edit station in @stations { station.desk.excuse(began, @listened_until) }
+    @carried_on = @listened_until
+  }
+
+  signal
+}
+
+fn Daemon.time_to_next_deadline(self) -> Duration {
   var deadlines = @stations.filter_map(station => station.desk.deadline())
   for station in @stations {
     if station.desk.asker() is not none { deadlines.push(station.exit_watch.next_look) }
@@ -158,21 +216,7 @@ fn Daemon.wait(edit self, signals: sockets.SignalQueue, at_most: Duration) {
   if not @helpers.is_empty() { deadlines.push(@next_memory_check) }
   if @queue.deadline() is some(time) { deadlines.push(time) }
   if @ending is none { deadlines.push(@next_folder_check) }
-  time_left = if deadlines.min() is some(time) { time - Clock.monotonic() } else { forever }
-  (_, signal) = tasks.race(
-    () => tasks.cancel_when_with(edit @helpers, () => @callers.wait(), (edit all) => all.wait()),
-    () => signals.next(min(max(time_left, 0s), at_most)),
-  )
-
-  if @ending is not none { return }
-  if signal is not none {
-    @close(:signaled)
-  } else if Clock.monotonic() >= @next_folder_check {
-    @next_folder_check = Clock.monotonic() + folder_check_interval
-    if not @occupancy.is_lost() { return }
-    Log.line("stopping, because its sockets are gone from {@occupancy.folder.display()}")
-    @close(:lost_sockets)
-  }
+  if deadlines.min() is some(time) { max(time - Clock.monotonic(), 0s) } else { forever }
 }
 
 fn Daemon.close(edit self, ending: Ending) {
@@ -317,6 +361,7 @@ fn Daemon.follow_exit(edit self, at: Int, now: MonotonicTime) {
 }
 
 fn Daemon.take_output(edit self, at: Int, bytes: [u8], now: MonotonicTime) {
+  if bytes.size >= large_output_bytes { @stations[at].is_in_transit = true }
   @look_for_exit(at)
   if @stations[at].desk.phase is :exiting(_) {
     @stations[at].exit_watch.hold(bytes, Clock.monotonic())
@@ -437,7 +482,10 @@ fn Daemon.carry_out(edit self, at: Int, step: Step) {
 
   edit station = @stations[at]
   match step {
-    :ask(lookup) => @helpers.send(at, concat([lookup.question, "\n"]))
+    :ask(lookup) => {
+      station.is_in_transit = true
+      @helpers.send(at, concat([lookup.question, "\n"]))
+    }
     :stop(reason) => {
       station.log("stopping, because {messages.reason(reason)}")
       @helpers.stop(at, station.dictionary.grace.duration)
@@ -530,7 +578,7 @@ fn Daemon.check_memory(edit self, signals: sockets.SignalQueue) {
   loop {
     @wait(signals, at_most: 0s)
     @callers.look_for_hang_ups()
-    @catch_up(Clock.monotonic())
+    @catch_up(@listened_until)
     if not @callers.just_called.any(at => @stations[at].desk.idle_since() is not none) { break }
   }
 

@@ -22,7 +22,8 @@ pub type Reason =
 pub type Phase =
   | asleep
   | idle(since: MonotonicTime)
-  // The caller may have hung up since. The helper still has to finish that answer.
+  // The caller may have hung up since. The helper still has to finish that answer. `since` is when
+  // it was asked, put off by any time that has been excused.
   | answering(caller: Caller, since: MonotonicTime)
   // Its first process has exited by itself, and the rest are stopping. It gets no more questions,
   // but may have written this caller's answer first.
@@ -338,6 +339,23 @@ pub fn Desk.close(edit self) {
 
   @is_closing = true
   @is_wake_pending = false
+}
+
+// The daemon was held up between these times, so they don't count against an answer.
+pub fn Desk.excuse(edit self, from: MonotonicTime, until: MonotonicTime) {
+  // Afterward the helper has just the time that it had left before, or all of it if it was asked
+  // meanwhile.
+  claim match old @phase {
+    :answering(caller, asked) if from <= until and asked <= until => @phase
+        is :answering(same, since)
+      and same == caller
+      and until - since == max(from - asked, 0s)
+    else => @phase == old @phase
+  }
+
+  if @phase is :answering(caller, since) and max(from, since) <= until {
+    @phase = :answering(caller, since + (until - max(from, since)))
+  }
 }
 
 // When `next_step` will have something to do, if nothing else happens first.

@@ -1,5 +1,6 @@
 import exec { Script }
 import net
+import sim
 import sockets
 import unix
 import server/scenarios { HostProcess, main_host, run_command, start_command, wait, write_file }
@@ -104,6 +105,7 @@ test "a helper that never answers is given up on" with scenarios {
 }
 
 test "time limits are kept exactly, and not only when memory is next checked" with scenarios {
+  sim.set_max_delay(0ms)  // Or the daemon's own calls would take time, which isn't the helper's.
   with_daemon(
     [
       dictionary("de", "", `"answer_limit": "300ms"`),

@@ -41,3 +41,19 @@ finally:
     reader.wait(30)
 with open("kept") as file:
     expect(re.findall("de: .*", file.read()), ["de: starting"])
+
+# A terminal passes on the largest answer in thousands of pieces, with other callers between them.
+os.remove("log")
+largest = (16 << 20) - 1
+sized = shell("de", "while read size; do head -c $size /dev/zero; echo; done", terminal=True, answer_limit="2s")
+with daemon(sized), ThreadPoolExecutor(5) as pool:
+    lookup = pool.submit(look_up, "de", largest)
+
+    def ask_for_status(_):
+        while not lookup.done():
+            with socket.socket(socket.AF_UNIX) as connection:
+                connection.connect("run/status")
+                assert "DICTIONARY" in receive(connection)
+
+    list(pool.map(ask_for_status, range(4)))
+    expect(lookup.result(), "\0" * largest + "\n")
