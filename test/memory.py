@@ -2,6 +2,7 @@
 """Fills real memory, and sees which helper gives way."""
 import re
 import signal
+import sys
 
 from rig import *
 
@@ -59,3 +60,24 @@ with daemon(shell("de", "exec cat"), keep_free="1000T") as process:
     process.send_signal(signal.SIGCONT)
     expect(receive(waiting), "b\n")
     expect(log().count("starting"), 1 + retired_before)
+
+# A helper may end its main thread, and go on serving from another.
+with open("threaded.py", "w") as file:
+    file.write("""
+import ctypes, sys, threading
+pages = b"x" * (300 << 20)
+def serve():
+    for word in sys.stdin: print(word, end="", flush=True)
+threading.Thread(target=serve).start()
+ctypes.CDLL(None).pthread_exit(0)
+""")
+threaded = {"command": [sys.executable, "threaded.py"], "answers": "line", "size": "320M"}
+with daemon(*[{"name": name, **threaded} for name in "abc"], memory_budget="450M"):
+    for name in "abc":
+        expect(look_up(name, "Haus"), "Haus\n")
+        time.sleep(2)
+    _, pid, size, *_ = status_of("c").split()
+    assert 300 <= int(size.removesuffix("M")) <= 330, size
+    expect((retired("b needed room"), retired("c needed room")), (["a"], ["b"]))
+    expect((look_up("c", "Baum"), status_of("c").split()[1]), ("Baum\n", pid))
+    expect([news(name).count("starting") for name in "abc"], [1, 1, 1])
