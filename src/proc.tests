@@ -38,3 +38,41 @@ test "a helper's memory includes its children and orphans, and nobody else's" {
   expect all.family_bytes(11) == 15 * 1024 and all.family_bytes(21) == 48 * 1024
   expect all.family_bytes(30) == 0 and all.family_bytes(99) == 0
 }
+
+type Thread = running | ended | gone_since_listing
+type Threads = List<Thread> where 1 <= it.size <= 5
+
+// Shows a process as Linux does. The first thread is its main one, which is listed until all end.
+fn show_process(pid: Int, parent: Int, kilobytes: Int, threads: [Thread]) {
+  for at, thread in threads {
+    folder: Path = "/proc/{pid}/task/{pid + at}"
+    io.make_folders(folder)
+    if at > 0 and thread is :gone_since_listing { continue }
+    state: Text = if thread is :running {
+      "S (sleeping)\nVmRSS: {kilobytes} kB"
+    } else {
+      "Z (zombie)"
+    }
+
+    status = "PPid: {parent}\nState: {state}\nThreads: {threads.size}\n"
+    io.save("{folder}/status", status)
+    if at == 0 { io.save("/proc/{pid}/status", status) }
+  }
+}
+
+test "a process's memory counts in full, and once, while any of its threads runs" (
+  helper: Threads,
+  child: Threads,
+) {
+  show_process(100, own_pid, 1, [:running])
+  show_process(110, 100, 300, helper)
+  show_process(120, 110, 50, child)
+  all = processes()
+  kilobytes =
+    [(300, helper), (50, child)].sum(each => if each.1.has(:running) { each.0 } else { 0 })
+  expect all.family_bytes(110) == (1 + kilobytes) * 1024
+  expect all.is_running(110) == helper.has(:running)
+
+  Process.is_alive.answer_next(true)  // So is a zombie.
+  expect has_exited(110) == (helper.size == 1 and helper[0] is not :running)
+}
