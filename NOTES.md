@@ -71,6 +71,7 @@
   more than `memory_budget`.
 - Helpers give way one at a time, and only after a second of idleness.
 - A helper's memory is the resident size of all its processes, so shared pages may count twice.
+- A process whose main thread has ended is still running, and its memory counts in full, once.
 - The size that a dictionary last reached is what its helper used when it was last measured, even if
   it once used more. A copy that hasn't answered yet can only raise it, and one that's stopping or has
   exited leaves it alone.

@@ -18,21 +18,42 @@ pub fn processes() -> Processes {
   var entries = Map<Int, Entry>()
   for name in io.list_names("/proc") {
     pid = name.parse_digits(10) else continue
-
-    // The process may be hidden from us, or exit before or during the read (ESRCH, which is
-    // :other).
     status = io.read("/proc/{pid}/status") catch e {
-      if e.reason is :denied | :missing | :other { continue }
+      if is_out_of_sight(e) { continue }
       fail e
     }
 
     parent = number_in(status, "PPid:") else fail error.other("/proc/{pid}/status has no PPid")
-
-    // Zombies and the kernel's threads have no such line, and no memory.
-    entries[pid] = Entry { parent, resident_bytes: bytes_in(status, "VmRSS:") else 0 }
+    entries[pid] = Entry { parent, resident_bytes: resident_bytes(pid, status) }
   }
 
   Processes { entries, own_pid: Process.pid() }
+}
+
+// A process or a thread may be hidden from us, or exit before or during a read (ESRCH, which is
+// :other).
+fn is_out_of_sight(e: io.Error) -> Bool { e.reason is :denied | :missing | :other }
+
+// `status` describes the main thread, and leaves out memory once that has ended. Any other thread
+// then shows the whole process's. Zombies and the kernel's threads have none.
+fn resident_bytes(pid: Int, status: [u8]) -> Int {
+  if bytes_in(status, "VmRSS:") is some(bytes) { return bytes }
+  if number_in(status, "Threads:") is not some(2..) { return 0 }
+  threads = io.list_names("/proc/{pid}/task") catch e {
+    if is_out_of_sight(e) { return 0 }
+    fail e
+  }
+
+  for thread in threads {
+    its_status = io.read("/proc/{pid}/task/{thread}/status") catch e {
+      if is_out_of_sight(e) { continue }
+      fail e
+    }
+
+    if bytes_in(its_status, "VmRSS:") is some(bytes) { return bytes }
+  }
+
+  0
 }
 
 // A process that has exited is a zombie until it's reaped. But so is one whose main thread alone
