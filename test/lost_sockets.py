@@ -103,3 +103,39 @@ with daemon(reports_pid, keep_free="1000T") as process:
     expect_to_stop(process)
     for thread in crowd:
         thread.join()
+
+
+@contextlib.contextmanager
+def daemon_in(top, working_folder, name):
+    """Runs a daemon in a folder below `top`, with this name for top/a/run, and wakes its helper."""
+    os.makedirs(f"{top}/a/run", mode=0o700, exist_ok=True)
+    with open(f"{top}/config.json", "w") as file:
+        json.dump({"dictionaries": [shell("de", polite)], "keep_free": "0"}, file)
+    command = [PROGRAM, "--sockets", name, "serve", "--config", os.path.abspath(f"{top}/config.json")]
+    with subprocess.Popen(command, cwd=f"{top}/{working_folder}", stderr=subprocess.PIPE) as process:
+        try:
+            assert process.stderr.readline().startswith(b"ready")
+            expect_to_serve(top)
+            yield process
+        finally:
+            process.kill()
+
+
+def expect_to_serve(top):
+    subprocess.run([PROGRAM, "--sockets", f"{top}/a/run", "lookup", "de", "a"], check=True, capture_output=True)
+
+
+def expect_to_notice(process):
+    expect(process.wait(5), 1)
+    errors = process.stderr.read()
+    assert b"its sockets are gone" in errors and b"asked" in errors, errors
+
+
+# The folder may be the one that the daemon is started in.
+for name in [".", "./"]:
+    with daemon_in("here", "a/run", name) as process:
+        time.sleep(1.5)
+        expect_to_serve("here")
+        run("mv here/a/run here/a/old")
+        expect_to_notice(process)
+    run("rm -r here")
