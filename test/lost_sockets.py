@@ -1,5 +1,6 @@
 #!/usr/bin/env python3
 """A daemon that has lost its sockets stops in good order, however it lost them."""
+import itertools
 import shutil
 import signal
 import threading
@@ -139,3 +140,51 @@ for name in [".", "./"]:
         run("mv here/a/run here/a/old")
         expect_to_notice(process)
     run("rm -r here")
+
+# However the folder is named, the daemon stops just if it has lost its full path, or a link in its
+# name. Each row has a working folder, a name for a/run, and what else that name needs.
+namings = [
+    ("a/run", ".", []),
+    ("a/run", "../run/.", []),
+    ("a/run/inner", "..", []),
+    ("a", "run", []),
+    ("a", ".//run/", []),
+    ("a/b", "../run", []),
+    ("c", "./../a/run", []),
+    ("c", "{top}/a/run", []),
+    ("c", "link", ["c/link"]),
+    ("a/b", "../../c/link", ["c", "c/link"]),
+]
+changes = {
+    "mv a/run a/old": "a/run",
+    "mv a/run a/old; mkdir a/run": "a/run",
+    "mv a old": "a",
+    "mv a/b c/b": "a/b",
+    "mv a/run/inner c/inner": "a/run/inner",
+    "mv c a/b/c": "c",
+    "rm c/link": "c/link",
+    "ln -sfn ../a/b c/link": "c/link",
+}
+
+
+def try_naming(number, naming, change):
+    working_folder, name, also_needs = naming
+    top = os.fsdecode(b"%d \xff" % number)  # A path needn't be UTF-8.
+    os.makedirs(f"{top}/a/run", mode=0o700)
+    for folder in ["a/run/inner", "a/b", "c"]:
+        os.mkdir(f"{top}/{folder}")
+    os.symlink(os.path.abspath(f"{top}/a/run"), f"{top}/c/link")
+    with daemon_in(top, working_folder, name.format(top=os.path.abspath(top))) as process:
+        subprocess.run(change, shell=True, check=True, cwd=top)
+        if changes[change] in ["a", "a/run", *also_needs]:
+            expect_to_notice(process)
+        else:
+            time.sleep(2.5)
+            expect_to_serve(top)
+
+
+with ThreadPoolExecutor(24) as pool:
+    cases = list(itertools.product(namings, changes))
+    tries = [pool.submit(try_naming, number, *case) for number, case in enumerate(cases)]
+    failures = [(case, repr(done.exception())[-60:]) for case, done in zip(cases, tries) if done.exception()]
+    assert not failures, "\n".join(map(str, failures))
