@@ -90,6 +90,9 @@
   with 0. The socket files stay, and the next run reuses them.
 - Whichever comes first, a signal or finding the sockets gone, decides the exit code.
 - If the folder or the lock was a link when the daemon started, it's where the link leads that counts.
+  That goes for /proc/self/cwd too, which follows a rename.
+- If a relative name for the folder goes through a link, the daemon stops if it loses either the link
+  or the folder's full path, which has no links in it.
 - Beyond 10,000 callers at once, or as many as the limit on open files leaves room for, the rest wait
   to be accepted. Until then their lookups don't count as work waiting.
 - A shutdown sends its error to those who wait to be accepted too, up to the 4,097 that Linux

@@ -108,7 +108,7 @@ The daemon notices within five seconds if its folder, a socket or the lock has b
 or replaced, as happens at logout. It logs that "its sockets are gone", shuts down as it does on
 SIGTERM, and exits with 1. It makes nothing again, and leaves alone whatever is now at that path.
 Other files in the folder don't matter. While it can't tell, as when it's out of open files, it goes
-on serving.
+on serving. A relative name, as in `--sockets .`, means the full path that the folder had at the start.
 
 A new daemon that starts before the old one has exited may overlap with it until then, so two copies
 of a dictionary can run for those few seconds and the old one's `grace`.

@@ -6,6 +6,7 @@ import io
 import net
 import settings
 import sockets
+import system
 import unix
 
 pub fn find(given: cli.File?) -> Path {
@@ -26,7 +27,7 @@ data Kept { path: Path, is_link: Bool, original: unix.Metadata }
 
 // One daemon's hold on the folder. The lock, the sockets and so the folder all stay in use, so
 // Linux gives no new file one of their inode numbers.
-pub type Occupancy { pub readonly folder: Path, lock: io.Lock, kept: List<Kept> }
+pub type Occupancy { pub readonly folder: Path, full_path: Path, lock: io.Lock, kept: List<Kept> }
 
 // Makes the folder this daemon's, until the result is dropped or the process ends.
 pub fn occupy(folder: Path) -> Occupancy {
@@ -44,19 +45,27 @@ pub fn occupy(folder: Path) -> Occupancy {
     fail error.other("{folder.display()} has to be yours, and closed to everyone else (mode 700)")
   }
 
-  lock_file: Path = "{folder}/lock"
-  lock = io.lock(lock_file, 0s) catch io.Error { reason: :busy, .. } {
+  lock = io.lock("{folder}/lock", 0s) catch io.Error { reason: :busy, .. } {
     fail error.other("another daemon is using {folder.display()}")
   }
 
-  Occupancy { folder, lock, kept: [Kept.at(folder), Kept.at(lock_file)] }
+  // The name is kept too, since callers may come through a link in it.
+  full_path = full_path_of(folder)
+  kept = [Kept.at(folder), Kept.at(full_path), Kept.at("{full_path}/lock")]
+  Occupancy { folder, full_path, lock, kept }
+}
+
+// A relative name would follow the working folder through a rename.
+fn full_path_of(folder: Path) -> Path {
+  // This is the system's own path for the folder that the user named, so no data chooses it.
+  if folder.display().starts_with("/") { folder } else { system.any_path(io.real_path(folder)) }
 }
 
 // Call this once the sockets of these dictionaries, and those for status and wake, are listening.
 pub fn Occupancy.note_sockets(edit self, names: [Text]) {
-  for name in names { @kept.push(Kept.at(dictionary_socket(@folder, name))) }
-  @kept.push(Kept.at(status_socket(@folder)))
-  @kept.push(Kept.at(wake_socket(@folder)))
+  for name in names { @kept.push(Kept.at(dictionary_socket(@full_path, name))) }
+  @kept.push(Kept.at(status_socket(@full_path)))
+  @kept.push(Kept.at(wake_socket(@full_path)))
 }
 
 // Whether the folder, or any file that's kept there, is known to have gone from its path.
