@@ -1,8 +1,6 @@
 # Notes
 
 ## Open questions
-- **Should a wake start its helper "straight away" when there's no room?** Here rules 10 and 11 win.
-  `wake` prints "waking", and the dictionary is queued and has room made for it, as for a lookup.
 - **What if the daemon is held up while a helper answers, exits and leaves another process?** Then it
   can't tell that answer from words written over a second after the exit. Here it's never taken for an
   entry, so the helper counts as having exited without answering, and the lookup gets its second try.
@@ -30,7 +28,8 @@
 12. Making room never stops a helper that has work, and never drops a lookup.
 13. A wake sends the helper no question.
 14. A lookup gets the same answer whether or not its dictionary was woken first. But a woken
-    copy's crashes count toward a rest, like any other's.
+    copy's crashes count toward a rest, like any other's. README.md gives two more exceptions: a
+    helper that clears its terminal's input, and too small a `greeting_lines`.
 15. A lookup or wake that comes after a helper has exited never goes to what that copy left behind.
 16. An unused wake of a healthy helper never brings on a rest.
 17. A helper that's still running is never called late for the daemon's own delay. One that never
@@ -61,9 +60,10 @@
 - A wake for a helper that's stopping prints "waking", and one fresh copy follows it. A wake for a
   queued dictionary prints "waking" too, and it keeps its place. A wake can't be withdrawn.
 - A copy is "woken by request" if a wake was waiting when it started, even if lookups were too.
-- `wake` exits with 1 if the dictionary is resting, the daemon is shutting down, or the command can't
-  be started. If the start has to wait, only the log and the status tell of a failure, and a shutdown
-  meanwhile cancels it.
+- A wake with no room prints "waking", and is queued and has room made for it, as a lookup is.
+- `wake` exits with 1 if the dictionary is resting or the command can't be started, and with 1 or 2
+  during a shutdown. If the start has to wait, only the log and the status tell of a failure, and a
+  shutdown meanwhile cancels it.
 - A woken helper that's still loading is idle, so it may give way after a second, like any other.
 - A woken helper that writes more than `greeting_lines` before it's asked is stopped, and the reason
   says to check that setting. For rule 14 that's no crash, and the next lookup gets a fresh copy.
@@ -83,7 +83,7 @@
 - While a helper's entry in /proc can't be read, its exit is only noticed once the rest have gone.
 - A helper's pseudo-terminal is its input and output, but isn't its /dev/tty, and sends it no signals.
 - A helper that reads the daemon's own terminal, as for a password, is suspended by the kernel. It's
-  then killed with no grace, which counts as a crash.
+  then killed with no grace, which counts as a crash. Under `stty tostop`, so is one that writes to it.
 - A process that even SIGKILL can't end within ten seconds, as on a hung disk, is given up on, so
   rule 4 can't be kept for it.
 - SIGINT, SIGTERM or SIGHUP sends the waiting callers an error, stops the helpers as usual and exits

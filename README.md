@@ -22,7 +22,8 @@ Build it with `stet release -o out/oncall`, and put out/ on your PATH. Save this
 ```
 
 **Set `answers` to match your dictionary.** By default an answer ends at the first empty line. A wrong
-`answers` can cut an entry short, or pass its rest to the next caller, with no error.
+`answers` can cut an entry short, or pass its rest to the next caller, with no error. **Set
+`greeting_lines` too.** If it's too small, each lookup can get the entry before its own, with no error.
 
 ```console
 $ oncall serve &
@@ -63,6 +64,7 @@ hasn't crashed, and stays asleep until it's next asked or woken.
 
 `wake` exits with 1 if the daemon can't do it, as when the helper is resting or its command is missing.
 It exits with 2 if it couldn't reach the daemon, or wasn't given the name of exactly one dictionary.
+During a shutdown it may exit with either. A wake with no room is queued, as below.
 
 ## Making room
 
@@ -138,6 +140,10 @@ counts as a crash, as does missing `answer_limit`. The error says to check `answ
 answer ends as it's set now. But stray output that only comes after the next question has been sent
 can't be told from that question's answer. On a terminal, a helper that uses readline writes such
 output unless its command begins with `"env", "TERM=dumb"`.
+
+A helper that clears its terminal's input as it loads, as Python's `tty.setcbreak` does, loses a
+question that was sent before then. That lookup times out, so wake such a dictionary first. Under
+`stty tostop`, a helper that writes to the daemon's terminal, as by its errors, is killed.
 
 ## Writing a client
 
