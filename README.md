@@ -97,8 +97,8 @@ get SIGTERM, and then `grace`. Later lookups and wakes wait until they've all go
 copy. So does a lookup that it left unanswered, at no cost to `answer_limit`.
 
 An answer that was written before the exit is still delivered, and what's written more than a second
-after it is never an entry. **Anything sooner may be taken for the entry,** but only by a lookup that
-the helper had been sent before it exited, and hadn't answered.
+after it is never an entry. **Anything sooner may be taken for the entry,** but only by a lookup whose
+turn had begun before the exit, and that was still unanswered.
 
 Output doesn't say when it was written. So if the helper left other processes, and the daemon was held
 up for about a second or more as it exited, even its own last answer is set aside, and that lookup
@@ -159,7 +159,8 @@ The proofs are about what the daemon decides, given what it has noticed. These g
 
 - **Events and times are only tested:** that the daemon notices each lookup, wake, hang-up, exit and
   time limit, acts on it promptly and for the right dictionary, and counts each time from the right
-  moment. So it isn't proved that a helper that's called late really had its whole `answer_limit`.
+  moment, less any hold-ups. So it isn't proved that a helper that's called late really had its whole
+  `answer_limit`.
 - **Memory figures are only tested:** reading /proc, adding it up, and the size that a dictionary
   last reached.
 - **A helper is trusted to write one answer to each question.** Whatever it writes next is taken for
@@ -176,11 +177,10 @@ The numbers are those of the rules in NOTES.md.
    unchanged to the caller who asked, or to nobody if that caller was seen to hang up. Once any
    greeting is over, an answer is exactly what was read since its question, less its ending. Only
    tested: that a word and its answer cross the socket and the pipes or terminal unchanged, skipping
-   the greeting, and stopping at the first ending.
+   the greeting, stopping at the first ending, and which of the output that's read after an exit counts.
 3. **No lookup dropped.** Proved: once the daemon has taken a lookup, it keeps it until it hands the
    caller an answer or an error, or the caller hangs up. It only decides to leave one waiting for the
-   queue, an answer or a helper's exit. Only tested: that every valid lookup is taken. It isn't proved
-   that a lookup gets a fresh copy if its helper had begun to exit by itself.
+   queue, an answer or a helper's exit. Only tested: that every valid lookup is taken.
 4. **One copy.** Proved: a copy is started only when a lookup or a wake is waiting, and the system has
    reported the last copy's exit. Only tested: that all of that copy's processes are gone by then. The
    daemon also checks at each start that it holds no other copy. The rule has two limits. An old daemon
@@ -206,7 +206,7 @@ The numbers are those of the rules in NOTES.md.
    only makes its folder and its sockets once. Only tested: that every file is checked.
 9. **An intact folder.** Proved: the daemon only begins to shut down on a signal, or when the system
    says that a file which it watches is gone or replaced. No other failure counts. Only tested: that it
-   watches the right files.
+   watches the right files, by the right paths.
 10. **Room first.** Proved: memory is measured just before a helper starts. It only starts if its need
     fits both limits, no other helper is running, it has been first in the queue for `room_wait`, or
     that measurement failed.
@@ -220,7 +220,15 @@ The numbers are those of the rules in NOTES.md.
     sockets apart, and a wake starts the dictionary that it names.
 14. **The same answer.** Rules 2 and 3 cover woken helpers too. That the answer is the same as with no
     wake is only tested, and isn't always so. A woken copy that crashes counts toward a rest, so after
-    three such wakes in a row a lookup is refused by rule 7.
+    three such wakes in a row a lookup is refused by rule 7. Too small a `greeting_lines`, or a helper
+    that clears its terminal's input, can change the answer too.
+15. **Nothing for leftovers.** Proved: once the daemon has seen a copy's first process exit, that copy
+    is never asked or called late, and a wake waits for a fresh one. Only tested: that it sees each exit
+    before the next question or wake, and the limit of a second on what's written afterward.
+16. **A harmless wake.** Proved: it's no crash for a copy that was never asked to exit with 0, be
+    retired or write past its greeting.
+17. **Its own time.** Proved: when a hold-up is excused, the helper has just the time that it had left
+    before. Only tested: noticing each hold-up, and how long it was. NOTES.md says what counts as one.
 
 It's also proved that the client never sends a word as more than one line, and that the daemon's check
 of a question only accepts a single line. That it passes on just what it checked is only tested.

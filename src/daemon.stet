@@ -87,7 +87,7 @@ pub fn serve(settings: Config, sockets_folder: Path) -> Ending {
   claim never uses Station.note_exit except [Daemon.catch_up]
   claim never uses Desk.misbehaved except [Daemon.read_output, Desk.next_step]
   claim never uses Desk.spoke_first except [Daemon.read_output]
-  claim never uses Desk.excuse except [Daemon.listen]
+  claim never uses Desk.excuse except [Daemon.wait_for_event]
   claim never uses Desk.close except [Daemon.close]
   claim never uses Daemon.close except [Daemon.wait]
   claim never uses Desk.next_step except [Daemon.take_steps]
@@ -156,14 +156,14 @@ fn Daemon.wait(edit self, signals: sockets.SignalQueue, at_most: Duration) {
   // The daemon only stops by itself once its sockets were found to be lost, and then it does.
   claim before Daemon.close(_, why) {
     match why {
-      :signaled => Daemon.listen returned some(:int | :term | :hup)
+      :signaled => Daemon.wait_for_event returned some(:int | :term | :hup)
       :lost_sockets => Occupancy.is_lost returned true
     }
   }
 
   claim after Occupancy.is_lost returned true { Daemon.close(ending: :lost_sockets) called }
 
-  signal = @listen(signals, at_most)
+  signal = @wait_for_event(signals, at_most)
   if @ending is not none { return }
   if signal is some(:int | :term | :hup) {
     @close(:signaled)
@@ -177,7 +177,11 @@ fn Daemon.wait(edit self, signals: sockets.SignalQueue, at_most: Duration) {
 
 // This is the only time that questions are sent and answers are read. So it also excuses the
 // helpers for any hold-up since the last time, and lateness is only judged as of `listened_until`.
-fn Daemon.listen(edit self, signals: sockets.SignalQueue, at_most: Duration) -> unix.SignalKind? {
+fn Daemon.wait_for_event(
+  edit self,
+  signals: sockets.SignalQueue,
+  at_most: Duration,
+) -> unix.SignalKind? {
   claim if result is some(kind) { sockets.SignalQueue.next returned some(kind) }
 
   began = Clock.monotonic()
@@ -361,6 +365,16 @@ fn Daemon.follow_exit(edit self, at: Int, now: MonotonicTime) {
 }
 
 fn Daemon.take_output(edit self, at: Int, bytes: [u8], now: MonotonicTime) {
+  // Output is passed on or held, unchanged. It's only passed on if no exit was found after it came.
+  claim Daemon.read_output.calls.size + ExitWatch.hold.calls.size == 1
+  claim before ExitWatch.hold(_, held, _) { held == bytes }
+  claim before Daemon.read_output(daemon, key, passed, _) {
+    key == at
+      and passed == bytes
+      and Daemon.look_for_exit(at: at) called
+      and daemon.stations[at].desk.phase is not :exiting(_)
+  }
+
   if bytes.size >= large_output_bytes { @stations[at].is_in_transit = true }
   @look_for_exit(at)
   if @stations[at].desk.phase is :exiting(_) {
@@ -372,6 +386,8 @@ fn Daemon.take_output(edit self, at: Int, bytes: [u8], now: MonotonicTime) {
 
 // Reads what was held since a copy's first process exited.
 fn Daemon.read_parting_words(edit self, at: Int, left_nothing: Bool, now: MonotonicTime) {
+  claim left_nothing or ExitWatch.take_all never called
+
   // Then it was all written before the exit, however late it was read.
   if left_nothing {
     all = @stations[at].exit_watch.take_all()
