@@ -53,6 +53,16 @@ def look_up_sizes(name):
 hasty = "(trap 'echo saved; exit' TERM; sleep 60 & wait) & read size; head -c $size /dev/zero; echo"
 side_by_side((shell("hasty", hasty), look_up_sizes))
 
+
+def gets_second_try(name):
+    expect(look_up(name, name), f"{name}\n")
+    expect(news(name)[:3], ["starting", "gone, because it exited with code 3", "starting"])
+
+
+# The first copy doesn't answer, and what it leaves behind writes more than any answer may have.
+floods = "(trap 'cat /dev/zero' TERM; sleep 60 & wait) & sleep 0.2; exit 3"
+side_by_side((shell("floods", f"read w; test -e $w && exec echo $w; touch $w; {floods}", grace="1s"), gets_second_try))
+
 # Both exit, and are wholly gone, while the daemon is suspended. Only one has answered.
 waits = "read w; test -e go && exec echo fresh; echo asked >&2; until test -e go; do sleep 0.02; done"
 saves = "(trap 'sleep 1.2; echo saved; exit' TERM; sleep 60 & wait) & sleep 0.2"
