@@ -1,10 +1,5 @@
 # Notes
 
-## Open questions
-- **What if the daemon is held up while a helper answers, exits and leaves another process?** Then it
-  can't tell that answer from words written over a second after the exit. Here it's never taken for an
-  entry, so the helper counts as having exited without answering, and the lookup gets its second try.
-
 ## Rules that must always hold
 1. Nobody but me can use my dictionaries.
 2. I only ever get the answer to my own lookup, and never one meant for a caller who hung up. This
@@ -80,6 +75,8 @@
 - A helper whose first process has exited counts as stopping, for memory too. The log only tells of the
   exit, and a crash only counts, once the rest have gone. What they write while no lookup is unanswered
   is ignored.
+- If the daemon is held up while a helper answers, exits and leaves another process, that answer is set
+  aside and the lookup gets its second try. A repeated lookup is better than a wrong entry.
 - While a helper's entry in /proc can't be read, its exit is only noticed once the rest have gone.
 - A helper's pseudo-terminal is its input and output, but isn't its /dev/tty, and sends it no signals.
 - A helper that reads the daemon's own terminal, as for a password, is suspended by the kernel. It's
