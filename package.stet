@@ -9,3 +9,5 @@ limits src/main.stet
   // The helpers are whatever commands the user has put in her config.
   may run anything
   only src/helper may use exec.any_program
+  // It's only given the system's own full path for the sockets' folder.
+  only src/folder may use system.any_path
