@@ -1,7 +1,5 @@
 #!/usr/bin/env python3
 """The daemon is suspended, or blocked on its log, for longer than a helper has to answer."""
-import signal
-
 from rig import *
 
 padded = 'while read w; do sleep 1; printf "%{}s\\n" $w; done'
@@ -11,9 +9,8 @@ for terminal in [False, True]:
     with daemon(*dictionaries) as process:
         large, small, mute = [send(name, "Haus") for name in scripts]
         time.sleep(0.5)
-        process.send_signal(signal.SIGSTOP)
-        time.sleep(3)
-        process.send_signal(signal.SIGCONT)
+        with suspended(process):
+            time.sleep(3)
         resumed = time.monotonic()
         expect(receive(large), f"{'Haus':>200000}\n")
         expect(receive(small), f"{'Haus':>5000}\n")

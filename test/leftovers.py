@@ -1,7 +1,5 @@
 #!/usr/bin/env python3
 """Helpers that exit by themselves, and leave a process behind that takes a while to stop."""
-import signal
-
 from rig import *
 
 one_life = ["starting", "gone, because it exited by itself"]
@@ -71,9 +69,8 @@ for terminal in [False, True]:
     with daemon(answers, shell("leaves", f"{saves}; {waits}", terminal=terminal)) as process:
         connections = [send(name, "Haus") for name in ["answers", "leaves"]]
         wait_for(lambda: log().count("asked") == 2)
-        process.send_signal(signal.SIGSTOP)
-        open("go", "w").close()
-        time.sleep(2)
-        process.send_signal(signal.SIGCONT)
+        with suspended(process):
+            open("go", "w").close()
+            time.sleep(2)
         expect([receive(each) for each in connections], ["Haus\n", "fresh\n"])
     os.remove("go")

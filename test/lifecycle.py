@@ -1,7 +1,6 @@
 #!/usr/bin/env python3
 """Starts, shares, retires and kills real helpers."""
 import os
-import signal
 import socket
 
 from rig import *
@@ -65,12 +64,10 @@ for terminal in [False, True]:
             connection.connect("run/de.sock")
             connection.settimeout(60)
             oncall("status")  # By the time this is answered, the connection has been accepted.
-            process.send_signal(signal.SIGSTOP)
-            wait_for(lambda: state_of(process.pid) == "T")
-            open("go", "w").close()
-            wait_for(lambda: os.path.exists("said"))
-            connection.sendall(b"b\n")
-            process.send_signal(signal.SIGCONT)
+            with suspended(process):
+                open("go", "w").close()
+                wait_for(lambda: os.path.exists("said"))
+                connection.sendall(b"b\n")
             expect(receive(connection), "b\n")
         advice = '(check "answers" in the config: an answer is one line)'
         assert f"de: gone, because it wrote more than it was asked for {advice}\n" in log()

@@ -2,7 +2,6 @@
 """A daemon that has lost its sockets stops in good order, however it lost them."""
 import itertools
 import shutil
-import signal
 import threading
 
 from rig import *
@@ -79,11 +78,11 @@ for code in [0, 1]:
 
 # The old daemon doesn't take a new one's files for its own, and doesn't disturb them.
 with daemon(reports_pid) as old:
-    old.send_signal(signal.SIGSTOP)
-    shutil.rmtree("run")
-    os.remove("log")
-    with daemon(reports_pid):
-        old.send_signal(signal.SIGCONT)
+    with contextlib.ExitStack() as later:
+        with suspended(old):
+            shutil.rmtree("run")
+            os.remove("log")
+            later.enter_context(daemon(reports_pid))
         expect(old.wait(5), 1)
         assert is_running(int(look_up("de", "a")))
         expect(oncall("status")[0], 0)

@@ -1,7 +1,6 @@
 #!/usr/bin/env python3
 """Fills real memory, and sees which helper gives way."""
 import re
-import signal
 import sys
 
 from rig import *
@@ -52,12 +51,10 @@ with daemon(pretend("de", "--answer-time", "1s"), keep_free="1000T"):
 # waiting, though the daemon has yet to accept it.
 with daemon(shell("de", "exec cat"), keep_free="1000T") as process:
     expect(look_up("de", "a"), "a\n")
-    process.send_signal(signal.SIGSTOP)
-    wait_for(lambda: state_of(process.pid) == "T")
-    retired_before = len(retired())  # None, unless this script was itself held up for a second.
-    waiting = send("de", "b")
-    time.sleep(2.1)
-    process.send_signal(signal.SIGCONT)
+    with suspended(process):
+        retired_before = len(retired())  # None, unless this script was itself held up for a second.
+        waiting = send("de", "b")
+        time.sleep(2.1)
     expect(receive(waiting), "b\n")
     expect(log().count("starting"), 1 + retired_before)
 

@@ -3,6 +3,7 @@ import contextlib
 import json
 import os
 import re
+import signal
 import socket
 import subprocess
 import time
@@ -74,6 +75,17 @@ def daemon(*dictionaries, most_files=None, **settings):
     finally:
         process.kill()
         process.wait()
+
+
+@contextlib.contextmanager
+def suspended(process):
+    """Holds the daemon up. It has stopped before the block begins, and carries on when that ends."""
+    process.send_signal(signal.SIGSTOP)
+    try:
+        wait_for(lambda: state_of(process.pid) == "T")
+        yield
+    finally:
+        process.send_signal(signal.SIGCONT)
 
 
 def oncall(*arguments):

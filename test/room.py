@@ -1,7 +1,6 @@
 #!/usr/bin/env python3
 """Asks more dictionaries than fit, and watches the real memory that they take."""
 import re
-import signal
 from concurrent.futures import ThreadPoolExecutor
 
 from rig import *
@@ -58,13 +57,12 @@ busy = shell("a", "read word; exec sleep 60", size="1G")
 with daemon(busy, shell("b", "exec cat"), memory_budget="450M", room_wait="2s") as process:
     with send("a", "x"):
         wait_for(lambda: "a: starting without room" in log())
-        with send("b", "x"):
-            wait_for(lambda: "b: waiting for room" in log())
-            process.send_signal(signal.SIGSTOP)
-            wait_for(lambda: state_of(process.pid) == "T")
+        queued = send("b", "x")
+        wait_for(lambda: "b: waiting for room" in log())
+        with suspended(process):
             started_before = log().count("b: starting")  # None, unless this script was held up too.
-        time.sleep(2.1)
-        process.send_signal(signal.SIGCONT)
+            queued.close()
+            time.sleep(2.1)
         wait_for(lambda: "queued" not in oncall("status")[1])
         expect(log().count("b: starting"), started_before)
 
@@ -72,10 +70,8 @@ with daemon(busy, shell("b", "exec cat"), memory_budget="450M", room_wait="2s") 
 with daemon(shell("a", "exec cat"), shell("b", "exec cat", size="1G"), memory_budget="450M") as process:
     expect(look_up("a", "x"), "x\n")
     time.sleep(1.1)
-    process.send_signal(signal.SIGSTOP)
-    wait_for(lambda: state_of(process.pid) == "T")
-    send("b", "x").close()
-    process.send_signal(signal.SIGCONT)
+    with suspended(process):
+        send("b", "x").close()
     time.sleep(0.5)
     wait_for(lambda: "queued" not in oncall("status")[1])
     expect(re.findall(r"\w+: (?:starting|stopping)", log()), ["a: starting"])
