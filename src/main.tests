@@ -3,7 +3,9 @@ import net
 import sim
 import sockets
 import unix
-import server/scenarios { HostProcess, main_host, run_command, start_command, wait, write_file }
+import server/scenarios {
+  CommandResult, HostProcess, becomes_true, main_host, run_command, start_command, wait, write_file,
+}
 import ./rig {
   answer, dictionary, log_of, look_up, refusal, result_of, set_available_megabytes, start_lookup,
   with_daemon,
@@ -85,6 +87,20 @@ test "a helper that keeps crashing rests, and then works again" with scenarios {
     expect Exec.calls.size == 3 and look_up("fr pain") == answer("fr", "pain")
     wait(30s)
     expect look_up("de brot") == answer("de", "brot")
+  })
+}
+
+test "one word that crashes a helper, looked up twice, rests the whole dictionary" with scenarios {
+  with_daemon([dictionary("de", "--load-time 100ms --crash-on gift")], _ => {
+    crashed = refusal("de: the helper exited with code 70").stderr
+    resting = refusal(
+      "de: the helper keeps crashing, and is resting for another 30s. Last time it exited with code 70"
+    ).stderr
+    expect run_command("lookup de", input: "gift\nab\ngift\ncd\n") == CommandResult {
+      exit_code: 1,
+      stdout: answer("de", "ab").stdout,
+      stderr: crashed + resting + resting,
+    }
   })
 }
 
@@ -408,6 +424,33 @@ test "a second daemon, or an unknown dictionary, is an error" with scenarios {
     expect look_up("../de a").stderr.contains("a name can only have")
     expect look_up("de a") == answer("de", "a")
   })
+}
+
+test "XDG_CONFIG_HOME comes before HOME, and with no XDG_RUNTIME_DIR the folder has to be named"
+    with scenarios {
+  scenarios.run(
+    main,
+    autostart: false,
+    settings: ["HOME=/home/ann", "XDG_CONFIG_HOME=/config"],
+    files: [
+      ("/config/oncall/config.json", `{"dictionaries": [{"name": "de", "command": ["cat"]}]}`),
+      (
+        "/home/ann/.config/oncall/config.json",
+        `{"dictionaries": [{"name": "fr", "command": ["cat"]}]}`,
+      ),
+      ("/proc/meminfo", "MemAvailable: 8000000 kB\n"),
+    ],
+    () => {
+      failed = run_command("serve")
+      expect failed.exit_code == 2
+      expect failed.stderr.contains("XDG_RUNTIME_DIR") and failed.stderr.contains("--sockets")
+
+      daemon = start_command("serve --sockets run")
+      expect becomes_true(1s, () => daemon.stderr().contains("ready"))
+      status = run_command("status --sockets run").stdout
+      expect status.contains("\nde ") and not status.contains("\nfr ")
+    },
+  )
 }
 
 table Pause      | time: Duration {

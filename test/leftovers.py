@@ -74,3 +74,26 @@ for terminal in [False, True]:
             time.sleep(2)
         expect([receive(each) for each in connections], ["Haus\n", "fresh\n"])
     os.remove("go")
+
+
+@cases(terminal=[False, True])
+def an_answer_during_a_hold_up_is_set_aside_if_a_process_was_left(terminal):
+    script = f"{leave()}; read w; test -e seen && exec echo fresh; touch seen; sleep 1; echo first"
+    with daemon(shell("de", script, terminal=terminal)) as process:
+        connection = send("de", "Haus")
+        time.sleep(0.6)
+        with suspended(process):
+            time.sleep(2)
+        expect(receive(connection), "fresh\n")
+        expect(news("de")[:3], ["starting", "gone, because it exited with code 0", "starting"])
+
+
+@case
+def how_a_copy_exited_is_only_told_once_it_has_gone():
+    with daemon(shell("de", f"{leave()}; read w; echo $w; exit 3")):
+        expect(oncall("lookup", "de", "Haus"), (0, "Haus\n", ""))
+        time.sleep(0.5)
+        assert re.fullmatch("stopping .* 0 it exited by itself", status_of("de")), status_of("de")
+        expect(news("de"), ["starting"])
+        time.sleep(2.5)
+        assert re.fullmatch("asleep .* because it exited with code 3", status_of("de")), status_of("de")

@@ -1,5 +1,6 @@
 """What the scripts share. They run the built program, $PROGRAM, in an empty folder."""
 import contextlib
+import itertools
 import json
 import os
 import re
@@ -13,6 +14,30 @@ PROGRAM = os.environ["PROGRAM"]
 ONCALL = [PROGRAM, "--sockets", "run"]
 
 
+def cases(**choices):
+    """Runs the function at once, for every combination of these arguments.
+
+    Each run has an empty folder of its own, and a failure ends by naming it.
+    """
+
+    def run_all(check):
+        for number, values in enumerate(itertools.product(*choices.values())):
+            arguments = dict(zip(choices, values))
+            folder = f"{check.__name__}-{number}"
+            os.mkdir(folder)
+            try:
+                with contextlib.chdir(folder):
+                    check(**arguments)
+            except Exception as error:
+                error.add_note(f"in the case {check.__name__} {arguments or ''}")
+                raise
+
+    return run_all
+
+
+case = cases()
+
+
 def pretend(name, *habits, **settings):
     command = [PROGRAM, "pretend", "--language", name, "--load-time", "100ms", *habits]
     return {"name": name, "command": command, **settings}
@@ -20,6 +45,11 @@ def pretend(name, *habits, **settings):
 
 def shell(name, script, **settings):
     return {"name": name, "command": ["sh", "-c", script], "answers": "line", **settings}
+
+
+def leave(seconds=2):
+    """Returns a script that leaves a process behind, which takes this long to obey SIGTERM."""
+    return f"(trap 'sleep {seconds}; exit' TERM; sleep 60 & wait) & sleep 0.2"
 
 
 def entry(name, word):
@@ -93,11 +123,15 @@ def oncall(*arguments):
     return done.returncode, done.stdout, done.stderr
 
 
-def connect(name):
+def connect_to(file):
     connection = socket.socket(socket.AF_UNIX)
-    connection.connect(f"run/{name}.sock")
+    connection.connect(f"run/{file}")
     connection.settimeout(60)
     return connection
+
+
+def connect(name):
+    return connect_to(f"{name}.sock")
 
 
 def send(name, word):

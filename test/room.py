@@ -75,3 +75,39 @@ with daemon(shell("a", "exec cat"), shell("b", "exec cat", size="1G"), memory_bu
     time.sleep(0.5)
     wait_for(lambda: "queued" not in oncall("status")[1])
     expect(re.findall(r"\w+: (?:starting|stopping)", log()), ["a: starting"])
+
+
+@case
+def nothing_gives_way_while_a_copy_that_exited_is_stopping():
+    de = shell("de", f"{leave(4)}; read w; echo $w", size="300M")
+    fr, es = shell("fr", "exec cat", size="10M"), shell("es", "exec cat", size="1G")
+    with daemon(de, fr, es, memory_budget="450M"):
+        for name, pause in [("fr", 0), ("de", 2), ("es", 0.5)]:
+            time.sleep(pause)
+            expect(look_up(name, "Haus"), "Haus\n")
+        expect(re.findall("^(?:de|fr|es): .*", log(), re.MULTILINE), [
+            "fr: starting",
+            "de: starting",
+            "es: waiting for room",
+            "de: gone, because it exited by itself",
+            "fr: stopping, because es needed room",
+            "fr: gone, because es needed room",
+            "es: starting without room",
+        ])
+
+
+@case
+def waking_one_that_is_over_the_budget_retires_the_others_and_then_itself():
+    a, b = pretend("a", "--memory", "50M"), pretend("b", "--memory", "210M", size="210M")
+    with daemon(a, b, memory_budget="200M"):
+        expect(look_up("a", "Haus"), entry("a", "Haus"))
+        time.sleep(2)
+        expect(oncall("wake", "b"), (0, "b: waking\n", ""))
+        time.sleep(4)
+        expect(news("a"), ["starting", "stopping, because b needed room", "gone, because b needed room"])
+        expect(news("b"), [
+            "waiting for room",
+            "starting without room",
+            "stopping, because memory ran short",
+            "gone, because memory ran short",
+        ])

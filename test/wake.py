@@ -61,3 +61,17 @@ side_by_side(
     (shell("broken", "sleep 0.2; exit 3"), rests_after_wakes),
     (shell("mute", "exit 0"), rests_after_lookups),
 )
+
+
+@case
+def the_wake_socket_takes_exactly_one_name():
+    def reply_to(request):
+        with connect_to("wake") as connection, connection.makefile("rb") as file:
+            connection.sendall(request)
+            return file.read()
+
+    with daemon(shell("de", "exec cat")):
+        expect(reply_to(b"de\r\n"), b"ok 11\nde: waking\n")
+        for request in [b"\n", b"DE\n", b"de\nde\n"]:
+            expect((request, reply_to(request)), (request, b"error there's no such dictionary\n"))
+        expect(news("de"), ["starting"])
