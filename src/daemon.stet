@@ -14,6 +14,7 @@ import ./desk { Caller, Desk, Step, WakeOutcome }
 import ./exits { ExitWatch }
 import ./folder { Occupancy }
 import ./helper { Helpers }
+import ./holdups { HoldUps }
 import ./messages
 import ./pressure
 import ./proc
@@ -24,14 +25,6 @@ import ./wire { Reply }
 
 const memory_check_interval = 1s
 const folder_check_interval = 1s
-
-// A shorter delay is ordinary work. If that were excused too, callers could keep a helper that
-// never answers from being stopped.
-const shortest_hold_up = 50ms
-
-// A helper that has written less than this can't have filled its terminal, which holds twice as
-// much.
-const large_output_bytes = 2048
 
 // Why the daemon shuts down.
 pub type Ending = signaled | lost_sockets
@@ -46,9 +39,8 @@ type Daemon {
   helpers: Helpers,
   queue: Queue,
   memory_limits: pressure.Limits,
-  listened_until: MonotonicTime,                             // When the last wait ended.
-  carried_on: MonotonicTime = MonotonicTime.distant_past(),  // When one was last excused.
-  available_bytes: Int = 0,                                  // When memory was last measured.
+  hold_ups: HoldUps,
+  available_bytes: Int = 0,  // When memory was last measured.
   next_memory_check: MonotonicTime = MonotonicTime.distant_past(),
   next_folder_check: MonotonicTime = MonotonicTime.distant_past(),
   ending: Ending? = none,
@@ -128,13 +120,13 @@ pub fn serve(settings: Config, sockets_folder: Path) -> Ending {
       helpers: Helpers.new(),
       queue: Queue.new(settings.room_wait.duration),
       memory_limits: settings.memory_limits(),
-      listened_until: Clock.monotonic(),
+      hold_ups: HoldUps.new(Clock.monotonic()),
     }
 
     Log.line("ready, with sockets in {sockets_folder.display()}")
     while not daemon.is_finished() and not tasks.is_canceled() {
       daemon.wait(signals, at_most: forever)
-      daemon.catch_up(daemon.listened_until)
+      daemon.catch_up(daemon.hold_ups.listened_until)
       if daemon.is_memory_check_due() { daemon.check_memory(signals) }
     }
 
@@ -175,8 +167,8 @@ fn Daemon.wait(edit self, signals: sockets.SignalQueue, at_most: Duration) {
   }
 }
 
-// This is the only time that questions are sent and answers are read. So it also excuses the
-// helpers for any hold-up since the last time, and lateness is only judged as of `listened_until`.
+// This is the only time that questions are sent and answers are read, so it's also where the
+// helpers are excused for hold-ups.
 fn Daemon.wait_for_event(
   edit self,
   signals: sockets.SignalQueue,
@@ -185,27 +177,21 @@ fn Daemon.wait_for_event(
   claim if result is some(kind) { sockets.SignalQueue.next returned some(kind) }
 
   began = Clock.monotonic()
-  was_away_long = began - @listened_until >= shortest_hold_up
-  for edit station in @stations {
-    if was_away_long or station.is_in_transit { station.desk.excuse(@listened_until, began) }
-    station.is_in_transit = false
+  for at, edit station in @stations {
+    if @hold_ups.time_away(at, began) is some(time) { station.desk.excuse(time.from, time.until) }
   }
 
-  // Waits are short just after one was excused, so that some time counts between hold-ups.
-  timeout = min(min(@time_to_next_deadline(), at_most), max(began - @carried_on, 1ms))
+  wait = @hold_ups.begin_wait(began, min(@time_to_next_deadline(), at_most))
   (_, first_signal) = tasks.race(
     () => tasks.cancel_when_with(edit @helpers, () => @callers.wait(), (edit all) => all.wait()),
-    () => signals.next(timeout),
+    () => signals.next(wait.timeout),
   )
 
   // After a suspension, SIGCONT may lose the race to the events that came meanwhile.
   signal = first_signal else signals.next(0s)
-  @listened_until = Clock.monotonic()
-
-  // Nothing says when a hold-up began, so the whole wait is excused. It's short during an answer.
-  if signal is some(:cont) or @listened_until - began >= timeout + shortest_hold_up {
-    for edit station in @stations { station.desk.excuse(began, @listened_until) }
-    @carried_on = @listened_until
+  if @hold_ups.end_wait(wait, was_suspended: signal is some(:cont), Clock.monotonic())
+      is some(time) {
+    for edit station in @stations { station.desk.excuse(time.from, time.until) }
   }
 
   signal
@@ -375,7 +361,7 @@ fn Daemon.take_output(edit self, at: Int, bytes: [u8], now: MonotonicTime) {
       and daemon.stations[at].desk.phase is not :exiting(_)
   }
 
-  if bytes.size >= large_output_bytes { @stations[at].is_in_transit = true }
+  @hold_ups.note_output(at, bytes.size)
   @look_for_exit(at)
   if @stations[at].desk.phase is :exiting(_) {
     @stations[at].exit_watch.hold(bytes, Clock.monotonic())
@@ -499,7 +485,7 @@ fn Daemon.carry_out(edit self, at: Int, step: Step) {
   edit station = @stations[at]
   match step {
     :ask(lookup) => {
-      station.is_in_transit = true
+      @hold_ups.note_question(at)
       @helpers.send(at, concat([lookup.question, "\n"]))
     }
     :stop(reason) => {
@@ -594,7 +580,7 @@ fn Daemon.check_memory(edit self, signals: sockets.SignalQueue) {
   loop {
     @wait(signals, at_most: 0s)
     @callers.look_for_hang_ups()
-    @catch_up(@listened_until)
+    @catch_up(@hold_ups.listened_until)
     if not @callers.just_called.any(at => @stations[at].desk.idle_since() is not none) { break }
   }
 

@@ -20,7 +20,7 @@ table Span | time: Duration {
 // The daemon runs for a while, and is then suspended for a while.
 data HoldUp { after: Span, lasts: Span }
 
-type HoldUps = List<HoldUp> where it.size <= 6
+type Schedule = List<HoldUp> where it.size <= 6
 
 fn hold_up(daemon: HostProcess, time: Duration) {
   daemon.signal(:stop)
@@ -58,7 +58,7 @@ fn expect_no_lateness(hold_ups: [HoldUp], size: Size) {
 }
 
 test "however the daemon is held up, a helper that only needs its own time is never late" (
-  hold_ups: HoldUps,
+  hold_ups: Schedule,
   is_large: Bool,
 ) {
   expect_no_lateness(hold_ups, if is_large { 150_000 } else { 1 })
@@ -96,4 +96,32 @@ test "other callers don't buy more time for a helper that's silent, or only tric
     while Clock.monotonic() < deadline { _ = run_command("status") }
     expect client.exit_code() == 1 and result_of(client) == refusal(late)
   })
+}
+
+fn at(time: Duration) -> MonotonicTime { MonotonicTime.distant_past() + 1h + time }
+
+test "short work is only excused for a helper that's in transit, and only until the next wait" {
+  var hold_ups = HoldUps.new(at(0s))
+  hold_ups.note_question(0)
+  hold_ups.note_output(1, 2048)
+  hold_ups.note_output(2, 2047)
+  expect [0, 1, 2].filter(each => hold_ups.time_away(each, at(49ms)) is not none) == [0, 1]
+  expect hold_ups.time_away(2, at(50ms)) == Excused { from: at(0s), until: at(50ms) }
+
+  first = hold_ups.begin_wait(at(50ms), 1s)
+  expect hold_ups.end_wait(first, was_suspended: false, at(1s)) is none
+  expect hold_ups.time_away(0, at(1001ms)) is none
+}
+
+test "a wait that's suspended or 50ms late is excused as a whole, and the next is short" {
+  var hold_ups = HoldUps.new(at(0s))
+  (was_suspended, ended) = (each(false, true), each(149ms, 150ms))
+  first = hold_ups.begin_wait(at(0s), 100ms)
+  excused = hold_ups.end_wait(first, was_suspended, at(ended))
+  next = hold_ups.begin_wait(at(ended), 100ms)
+  if was_suspended or ended == 150ms {
+    expect excused == Excused { from: at(0s), until: at(ended) } and next.timeout == 1ms
+  } else {
+    expect excused is none and next.timeout == 100ms
+  }
 }

@@ -25,8 +25,6 @@ pub data Station {
   exit_watch: ExitWatch = ExitWatch.new(MonotonicTime.distant_past()),
   latest: News = :nothing,
   start_failure: Fault? = none,  // Why the present copy never ran, until its exit is noted.
-  // Whether its helper may be waiting for the daemon, to send its question or to read more.
-  is_in_transit: Bool = false,
   used_bytes: Int = 0,
   reached_bytes: Int = 0,  // The size that it last reached.
 }
