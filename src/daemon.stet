@@ -134,6 +134,20 @@ pub fn serve(settings: Config, sockets_folder: Path) -> Ending {
   })
 }
 
+// Makes a change that may give a dictionary work or take it away, or start or end a copy. The
+// dictionary then joins the queue, keeps its place or leaves. It's inline so that the proofs can
+// see each change.
+inline fn Daemon.change_station<T>(
+  edit self,
+  at: Int,
+  now: MonotonicTime,
+  change: fn(edit Station) -> T,
+) -> T {
+  outcome = change(edit @stations[at])
+  @queue.update(at, @stations[at].desk.needs_copy(), now)
+  outcome
+}
+
 fn Daemon.is_finished(self) -> Bool {
   @ending is not none and @helpers.is_empty() and @callers.is_empty()
 }
@@ -213,8 +227,7 @@ fn Daemon.close(edit self, ending: Ending) {
   @ending = ending
   @callers.close()
   for at in 0..@stations.size {
-    @stations[at].desk.close()
-    @queue.update(at, @stations[at].desk.needs_copy(), Clock.monotonic())
+    @change_station(at, Clock.monotonic(), (edit station) => station.desk.close())
   }
 }
 
@@ -255,8 +268,7 @@ fn Daemon.catch_up(edit self, now: MonotonicTime) {
       :exited(at, last_output, result) => {
         if last_output is some(bytes) { @take_output(at, bytes, now) }
         @read_parting_words(at, left_nothing: result.complete, now)
-        @stations[at].note_exit(result, now)
-        @queue.update(at, @stations[at].desk.needs_copy(), now)
+        @change_station(at, now, (edit station) => station.note_exit(result, now))
         @queue.check_now(now)
         @next_memory_check = now
       }
@@ -272,19 +284,14 @@ fn Daemon.catch_up(edit self, now: MonotonicTime) {
     invariant every wake in wakes { @callers.trusted.has(wake.caller) }
 
     match take event {
-      :asked(at, lookup) => {
-        @stations[at].desk.add(lookup)
-        @queue.update(at, @stations[at].desk.needs_copy(), now)
-      }
-      :hung_up(at, caller) => {
-        @stations[at].desk.hang_up(caller)
-        @queue.update(at, @stations[at].desk.needs_copy(), now)
-      }
+      :asked(at, lookup) => @change_station(at, now, (edit station) => station.desk.add(lookup))
+      :hung_up(at, caller) =>
+        @change_station(at, now, (edit station) => station.desk.hang_up(caller))
       :wants_status(caller) => status_callers.push(caller)
       :wants_wake(at, caller) => {
         @look_for_exit(at)
-        wakes.push(Wake { caller, dictionary: at, outcome: @stations[at].desk.wake(now) })
-        @queue.update(at, @stations[at].desk.needs_copy(), now)
+        outcome = @change_station(at, now, (edit station) => station.desk.wake(now))
+        wakes.push(Wake { caller, dictionary: at, outcome })
       }
     }
   }
@@ -457,8 +464,7 @@ fn Daemon.take_steps(edit self, at: Int, now: MonotonicTime) {
   claim Daemon.carry_out.calls.size == Desk.next_step.calls.size - 1
   claim last Desk.next_step returned none
 
-  while @stations[at].desk.next_step(now) is some(step) {
-    @queue.update(at, @stations[at].desk.needs_copy(), now)
+  while @change_station(at, now, (edit station) => station.desk.next_step(now)) is some(step) {
     @carry_out(at, step)
   }
 }
@@ -547,14 +553,12 @@ fn Daemon.start_first(edit self, available: Int?, now: MonotonicTime) -> Bool {
   is_alone = @stations.all(station => station.desk.phase is :asleep)
   if not (has_room or is_alone or @queue.is_overdue(now) or available is none) { return false }
 
-  edit station = @stations[at]
-  is_by_request = station.desk.is_wake_pending
-  if station.desk.start(now) {
+  is_by_request = @stations[at].desk.is_wake_pending
+  if @change_station(at, now, (edit station) => station.desk.start(now)) {
+    edit station = @stations[at]
     station.start_failure = @helpers.start(at, station.dictionary)
     station.note_start(@helpers.pid(at) else 0, has_room, is_by_request, now)
   }
-
-  @queue.update(at, station.desk.needs_copy(), now)
 
   // It's asked without a look for its exit. A copy that's never asked may exit with 0 at no cost,
   // so one that does so at once would be started again and again.
