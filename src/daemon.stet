@@ -29,8 +29,15 @@ const folder_check_interval = 1s
 // Why the daemon shuts down.
 pub type Ending = signaled | lost_sockets
 
-// A wake's reply is held until the queue has been checked, so that it can tell of a failed start.
 data Wake { caller: Caller, dictionary: Int, outcome: WakeOutcome }
+
+// The callers of the wake and status sockets who are waiting for a reply.
+data Requests { wakes: List<Wake> = [], status_callers: List<Caller> = [] }
+
+spec fn Requests.are_all_from(self, trusted: SpecSet<Caller>) -> Bool {
+  (every wake in @wakes { trusted.has(wake.caller) })
+    and every caller in @status_callers { trusted.has(caller) }
+}
 
 type Daemon {
   occupancy: Occupancy,
@@ -70,13 +77,14 @@ pub fn serve(settings: Config, sockets_folder: Path) -> Ending {
   // Each of these is only done by a function whose claims say when it may be.
   claim never uses Desk.give_way except [Daemon.make_room]
   claim never uses Daemon.make_room except [Daemon.check_memory]
-  claim never uses Desk.hang_up except [Daemon.catch_up]
-  claim never uses Desk.add except [Daemon.catch_up]
-  claim never uses Desk.wake except [Daemon.catch_up]
+  claim never uses Callers.next except [Daemon.take_caller_events]
+  claim never uses Desk.hang_up except [Daemon.take_caller_events]
+  claim never uses Desk.add except [Daemon.take_caller_events]
+  claim never uses Desk.wake except [Daemon.take_caller_events]
   claim never uses Desk.answered except [Daemon.read_output]
   claim never uses Desk.began_to_exit except [Daemon.look_for_exit]
   claim never uses Desk.exited except [Station.note_exit]
-  claim never uses Station.note_exit except [Daemon.catch_up]
+  claim never uses Station.note_exit except [Daemon.take_helper_events]
   claim never uses Desk.misbehaved except [Daemon.read_output, Desk.next_step]
   claim never uses Desk.spoke_first except [Daemon.read_output]
   claim never uses Desk.excuse except [Daemon.wait_for_event]
@@ -234,33 +242,29 @@ fn Daemon.close(edit self, ending: Ending) {
 // Every event is taken before any step. So output that has already arrived is never taken
 // for the answer to a later question.
 fn Daemon.catch_up(edit self, now: MonotonicTime) {
-  // A lookup is withdrawn only when its caller hangs up, and a copy is gone only when it has
-  // exited.
-  claim before Desk.hang_up(_, caller) {
-    last Callers.next returned some(:hung_up(_, gone)) and gone == caller
-  }
-
-  claim before Station.note_exit(_, _, _) { last Helpers.next returned some(:exited(_, _, _)) }
-
-  // A desk is woken just when a caller asks for that, and only a lookup puts a question in its
-  // line.
-  claim before Desk.wake(_, _) { last Callers.next returned some(:wants_wake(_, _)) }
-  claim after Callers.next returned some(:wants_wake(_, _)) { Desk.wake called }
-  claim before Desk.add(_, added) {
-    last Callers.next returned some(:asked(_, lookup)) and lookup == added
-  }
-
-  // A wake is never taken for a copy that had exited by the time that the wake was read.
-  claim before Desk.wake(_, _) {
-    after Callers.next returned _ { Daemon.look_for_exit called }
-  }
-
   // A desk is never replaced, which would lose its line and its count of crashes. Nor is the queue.
   claim never uses Desk.new
   claim never uses Queue.new
 
-  claim after Callers.next returned some(:asked(_, _)) { Desk.add called }
-  claim after Callers.next returned some(:hung_up(_, _)) { Desk.hang_up called }
+  @take_helper_events(now)
+
+  // If the daemon was held up, the queue mustn't be acted on for callers who have gone meanwhile.
+  // This comes after the helpers' events, since each copy that has gone makes a check due.
+  if @queue.is_check_due(now) { @callers.look_for_hang_ups() }
+  requests = @take_caller_events(now)
+
+  for at in 0..@stations.size {
+    @follow_exit(at, now)
+    @take_steps(at, now)
+  }
+
+  if @queue.is_check_due(now) { @start_queued() }
+  @report(requests)
+}
+
+fn Daemon.take_helper_events(edit self, now: MonotonicTime) {
+  // A copy is gone only when it has exited.
+  claim before Station.note_exit(_, _, _) { last Helpers.next returned some(:exited(_, _, _)) }
 
   while @helpers.next() is some(event) {
     match event {
@@ -274,47 +278,69 @@ fn Daemon.catch_up(edit self, now: MonotonicTime) {
       }
     }
   }
+}
 
-  // If the daemon was held up, the queue mustn't be acted on for callers who have gone meanwhile.
-  // This comes after the exits, since each of them makes a check due.
-  if @queue.is_check_due(now) { @callers.look_for_hang_ups() }
+fn Daemon.take_caller_events(edit self, now: MonotonicTime) -> Requests {
+  // A lookup is withdrawn just when its caller hangs up.
+  claim after Callers.next returned some(:hung_up(_, _)) { Desk.hang_up called }
+  claim before Desk.hang_up(_, caller) {
+    last Callers.next returned some(:hung_up(_, gone)) and gone == caller
+  }
 
-  var status_callers = List<Caller>(), wakes = List<Wake>()
+  // Every lookup puts a question in a desk's line, and nothing else does.
+  claim after Callers.next returned some(:asked(_, _)) { Desk.add called }
+  claim before Desk.add(_, added) {
+    last Callers.next returned some(:asked(_, lookup)) and lookup == added
+  }
+
+  // A desk is woken just when a caller asks for that.
+  claim before Desk.wake(_, _) { last Callers.next returned some(:wants_wake(_, _)) }
+  claim after Callers.next returned some(:wants_wake(_, _)) { Desk.wake called }
+
+  // A wake is never taken for a copy that had exited by the time that the wake was read.
+  claim before Desk.wake(_, _) {
+    after Callers.next returned _ { Daemon.look_for_exit called }
+  }
+
+  claim result.are_all_from(@callers.trusted)
+
+  var requests = Requests {}
   while @callers.next() is some(event) {
-    invariant every wake in wakes { @callers.trusted.has(wake.caller) }
+    invariant requests.are_all_from(@callers.trusted)
 
     match take event {
       :asked(at, lookup) => @change_station(at, now, (edit station) => station.desk.add(lookup))
       :hung_up(at, caller) =>
         @change_station(at, now, (edit station) => station.desk.hang_up(caller))
-      :wants_status(caller) => status_callers.push(caller)
+      :wants_status(caller) => requests.status_callers.push(caller)
       :wants_wake(at, caller) => {
         @look_for_exit(at)
         outcome = @change_station(at, now, (edit station) => station.desk.wake(now))
-        wakes.push(Wake { caller, dictionary: at, outcome })
+        requests.wakes.push(Wake { caller, dictionary: at, outcome })
       }
     }
   }
 
-  for at in 0..@stations.size {
-    @follow_exit(at, now)
-    @take_steps(at, now)
-  }
+  requests
+}
 
-  if @queue.is_check_due(now) { @start_queued() }
-  for wake in wakes {
+// Tells how things stand once the queue has been checked. So a wake's reply can tell of a failed
+// start, and only those that couldn't start at once are said to wait.
+fn Daemon.report(edit self, requests: Requests) {
+  proved require requests.are_all_from(@callers.trusted)
+
+  for wake in requests.wakes {
     @callers.reply(wake.caller, @stations[wake.dictionary].wake_reply(wake.outcome))
   }
 
-  // Only those that couldn't start at once are said to wait, here and in the status.
   for at in @queue.take_newcomers() { @stations[at].log("waiting for room") }
-  for caller in status_callers {
-    reply = @report_status(Clock.monotonic())
+  for caller in requests.status_callers {
+    reply = @status_reply(Clock.monotonic())
     @callers.reply(caller, reply)
   }
 }
 
-fn Daemon.report_status(edit self, now: MonotonicTime) -> Reply {
+fn Daemon.status_reply(edit self, now: MonotonicTime) -> Reply {
   for at in 0..@stations.size { @look_for_exit(at) }
   reading = @measure() catch e { return :error("can't read memory use: {e}") }
   :answer(status.report(@stations, @queue.order, reading, @memory_limits, now).into_bytes())
