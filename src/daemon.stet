@@ -1,5 +1,7 @@
 // The event loop. It tells each desk what has happened, and carries out the steps that they ask
-// for.
+// for. Its parts in daemon/ notice exits, deliver answers, report to callers and make room.
+part daemon/exits, daemon/output, daemon/reports, daemon/room
+
 import children { Children }
 import conns
 import exec
@@ -23,21 +25,10 @@ import ./station { Station, tally }
 import ./status
 import ./wire { Reply }
 
-const memory_check_interval = 1s
 const folder_check_interval = 1s
 
 // Why the daemon shuts down.
 pub type Ending = signaled | lost_sockets
-
-data Wake { caller: Caller, dictionary: Int, outcome: WakeOutcome }
-
-// The callers of the wake and status sockets who are waiting for a reply.
-data Requests { wakes: List<Wake> = [], status_callers: List<Caller> = [] }
-
-spec fn Requests.are_all_from(self, trusted: SpecSet<Caller>) -> Bool {
-  (every wake in @wakes { trusted.has(wake.caller) })
-    and every caller in @status_callers { trusted.has(caller) }
-}
 
 type Daemon {
   occupancy: Occupancy,
@@ -158,10 +149,6 @@ inline fn Daemon.change_station<T>(
 
 fn Daemon.is_finished(self) -> Bool {
   @ending is not none and @helpers.is_empty() and @callers.is_empty()
-}
-
-fn Daemon.is_memory_check_due(self) -> Bool {
-  not @helpers.is_empty() and Clock.monotonic() >= @next_memory_check
 }
 
 // Waits for an event or a deadline, and begins to shut down if there's a reason to. Every loop goes
@@ -324,163 +311,6 @@ fn Daemon.take_caller_events(edit self, now: MonotonicTime) -> Requests {
   requests
 }
 
-// Tells how things stand once the queue has been checked. So a wake's reply can tell of a failed
-// start, and only those that couldn't start at once are said to wait.
-fn Daemon.report(edit self, requests: Requests) {
-  proved require requests.are_all_from(@callers.trusted)
-
-  for wake in requests.wakes {
-    @callers.reply(wake.caller, @stations[wake.dictionary].wake_reply(wake.outcome))
-  }
-
-  for at in @queue.take_newcomers() { @stations[at].log("waiting for room") }
-  for caller in requests.status_callers {
-    reply = @status_reply(Clock.monotonic())
-    @callers.reply(caller, reply)
-  }
-}
-
-fn Daemon.status_reply(edit self, now: MonotonicTime) -> Reply {
-  for at in 0..@stations.size { @look_for_exit(at) }
-  reading = @measure() catch e { return :error("can't read memory use: {e}") }
-  :answer(status.report(@stations, @queue.order, reading, @memory_limits, now).into_bytes())
-}
-
-// Tells the desk if its copy's first process has exited, which no event does.
-fn Daemon.look_for_exit(edit self, at: Int) {
-  claim (Helpers.has_exited called)
-    == ((old @stations)[at].desk.phase is :idle(_) | :answering(_, _))
-  claim before Helpers.has_exited(_, key) { key == at }
-  claim (Desk.began_to_exit called) == (Helpers.has_exited returned true)
-
-  edit station = @stations[at]
-  if station.desk.phase is not :idle(_) | :answering(_, _) { return }
-  time = Clock.monotonic()
-  if @helpers.has_exited(at) {
-    station.desk.began_to_exit()
-    station.exit_watch.look_later(time)
-  } else {
-    station.exit_watch = ExitWatch.new(seen_running: time)
-  }
-}
-
-// Looks for an exit every so often, and always before a copy is asked or its time is up.
-fn Daemon.follow_exit(edit self, at: Int, now: MonotonicTime) {
-  spec desk_before = (old @stations)[at].desk
-  claim if desk_before.phase is :idle(_) and not desk_before.waiting.is_empty() {
-    Daemon.look_for_exit(at: at) called
-  }
-
-  edit station = @stations[at]
-  is_due = now >= station.exit_watch.next_look
-  if station.desk.phase is not :exiting(_) {
-    has_question = station.desk.phase is :idle(_) and not station.desk.waiting.is_empty()
-    if is_due or has_question or station.desk.is_overdue(now) { @look_for_exit(at) }
-  } else if is_due {
-    // With nothing left behind it would be gone by now. Its answer needn't wait for the rest.
-    station.exit_watch.look_later(now)
-    @read_parting_words(at, left_nothing: false, now)
-  }
-}
-
-fn Daemon.take_output(edit self, at: Int, bytes: [u8], now: MonotonicTime) {
-  // Output is passed on or held, unchanged. It's only passed on if no exit was found after it came.
-  claim Daemon.read_output.calls.size + ExitWatch.hold.calls.size == 1
-  claim before ExitWatch.hold(_, held, _) { held == bytes }
-  claim before Daemon.read_output(daemon, key, passed, _) {
-    key == at
-      and passed == bytes
-      and Daemon.look_for_exit(at: at) called
-      and daemon.stations[at].desk.phase is not :exiting(_)
-  }
-
-  @hold_ups.note_output(at, bytes.size)
-  @look_for_exit(at)
-  if @stations[at].desk.phase is :exiting(_) {
-    @stations[at].exit_watch.hold(bytes, Clock.monotonic())
-  } else {
-    @read_output(at, bytes, now)
-  }
-}
-
-// Reads what was held since a copy's first process exited.
-fn Daemon.read_parting_words(edit self, at: Int, left_nothing: Bool, now: MonotonicTime) {
-  claim left_nothing or ExitWatch.take_all never called
-
-  // Then it was all written before the exit, however late it was read.
-  if left_nothing {
-    all = @stations[at].exit_watch.take_all()
-    if not all.is_empty() { @read_output(at, all, now) }
-    return
-  }
-
-  // It's read by lines, since what follows the end of an answer needn't be the helper's doing.
-  timely = @stations[at].exit_watch.take_timely()
-  var rest = timely[..]
-  while not rest.is_empty() and @stations[at].desk.asker() is not none {
-    line = rest.first_items(rest.find_or_end('\n') + 1)
-    @read_output(at, line, now)
-    rest = rest[line.size..]
-  }
-}
-
-fn Daemon.read_output(edit self, at: Int, bytes: [u8], now: MonotonicTime) {
-  // What this helper's reader finished goes, unchanged, to the caller that this helper's desk
-  // names.
-  claim before Reader.feed(reader, chunk) {
-    reader == (old @stations)[at].reader and chunk == bytes
-  }
-
-  claim before Desk.answered(desk, _) { identical(desk, (old @stations)[at].desk) }
-  claim before Callers.reply(_, caller, reply) {
-    last Reader.feed returned :finished(answer)
-      and reply == :answer(answer)
-      and last Desk.answered returned some(asker)
-      and caller == asker
-  }
-
-  // A helper has misbehaved if it wrote when it wasn't asked, or too much, and not otherwise.
-  spec desk_before = (old @stations)[at].desk
-  spec was_idle = desk_before.phase is :idle(_) | :exiting(none) and desk_before.has_answered
-  claim before Desk.misbehaved(_, _, _) {
-    was_idle or last Reader.feed returned :overran | :too_long
-  }
-
-  claim if was_idle { Desk.misbehaved called }
-  claim after Reader.feed returned :overran | :too_long { Desk.misbehaved called }
-
-  // A woken copy may write its greeting before its first question, and is stopped for any more.
-  spec was_unasked = desk_before.phase is :idle(_) | :exiting(none) and not desk_before.has_answered
-  claim Reader.skip_greeting.calls.size == if was_unasked { 1 } else { 0 }
-  claim (Desk.spoke_first called) == (Reader.skip_greeting returned false)
-
-  // No answer is lost on the way.
-  claim if desk_before.asker() is not none { Reader.feed.calls.size == 1 }
-  claim after Reader.feed returned :finished(_) { Desk.answered called }
-  claim after Desk.answered returned some(_) { Callers.reply called }
-
-  edit station = @stations[at]
-  match station.desk.phase {
-    :answering(_, _) | :exiting(some(_)) => match take station.reader.feed(bytes) {
-      :unfinished => {}
-      :finished(answer) => {
-        // It has loaded, and might be retired before the next check could learn its size.
-        if not station.desk.has_answered { @next_memory_check = now }
-        if station.desk.answered(now) is some(caller) { @callers.reply(caller, :answer(answer)) }
-      }
-      :overran => station.desk.misbehaved(:out_of_step(station.dictionary.answers), now)
-      :too_long => station.desk.misbehaved(:too_long, now)
-    }
-    :idle(_) | :exiting(none) if not station.desk.has_answered => {
-      if not station.reader.skip_greeting(bytes) { station.desk.spoke_first() }
-    }
-    :idle(_) | :exiting(none) =>
-      station.desk.misbehaved(:out_of_step(station.dictionary.answers), now)
-    :dismissed(_) | :leaving(_) => {}
-    :asleep => panic("a helper's exit is its last event")
-  }
-}
-
 fn Daemon.take_steps(edit self, at: Int, now: MonotonicTime) {
   // It does what the desk asks for, and nothing else, until the desk has no more to ask.
   claim before Daemon.carry_out(_, key, step) {
@@ -526,190 +356,4 @@ fn Daemon.carry_out(edit self, at: Int, step: Step) {
     }
     :refuse(caller, why) => @callers.reply(caller, station.refusal(why))
   }
-}
-
-// Starts dictionaries from the front of the queue, until one has to wait.
-fn Daemon.start_queued(edit self) {
-  // Memory is measured afresh, and only counts as unreadable if that failed.
-  claim before Daemon.start_first(_, given, _) {
-    last Daemon.try_to_measure returned reading and given == reading?.available
-  }
-
-  claim last Daemon.start_first returned false
-
-  available = @try_to_measure()?.available
-  now = Clock.monotonic()
-  while @start_first(available, now) {}
-  @queue.check_later(now)
-  @next_memory_check = now
-}
-
-// Returns false if the first has to wait, or there's none. `available` is none if memory use
-// couldn't be read.
-fn Daemon.start_first(edit self, available: Int?, now: MonotonicTime) -> Bool {
-  // Only the first in the queue starts, with its own command, and only if its desk says so.
-  claim Helpers.start.calls.size <= 1
-  claim before Helpers.start(_, key, dictionary) {
-    (old @queue).order.first() == key
-      and dictionary == (old @stations)[key].dictionary
-      and last Desk.start returned true
-  }
-
-  claim after Desk.start returned true { Helpers.start called }
-
-  // Its turn comes if there's room, or in one of the three cases, and never otherwise.
-  claim not Helpers.start called or result
-  claim result
-    == ((old @queue).order.first() is some(first) and match available {
-      none => true
-      some(bytes) => pressure.fits(
-        tally(old @stations, bytes),
-        (old @stations)[first].need(),
-        @memory_limits,
-      )
-        or (every station in old @stations { station.desk.phase is :asleep })
-        or now >= (old @queue).first_since + @queue.room_wait
-    })
-
-  claim Desk.start called == result
-
-  at = @queue.first() else return false
-  has_room = available is some(bytes)
-    and pressure.has_room(tally(@stations, bytes), @stations[at].need(), @memory_limits)
-  is_alone = @stations.all(station => station.desk.phase is :asleep)
-  if not (has_room or is_alone or @queue.is_overdue(now) or available is none) { return false }
-
-  is_by_request = @stations[at].desk.is_wake_pending
-  if @change_station(at, now, (edit station) => station.desk.start(now)) {
-    edit station = @stations[at]
-    station.start_failure = @helpers.start(at, station.dictionary)
-    station.note_start(@helpers.pid(at) else 0, has_room, is_by_request, now)
-  }
-
-  // It's asked without a look for its exit. A copy that's never asked may exit with 0 at no cost,
-  // so one that does so at once would be started again and again.
-  @take_steps(at, now)
-  true
-}
-
-fn Daemon.check_memory(edit self, signals: sockets.SignalQueue) {
-  // Room is made just when it's needed, and only once the callers have been heard again.
-  claim Daemon.needs_room.calls.size == 1 and Daemon.make_room.calls.size <= 1
-  claim after Daemon.needs_room returned true { Daemon.make_room called }
-  claim before Daemon.make_room(_, _) {
-    Daemon.needs_room returned true
-      and after Daemon.needs_room returned _ { Daemon.catch_up called }
-  }
-
-  now = Clock.monotonic()
-  @next_memory_check = now + memory_check_interval
-  if not @needs_room() { return }
-
-  // A lookup that came while /proc was read, or while the daemon was held up, is work waiting too.
-  // And a caller who has gone meanwhile needs no room.
-  loop {
-    @wait(signals, at_most: 0s)
-    @callers.look_for_hang_ups()
-    @catch_up(@hold_ups.listened_until)
-    if not @callers.just_called.any(at => @stations[at].desk.idle_since() is not none) { break }
-  }
-
-  @make_room(now)
-}
-
-// The need of the first in the queue, if there is one.
-fn Daemon.wanted_bytes(self) -> Int {
-  if @queue.first() is some(at) { @stations[at].need() } else { 0 }
-}
-
-// Whether memory is short, or would be with the first in the queue, and no helper is leaving
-// already.
-fn Daemon.needs_room(edit self) -> Bool {
-  claim Daemon.measure called
-  claim if result {
-    last Daemon.measure returned reading
-      and not pressure.fits(reading, @wanted_bytes(), old @memory_limits)
-  }
-
-  claim every Daemon.measure returned reading {
-    result
-      or pressure.fits(reading, @wanted_bytes(), old @memory_limits)
-      or any station in old @stations { station.desk.phase is :exiting(_) | :leaving(_) }
-  }
-
-  reading = @try_to_measure() else return false
-  not pressure.has_room(reading, @wanted_bytes(), @memory_limits) and not @is_any_leaving()
-}
-
-// Helpers give way one at a time, since the memory of the one that's leaving may be enough.
-fn Daemon.is_any_leaving(self) -> Bool {
-  @stations.any(station => station.desk.phase is :exiting(_) | :leaving(_))
-}
-
-fn Daemon.make_room(edit self, now: MonotonicTime) {
-  // A helper gives way only if it has no work, and none has been idle for longer.
-  claim before Desk.give_way(chosen, _) {
-    chosen.waiting.is_empty() and chosen.phase is :idle(since) and every station in old @stations {
-      if station.desk.waiting.is_empty() and station.desk.phase is :idle(other) { since <= other }
-    }
-  }
-
-  // No more go than it takes, for whoever is first in the queue by now.
-  spec is_enough = pressure.fits(
-    tally(old @stations, old @available_bytes),
-    (old self).wanted_bytes(),
-    old @memory_limits,
-  )
-
-  claim before Desk.give_way(_, _) {
-    not is_enough
-      and every station in old @stations { station.desk.phase is not :exiting(_) | :leaving(_) }
-  }
-
-  // The reason names the first in the queue, if there is one.
-  claim before Desk.give_way(_, named) {
-    match (old @queue).order.first() {
-      some(first) => named == (old @stations)[first].dictionary.name
-      none => named is none
-    }
-  }
-
-  // One does give way, unless that's enough, another is still leaving or none has been idle for a
-  // second.
-  claim Desk.give_way.calls.size <= 1
-  claim Desk.give_way called
-    or is_enough
-    or (any station in old @stations { station.desk.phase is :exiting(_) | :leaving(_) })
-    or every station in old @stations {
-      if station.desk.idle_since() is some(since) { now - since < 1s }
-    }
-
-  // While the callers were heard, the first may have started or left, or a helper may have exited.
-  reading = tally(@stations, @available_bytes)
-  if pressure.has_room(reading, @wanted_bytes(), @memory_limits) or @is_any_leaving() { return }
-  at = pressure.choose(@stations.map(station => station.desk.idle_since()), now) else return
-  queued: Text? = @queue.first().map(first => @stations[first].dictionary.name)
-  @stations[at].desk.give_way(queued)
-  @take_steps(at, now)
-}
-
-// The lookups matter more than the measurement, which the next check tries again.
-fn Daemon.try_to_measure(edit self) -> pressure.Reading? {
-  claim Daemon.measure.calls.size == 1
-  claim match result {
-    some(given) => last Daemon.measure returned reading and reading == given
-    none => Daemon.measure failed _
-  }
-
-  @measure() catch e {
-    Log.line("can't read memory use: {e}")
-    return none
-  }
-}
-
-fn Daemon.measure(edit self) -> pressure.Reading {
-  processes = proc.processes()
-  @available_bytes = proc.available_bytes()
-  for at in 0..@stations.size { @stations[at].measure(processes, @helpers.pid(at)) }
-  tally(@stations, @available_bytes)
 }
