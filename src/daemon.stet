@@ -73,9 +73,9 @@ pub fn serve(settings: Config, sockets_folder: Path) -> Ending {
   claim never uses Desk.add except [Daemon.take_caller_events]
   claim never uses Desk.wake except [Daemon.take_caller_events]
   claim never uses Desk.answered except [Daemon.read_output]
-  claim never uses Desk.began_to_exit except [Daemon.look_for_exit]
-  claim never uses Desk.exited except [Station.note_exit]
-  claim never uses Station.note_exit except [Daemon.take_helper_events]
+  claim never uses Desk.first_process_exited except [Daemon.look_for_exit]
+  claim never uses Desk.gone except [Station.note_gone]
+  claim never uses Station.note_gone except [Daemon.take_helper_events]
   claim never uses Desk.misbehaved except [Daemon.read_output, Desk.next_step]
   claim never uses Desk.spoke_first except [Daemon.read_output]
   claim never uses Desk.excuse except [Daemon.wait_for_event]
@@ -250,16 +250,16 @@ fn Daemon.catch_up(edit self, now: MonotonicTime) {
 }
 
 fn Daemon.take_helper_events(edit self, now: MonotonicTime) {
-  // A copy is gone only when it has exited.
-  claim before Station.note_exit(_, _, _) { last Helpers.next returned some(:exited(_, _, _)) }
+  // A copy only counts as gone once the system has said so.
+  claim before Station.note_gone(_, _, _) { last Helpers.next returned some(:gone(_, _, _)) }
 
   while @helpers.next() is some(event) {
     match event {
       :output(at, bytes) => @take_output(at, bytes, now)
-      :exited(at, last_output, result) => {
+      :gone(at, last_output, result) => {
         if last_output is some(bytes) { @take_output(at, bytes, now) }
         @read_parting_words(at, left_nothing: result.complete, now)
-        @change_station(at, now, (edit station) => station.note_exit(result, now))
+        @change_station(at, now, (edit station) => station.note_gone(result, now))
         @queue.check_now(now)
         @next_memory_check = now
       }

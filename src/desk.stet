@@ -1,5 +1,8 @@
 // One dictionary's desk: the line of lookups, and what its helper is doing. The daemon tells a desk
 // what has happened, and then carries out each `next_step`. Nothing here touches the system.
+//
+// A copy of the helper may have several processes. Its *exit* is that of the first one, and it's
+// *gone* once they have all ended.
 import ./crashes { Crashes, Fault }
 
 // Names one connection, which carries one lookup. The daemon never uses a number twice.
@@ -79,10 +82,10 @@ pub type Desk {
 
   // A method that's added later can't drop a lookup, or forget a copy that's running.
   claim every method except [add, hang_up, answered, next_step] { @waiting == old @waiting }
-  claim every method except [exited] { old @phase is :asleep or @phase is not :asleep }
+  claim every method except [gone] { old @phase is :asleep or @phase is not :asleep }
   claim every method except [start] { old @phase is not :asleep or @phase is :asleep }
 
-  // A copy that has begun to exit is never put back to work.
+  // A copy whose first process has exited is never put back to work.
   claim every method {
     if old @phase is :exiting(_) { @phase is not :idle(_) | :answering(_, _) }
   }
@@ -116,7 +119,7 @@ pub type Desk {
     }
   }
 
-  claim every method except [answered, misbehaved, exited, note_crash, next_step] {
+  claim every method except [answered, misbehaved, gone, note_crash, next_step] {
     @crashes == old @crashes and @mishap == old @mishap and @has_answered == old @has_answered
   }
 
@@ -259,8 +262,8 @@ pub fn Desk.spoke_first(edit self) {
   @phase = :dismissed(:spoke_first)
 }
 
-// The copy's first process has exited. Only `exited` tells how, so nothing is held against it yet.
-pub fn Desk.began_to_exit(edit self) {
+// The copy's first process has exited. Only `gone` tells how, so nothing is held against it yet.
+pub fn Desk.first_process_exited(edit self) {
   require @phase is :idle(_) | :answering(_, _)
   claim @phase == :exiting((old self).asker())
 
@@ -269,7 +272,7 @@ pub fn Desk.began_to_exit(edit self) {
 
 // The helper, and every process that it started, is gone. `ending` says how it went, which is only
 // held against it if it wasn't meant to go.
-pub fn Desk.exited(edit self, ending: Fault, now: MonotonicTime) -> Reason {
+pub fn Desk.gone(edit self, ending: Fault, now: MonotonicTime) -> Reason {
   claim @phase is :asleep and @waiting == old @waiting and not @has_answered
 
   // Being retired is no crash, and nor is a clean exit after an answer or before any question.
@@ -464,7 +467,7 @@ pub fn Desk.next_step(edit self, now: MonotonicTime) -> Step? {
     @phase == old @phase
   }
 
-  // A lookup only waits for the helper to start, to finish an answer or to exit, and nothing is
+  // A lookup only waits for the helper to start, to finish an answer or to go, and nothing is
   // overdue.
   claim if result is none {
     @phase == old @phase

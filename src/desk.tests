@@ -57,7 +57,7 @@ test "a caller who hangs up in the line loses its turn" {
 
 test "a lookup outlasts the copy that was asked" {
   var desk = desk_with([1])
-  expect desk.exited(:killed(9), at(1s)) == :crashed(:killed(9))
+  expect desk.gone(:killed(9), at(1s)) == :crashed(:killed(9))
   expect desk.steps(1s) == [:start, :ask(lookup(1))]
 }
 
@@ -73,7 +73,7 @@ test "a helper is retired once it has been idle for the limit" {
   expect desk.deadline() == at(10m)
   expect desk.steps(10m - 1us) == []
   expect desk.steps(10m) == [:stop(:unused)]
-  expect desk.exited(:killed(15), at(10m)) == :unused
+  expect desk.gone(:killed(15), at(10m)) == :unused
   expect desk.steps(1h) == []
 }
 
@@ -89,7 +89,7 @@ test "lookups that arrive during a shutdown wait for one fresh copy" {
   desk.add(lookup(2))
   desk.add(lookup(3))
   expect desk.steps(11m) == []
-  expect desk.exited(:killed(9), at(11m)) == :unused
+  expect desk.gone(:killed(9), at(11m)) == :unused
   expect desk.steps(11m) == [:start, :ask(lookup(2))]
   expect desk.answered(at(11m)) == 2 and desk.steps(11m) == [:ask(lookup(3))]
 }
@@ -98,14 +98,14 @@ test "closing tells every caller, and stops the helper" {
   var desk = desk_with([1, 2])
   desk.close()
   expect desk.steps(1s) == [:refuse(1, :closing), :refuse(2, :closing), :stop(:closing)]
-  expect desk.exited(:exited(0), at(2s)) == :closing
+  expect desk.gone(:exited(0), at(2s)) == :closing
   desk.add(lookup(3))
   expect desk.steps(2s) == [:refuse(3, :closing)]
 }
 
 // Has the helper exit with code 1, and returns the steps that follow.
 fn Desk.crash(edit self, time: Duration) -> List<Deed> {
-  _ = @exited(:exited(1), at(time))
+  _ = @gone(:exited(1), at(time))
   @steps(time)
 }
 
@@ -152,21 +152,21 @@ test "a helper that exits cleanly after each answer hasn't crashed" {
   var desk = desk_with([1, 2, 3, 4, 5])
   for caller in 1..5 {
     expect desk.answered(at(1s)) == caller and desk.steps(1s) == [:ask(lookup(caller + 1))]
-    expect desk.exited(:exited(0), at(1s)) == :finished
+    expect desk.gone(:exited(0), at(1s)) == :finished
     expect desk.steps(1s) == [:start, :ask(lookup(caller + 1))]
   }
 }
 
 test "a helper that exits cleanly without ever answering has" {
   var desk = desk_with([1])
-  expect desk.exited(:exited(0), at(1s)) == :crashed(:exited(0))
+  expect desk.gone(:exited(0), at(1s)) == :crashed(:exited(0))
 }
 
 test "a helper that takes too long is replaced, and its caller is told" {
   var desk = desk_with([1, 2])
   expect desk.steps(2m - 1us) == []
   expect desk.steps(2m) == [:stop(:crashed(:too_slow)), :refuse(1, :crashed(:too_slow))]
-  _ = desk.exited(:killed(15), at(2m))
+  _ = desk.gone(:killed(15), at(2m))
   expect desk.steps(2m) == [:start, :ask(lookup(2))] and desk.crashes.in_a_row == 1
 }
 
@@ -183,7 +183,7 @@ test "a helper that gives way is stopped, and a lookup just after waits for a fr
   desk.give_way()
   desk.add(lookup(2))
   expect desk.steps(1s) == [:stop(:short_of_memory)]
-  expect desk.exited(:killed(15), at(2s)) == :short_of_memory
+  expect desk.gone(:killed(15), at(2s)) == :short_of_memory
   expect desk.steps(2s) == [:start, :ask(lookup(2))] and desk.crashes.in_a_row == 0
 }
 
@@ -226,7 +226,7 @@ test "wakes that come while a helper is stopping get one fresh copy" {
   desk.give_way()
   expect desk.wake(at(1s)) == :waking and desk.steps(1s) == [:stop(:short_of_memory)]
   expect desk.wake(at(2s)) == :waking and desk.steps(2s) == []
-  _ = desk.exited(:killed(15), at(3s))
+  _ = desk.gone(:killed(15), at(3s))
   expect desk.steps(3s) == [:start] and desk.crash(4s) == []
 }
 
@@ -249,15 +249,15 @@ test "closing cancels a wake, and refuses the next" {
 
 test "a copy that has begun to exit is never late, and its crash costs the usual try" {
   var desk = desk_with([1])
-  desk.began_to_exit()
+  desk.first_process_exited()
   expect desk.steps(1h) == [] and desk.crash(1h) == [:start, :ask(lookup(1))]
-  desk.began_to_exit()
+  desk.first_process_exited()
   expect desk.crash(2h) == [:refuse(1, :crashed(:exited(1)))]
 }
 
 test "a lookup that comes after a copy has begun to exit keeps both its tries" {
   var desk = idle_desk()
-  desk.began_to_exit()
+  desk.first_process_exited()
   desk.add(lookup(2))
   expect desk.steps(1s) == [] and desk.crash(2s) == [:start, :ask(lookup(2))]
   expect desk.crash(3s) == [:start, :ask(lookup(2))]
@@ -265,7 +265,7 @@ test "a lookup that comes after a copy has begun to exit keeps both its tries" {
 
 test "closing tells the caller of a copy that has begun to exit, and doesn't renew its grace" {
   var desk = desk_with([1])
-  desk.began_to_exit()
+  desk.first_process_exited()
   desk.close()
   expect desk.steps(1s) == [:refuse(1, :closing)]
 }
@@ -282,8 +282,8 @@ test "however a healthy helper is woken and left, it never crashes" (events: Lis
       :look_up => desk.add(lookup(number))
       :greets_too_much => if is_idle and not desk.has_answered { desk.spoke_first() }
       :gives_way => if is_idle { desk.give_way() }
-      :begins_to_exit => if is_idle { desk.began_to_exit() }
-      :exits => if desk.phase is not :asleep { _ = desk.exited(:exited(0), at(time)) }
+      :begins_to_exit => if is_idle { desk.first_process_exited() }
+      :exits => if desk.phase is not :asleep { _ = desk.gone(:exited(0), at(time)) }
       :idles => time += 10m
     }
 

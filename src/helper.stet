@@ -13,10 +13,8 @@ const last_output_time = 200ms
 
 const not_a_program = "it isn't a program"
 
-// A copy's exit is its last event.
-pub type Event =
-  | output(key: Int, List<u8>)
-  | exited(key: Int, last_output: List<u8>?, exec.RunResult)
+// A copy is gone once all of its processes have ended, and that's its last event.
+pub type Event = output(key: Int, List<u8>) | gone(key: Int, last_output: List<u8>?, exec.RunResult)
 
 // The copies that are running. Each has its dictionary's position in the config as its key.
 pub type Helpers {
@@ -40,13 +38,13 @@ pub fn Helpers.is_empty(self) -> Bool { @processes.is_empty() }
 
 pub fn Helpers.pid(self, key: Int) -> Int? { Exec.pid(try @processes.child(key)) }
 
-// Whether the copy's first process has exited. `next` only reports that once the rest have too.
-pub fn Helpers.has_exited(self, key: Int) -> Bool {
+// `next` has no event for this, and only reports the copy once it's gone.
+pub fn Helpers.has_first_process_exited(self, key: Int) -> Bool {
   pid = @pid(key) else return true
   pid == 0 or proc.has_exited(pid)
 }
 
-// If the copy can't be started, this returns why, and `next` reports that as its exit too.
+// If the copy can't be started, this returns why, and `next` reports it as gone too.
 pub fn Helpers.start(edit self, key: Int, dictionary: Dictionary) -> Fault? {
   claim run.calls.size <= 1
   claim before run(started, _) { started == dictionary }
@@ -66,9 +64,7 @@ pub fn Helpers.start(edit self, key: Int, dictionary: Dictionary) -> Fault? {
     :failed(cause) => :cannot_start("{cause}")
   }
 
-  if not @processes.add(key, started) {
-    panic("a desk starts a copy only after the last has exited")
-  }
+  if not @processes.add(key, started) { panic("a desk starts a copy only after the last is gone") }
 
   failure
 }
@@ -82,7 +78,7 @@ fn Helpers.run_on_terminal(edit self, key: Int, dictionary: Dictionary) -> exec.
   }
 
   if Exec.set_modes(ours, raw_modes()) is :failed(cause) { return :failed(cause) }
-  if not @terminals.add(key, ours) { panic("the last copy's terminal was closed at its exit") }
+  if not @terminals.add(key, ours) { panic("the last copy's terminal was closed when it went") }
   run(dictionary, :conn(theirs.id()))
 }
 
@@ -132,7 +128,7 @@ pub fn Helpers.wait(edit self) {
 }
 
 pub fn Helpers.next(edit self) -> Event? {
-  claim if result is some(:exited(key, _, _)) {
+  claim if result is some(:gone(key, _, _)) {
     last Children<Int>.next returned some(:exited(reported, _)) and reported == key
   }
 
@@ -141,7 +137,7 @@ pub fn Helpers.next(edit self) -> Event? {
   while @processes.next() is some(event) {
     match take event {
       :output(key, bytes) => return :output(key, bytes)
-      :exited(key, result) => return :exited(key, @close_terminal(key), result)
+      :exited(key, result) => return :gone(key, @close_terminal(key), result)
       :error(_, _) | :writable(_) => {}
     }
   }
@@ -159,7 +155,7 @@ fn Helpers.read_terminals(edit self) {
   }
 }
 
-// Returns what a copy that has exited left on its terminal, if it had one.
+// Returns what a copy that's gone left on its terminal, if it had one.
 fn Helpers.close_terminal(edit self, key: Int) -> List<u8>? {
   tasks.limit_waits(
     last_output_time,

@@ -1,6 +1,6 @@
 // The dictionaries that wait for room to start, each named by its position in the config.
 
-// How often to look for room that no helper's exit announces.
+// How often to look for room. A helper that goes makes a check due at once.
 const check_interval = 1s
 
 pub type Queue {

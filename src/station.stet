@@ -24,7 +24,7 @@ pub data Station {
   reader: answers.Reader,
   exit_watch: ExitWatch = ExitWatch.new(MonotonicTime.distant_past()),
   latest: News = :nothing,
-  start_failure: Fault? = none,  // Why the present copy never ran, until its exit is noted.
+  start_failure: Fault? = none,  // Why the present copy never ran, until it's noted as gone.
   used_bytes: Int = 0,
   reached_bytes: Int = 0,  // The size that it last reached.
 }
@@ -107,11 +107,11 @@ pub fn Station.note_start(
   @log(if has_room { "starting" } else { "starting without room" })
 }
 
-pub fn Station.note_exit(edit self, result: exec.RunResult, now: MonotonicTime) {
+pub fn Station.note_gone(edit self, result: exec.RunResult, now: MonotonicTime) {
   // Half an answer from this copy mustn't become the start of the next one's.
   @reader = @dictionary.new_reader()
   @exit_watch = ExitWatch.new(now)
-  reason = @desk.exited(helper.ending(result), now)
+  reason = @desk.gone(helper.ending(result), now)
   @latest = :went(now, reason)
   @start_failure = none
   @used_bytes = 0

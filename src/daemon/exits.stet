@@ -3,16 +3,16 @@ part of daemon
 
 // Tells the desk if its copy's first process has exited.
 fn Daemon.look_for_exit(edit self, at: Int) {
-  claim (Helpers.has_exited called)
+  claim (Helpers.has_first_process_exited called)
     == ((old @stations)[at].desk.phase is :idle(_) | :answering(_, _))
-  claim before Helpers.has_exited(_, key) { key == at }
-  claim (Desk.began_to_exit called) == (Helpers.has_exited returned true)
+  claim before Helpers.has_first_process_exited(_, key) { key == at }
+  claim (Desk.first_process_exited called) == (Helpers.has_first_process_exited returned true)
 
   edit station = @stations[at]
   if station.desk.phase is not :idle(_) | :answering(_, _) { return }
   time = Clock.monotonic()
-  if @helpers.has_exited(at) {
-    station.desk.began_to_exit()
+  if @helpers.has_first_process_exited(at) {
+    station.desk.first_process_exited()
     station.exit_watch.look_later(time)
   } else {
     station.exit_watch = ExitWatch.new(seen_running: time)

@@ -95,6 +95,6 @@ fn Daemon.read_output(edit self, at: Int, bytes: [u8], now: MonotonicTime) {
     :idle(_) | :exiting(none) =>
       station.desk.misbehaved(:out_of_step(station.dictionary.answers), now)
     :dismissed(_) | :leaving(_) => {}
-    :asleep => panic("a helper's exit is its last event")
+    :asleep => panic("a copy that's gone has no more events")
   }
 }
