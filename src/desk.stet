@@ -34,6 +34,16 @@ pub type Phase =
   | dismissed(Reason)  // It's about to be told to stop.
   | leaving(Reason)    // It has been told to stop, and gets no more questions.
 
+// Whether there's a copy that takes questions, as it hasn't exited and isn't meant to go.
+pub fn Phase.is_at_work(self) -> Bool {
+  claim result == @is_idle_or_answering()
+
+  self is :idle(_) | :answering(_, _)
+}
+
+// What the claims mean by being at work.
+pub spec fn Phase.is_idle_or_answering(self) -> Bool { self is :idle(_) | :answering(_, _) }
+
 pub type Refusal = closing | crashed(Fault) | resting(Fault, left: Duration)
 
 pub type WakeOutcome = waking | already_awake | refused(Refusal)
@@ -87,7 +97,7 @@ pub type Desk {
 
   // A copy whose first process has exited is never put back to work.
   claim every method {
-    if old @phase is :exiting(_) { @phase is not :idle(_) | :answering(_, _) }
+    if old @phase is :exiting(_) { not @phase.is_idle_or_answering() }
   }
 
   // Only a wake asks for a copy with no lookup, and only a start or a shutdown ends its wait.
@@ -171,8 +181,7 @@ pub fn Desk.wake(edit self, now: MonotonicTime) -> WakeOutcome {
   claim @is_wake_pending == (old @is_wake_pending or result is :waking)
 
   claim (result is :refused(_)) == (@is_closing or (old self).rest(now) is not none)
-  claim result is :refused(_)
-    or (result is :already_awake) == (old @phase is :idle(_) | :answering(_, _))
+  claim result is :refused(_) or (result is :already_awake) == (old @phase).is_idle_or_answering()
 
   if @general_refusal(now) is some(refusal) { return :refused(refusal) }
   match @phase {
@@ -238,7 +247,7 @@ pub fn Desk.answered(edit self, now: MonotonicTime) -> Caller? {
 
 // The copy isn't gone yet, but its output can't be trusted any more.
 pub fn Desk.misbehaved(edit self, fault: Fault, now: MonotonicTime) {
-  require @phase is :idle(_) | :answering(_, _) | :exiting(_)
+  require @phase.is_at_work() or @phase is :exiting(_)
   claim @phase == :dismissed(:crashed(fault)) and @waiting == old @waiting
 
   // It counts as a crash, and the lookup isn't tried again.
@@ -264,7 +273,7 @@ pub fn Desk.spoke_first(edit self) {
 
 // The copy's first process has exited. Only `gone` tells how, so nothing is held against it yet.
 pub fn Desk.first_process_exited(edit self) {
-  require @phase is :idle(_) | :answering(_, _)
+  require @phase.is_at_work()
   claim @phase == :exiting((old self).asker())
 
   @phase = :exiting(@asker())
@@ -523,11 +532,8 @@ pub fn Desk.is_overdue(self, now: MonotonicTime) -> Bool {
 }
 
 fn Desk.reason_to_stop(self, now: MonotonicTime) -> Reason? {
-  match @phase {
-    :asleep | :exiting(_) | :leaving(_) => none
-    :dismissed(reason) => reason
-    :idle(_) | :answering(_, _) if @is_closing => :closing
-    :idle(_) if @waiting.is_empty() and @is_overdue(now) => :unused
-    :idle(_) | :answering(_, _) => none
-  }
+  if @phase is :dismissed(reason) { return reason }
+  if not @phase.is_at_work() { return none }
+  if @is_closing { return :closing }
+  if @idle_since() is not none and @is_overdue(now) { :unused } else { none }
 }

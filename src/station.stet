@@ -67,9 +67,9 @@ fn Station.expected_bytes(self) -> Int {
   least = match @desk.phase {
     :asleep => 0
     _ if not @desk.has_answered => @need()
-    // /proc stops showing a process's memory before the machine has it back.
-    :exiting(_) | :dismissed(_) | :leaving(_) => @reached_bytes
-    :idle(_) | :answering(_, _) => 0
+    _ if @desk.phase.is_at_work() => 0
+    // It's stopping, and /proc stops showing a process's memory before the machine has it back.
+    else => @reached_bytes
   }
 
   max(least - @used_bytes, 0)
@@ -88,7 +88,7 @@ pub fn Station.measure(edit self, processes: proc.Processes, pid: Int?) {
   @used_bytes = if pid is some(helper) { processes.family_bytes(helper) } else { 0 }
 
   // What's left of a copy on its way out says nothing of what the next will need.
-  if @desk.phase is not :idle(_) | :answering(_, _) { return }
+  if not @desk.phase.is_at_work() { return }
   if pid is some(helper) and processes.is_running(helper) {
     @reached_bytes = if @desk.has_answered { @used_bytes } else { max(@reached_bytes, @used_bytes) }
   }

@@ -4,12 +4,12 @@ part of daemon
 // Tells the desk if its copy's first process has exited.
 fn Daemon.look_for_exit(edit self, at: Int) {
   claim (Helpers.has_first_process_exited called)
-    == ((old @stations)[at].desk.phase is :idle(_) | :answering(_, _))
+    == (old @stations)[at].desk.phase.is_idle_or_answering()
   claim before Helpers.has_first_process_exited(_, key) { key == at }
   claim (Desk.first_process_exited called) == (Helpers.has_first_process_exited returned true)
 
   edit station = @stations[at]
-  if station.desk.phase is not :idle(_) | :answering(_, _) { return }
+  if not station.desk.phase.is_at_work() { return }
   time = Clock.monotonic()
   if @helpers.has_first_process_exited(at) {
     station.desk.first_process_exited()

@@ -103,7 +103,7 @@ fn Daemon.wanted_bytes(self) -> Int {
   if @queue.first() is some(at) { @stations[at].need() } else { 0 }
 }
 
-// Whether memory is short, or would be with the first in the queue, and no helper is leaving
+// Whether memory is short, or would be with the first in the queue, and no helper is stopping
 // already.
 fn Daemon.needs_room(edit self) -> Bool {
   claim Daemon.measure called
@@ -119,11 +119,12 @@ fn Daemon.needs_room(edit self) -> Bool {
   }
 
   reading = @try_to_measure() else return false
-  not pressure.has_room(reading, @wanted_bytes(), @memory_limits) and not @is_any_leaving()
+  not pressure.has_room(reading, @wanted_bytes(), @memory_limits) and not @is_any_stopping()
 }
 
-// Helpers give way one at a time, since the memory of the one that's leaving may be enough.
-fn Daemon.is_any_leaving(self) -> Bool {
+// Helpers give way one at a time, since the memory of one that's stopping may be enough, whether it
+// exited by itself or was told to stop.
+fn Daemon.is_any_stopping(self) -> Bool {
   @stations.any(station => station.desk.phase is :exiting(_) | :leaving(_))
 }
 
@@ -155,8 +156,8 @@ fn Daemon.make_room(edit self, now: MonotonicTime) {
     }
   }
 
-  // One does give way, unless that's enough, another is still leaving or none has been idle for a
-  // second.
+  // One does give way, unless that's enough, another is still stopping or none has been idle for
+  // a second.
   claim Desk.give_way.calls.size <= 1
   claim Desk.give_way called
     or is_enough
@@ -167,7 +168,7 @@ fn Daemon.make_room(edit self, now: MonotonicTime) {
 
   // While the callers were heard, the first may have started or left, or a helper may have exited.
   reading = tally(@stations, @available_bytes)
-  if pressure.has_room(reading, @wanted_bytes(), @memory_limits) or @is_any_leaving() { return }
+  if pressure.has_room(reading, @wanted_bytes(), @memory_limits) or @is_any_stopping() { return }
   at = pressure.choose(@stations.map(station => station.desk.idle_since()), now) else return
   queued: Text? = @queue.first().map(first => @stations[first].dictionary.name)
   @stations[at].desk.give_way(queued)
