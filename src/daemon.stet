@@ -13,8 +13,9 @@ import ./answers { Reader }
 import ./callers { Callers }
 import ./config { Config }
 import ./desk { Caller, Desk, Step, WakeOutcome }
-import ./exits { ExitWatch }
+import ./exit_watch { ExitWatch }
 import ./folder { Occupancy }
+import ./held_output { HeldOutput }
 import ./helper { Helpers }
 import ./holdups { HoldUps }
 import ./messages
@@ -72,12 +73,12 @@ pub fn serve(settings: Config, sockets_folder: Path) -> Ending {
   claim never uses Desk.hang_up except [Daemon.take_caller_events]
   claim never uses Desk.add except [Daemon.take_caller_events]
   claim never uses Desk.wake except [Daemon.take_caller_events]
-  claim never uses Desk.answered except [Daemon.read_output]
+  claim never uses Desk.answered except [Daemon.parse_output]
   claim never uses Desk.first_process_exited except [Daemon.look_for_exit]
   claim never uses Desk.gone except [Station.note_gone]
   claim never uses Station.note_gone except [Daemon.take_helper_events]
-  claim never uses Desk.misbehaved except [Daemon.read_output, Desk.next_step]
-  claim never uses Desk.spoke_first except [Daemon.read_output]
+  claim never uses Desk.misbehaved except [Daemon.parse_output, Desk.next_step]
+  claim never uses Desk.spoke_first except [Daemon.parse_output]
   claim never uses Desk.excuse except [Daemon.wait_for_event]
   claim never uses Desk.close except [Daemon.close]
   claim never uses Daemon.close except [Daemon.wait]
@@ -255,10 +256,10 @@ fn Daemon.take_helper_events(edit self, now: MonotonicTime) {
 
   while @helpers.next() is some(event) {
     match event {
-      :output(at, bytes) => @take_output(at, bytes, now)
+      :output(at, bytes) => @hold_or_parse_output(at, bytes, now)
       :gone(at, last_output, result) => {
-        if last_output is some(bytes) { @take_output(at, bytes, now) }
-        @read_parting_words(at, left_nothing: result.complete, now)
+        if last_output is some(bytes) { @hold_or_parse_output(at, bytes, now) }
+        @parse_held_output(at, left_nothing: result.complete, now)
         @change_station(at, now, (edit station) => station.note_gone(result, now))
         @queue.check_now(now)
         @next_memory_check = now

@@ -5,7 +5,8 @@ import ./answers
 import ./config { Dictionary }
 import ./crashes { Fault }
 import ./desk { Desk, Reason, Refusal, WakeOutcome }
-import ./exits { ExitWatch }
+import ./exit_watch { ExitWatch }
+import ./held_output { HeldOutput }
 import ./helper
 import ./messages
 import ./pressure
@@ -23,6 +24,7 @@ pub data Station {
   desk: Desk,
   reader: answers.Reader,
   exit_watch: ExitWatch = ExitWatch.new(MonotonicTime.distant_past()),
+  held_output: HeldOutput = HeldOutput.new(),
   latest: News = :nothing,
   start_failure: Fault? = none,  // Why the present copy never ran, until it's noted as gone.
   used_bytes: Int = 0,
@@ -110,6 +112,7 @@ pub fn Station.note_start(
 pub fn Station.note_gone(edit self, result: exec.RunResult, now: MonotonicTime) {
   // Half an answer from this copy mustn't become the start of the next one's.
   @reader = @dictionary.new_reader()
+  @held_output = HeldOutput.new()
   @exit_watch = ExitWatch.new(now)
   reason = @desk.gone(helper.ending(result), now)
   @latest = :went(now, reason)

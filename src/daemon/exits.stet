@@ -34,6 +34,6 @@ fn Daemon.follow_exit(edit self, at: Int, now: MonotonicTime) {
   } else if is_due {
     // With nothing left behind it would be gone by now. Its answer needn't wait for the rest.
     station.exit_watch.look_later(now)
-    @read_parting_words(at, left_nothing: false, now)
+    @parse_held_output(at, left_nothing: false, now)
   }
 }

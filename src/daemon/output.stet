@@ -1,11 +1,15 @@
 // Turns what the helpers write into answers for their callers.
 part of daemon
 
-fn Daemon.take_output(edit self, at: Int, bytes: [u8], now: MonotonicTime) {
-  // Output is passed on or held, unchanged. It's only passed on if no exit was found after it came.
-  claim Daemon.read_output.calls.size + ExitWatch.hold.calls.size == 1
-  claim before ExitWatch.hold(_, held, _) { held == bytes }
-  claim before Daemon.read_output(daemon, key, passed, _) {
+// All output comes here first. After an exit it's held, since the helper may not have written it.
+fn Daemon.hold_or_parse_output(edit self, at: Int, bytes: [u8], now: MonotonicTime) {
+  // Output is parsed or held, unchanged. It's only parsed if no exit was found after it came.
+  claim Daemon.parse_output.calls.size + HeldOutput.hold.calls.size == 1
+  claim before HeldOutput.hold(_, held, seen_running, _) {
+    held == bytes and seen_running == (old @stations)[at].exit_watch.seen_running
+  }
+
+  claim before Daemon.parse_output(daemon, key, passed, _) {
     key == at
       and passed == bytes
       and Daemon.look_for_exit(at: at) called
@@ -14,35 +18,38 @@ fn Daemon.take_output(edit self, at: Int, bytes: [u8], now: MonotonicTime) {
 
   @hold_ups.note_output(at, bytes.size)
   @look_for_exit(at)
-  if @stations[at].desk.phase is :exiting(_) {
-    @stations[at].exit_watch.hold(bytes, Clock.monotonic())
+  edit station = @stations[at]
+  if station.desk.phase is :exiting(_) {
+    station.held_output.hold(bytes, station.exit_watch.seen_running, Clock.monotonic())
   } else {
-    @read_output(at, bytes, now)
+    @parse_output(at, bytes, now)
   }
 }
 
-// Reads what was held since a copy's first process exited.
-fn Daemon.read_parting_words(edit self, at: Int, left_nothing: Bool, now: MonotonicTime) {
-  claim left_nothing or ExitWatch.take_all never called
+// Delivers the answer that a copy wrote before it exited, if that's in what was held.
+fn Daemon.parse_held_output(edit self, at: Int, left_nothing: Bool, now: MonotonicTime) {
+  claim left_nothing or HeldOutput.take_all never called
 
   // Then it was all written before the exit, however late it was read.
   if left_nothing {
-    all = @stations[at].exit_watch.take_all()
-    if not all.is_empty() { @read_output(at, all, now) }
+    all = @stations[at].held_output.take_all()
+    if not all.is_empty() { @parse_output(at, all, now) }
     return
   }
 
-  // It's read by lines, since what follows the end of an answer needn't be the helper's doing.
-  timely = @stations[at].exit_watch.take_timely()
+  // It's parsed by lines, since what follows the end of an answer needn't be the helper's doing.
+  timely = @stations[at].held_output.take_timely()
   var rest = timely[..]
   while not rest.is_empty() and @stations[at].desk.asker() is not none {
     line = rest.first_items(rest.find_or_end('\n') + 1)
-    @read_output(at, line, now)
+    @parse_output(at, line, now)
     rest = rest[line.size..]
   }
 }
 
-fn Daemon.read_output(edit self, at: Int, bytes: [u8], now: MonotonicTime) {
+// Takes this as the helper's own output. It delivers an answer that's finished, and tells the desk
+// of any output that wasn't asked for.
+fn Daemon.parse_output(edit self, at: Int, bytes: [u8], now: MonotonicTime) {
   // What this helper's reader finished goes, unchanged, to the caller that this helper's desk
   // names.
   claim before Reader.feed(reader, chunk) {
