@@ -13,11 +13,11 @@ import ./pressure
 import ./proc
 import ./wire { Reply }
 
-// `question` is none if the copy was woken by request.
-pub data Waking { time: MonotonicTime, question: List<u8>?, pid: Int }
+// `question` is that of the lookup that the copy was started for, or none if it was for a wake.
+pub data Start { time: MonotonicTime, question: List<u8>?, pid: Int }
 
 // The last time that a copy came or went.
-pub type News = nothing | woke(Waking) | went(MonotonicTime, Reason)
+pub type News = nothing | started(Start) | gone(MonotonicTime, Reason)
 
 pub data Station {
   dictionary: Dictionary,
@@ -104,7 +104,7 @@ pub fn Station.note_start(
   now: MonotonicTime,
 ) {
   question: List<u8>? = if is_by_request { none } else { @desk.waiting[0].question }
-  @latest = :woke(Waking { time: now, question, pid })
+  @latest = :started(Start { time: now, question, pid })
   @exit_watch = ExitWatch.new(now)
   @log(if has_room { "starting" } else { "starting without room" })
 }
@@ -115,7 +115,7 @@ pub fn Station.note_gone(edit self, result: exec.RunResult, now: MonotonicTime) 
   @held_output = HeldOutput.new()
   @exit_watch = ExitWatch.new(now)
   reason = @desk.gone(helper.ending(result), now)
-  @latest = :went(now, reason)
+  @latest = :gone(now, reason)
   @start_failure = none
   @used_bytes = 0
   @log(

@@ -25,8 +25,8 @@ pub fn report(
 
 fn row(station: Station, state: Str, why: Str) -> List<Text> {
   (pid, size): (Text, Text) = match station.latest {
-    :woke(waking) => ("{waking.pid}", rounded_size(station.used_bytes))
-    :nothing | :went(_, _) => ("-", "-")
+    :started(start) => ("{start.pid}", rounded_size(station.used_bytes))
+    :nothing | :gone(_, _) => ("-", "-")
   }
 
   [station.dictionary.name, state, pid, size, "{station.desk.waiting.size}", why]
@@ -65,13 +65,13 @@ fn explain(station: Station, now: MonotonicTime) -> (Text, Text) {
 fn latest_news(station: Station, now: MonotonicTime) -> Text {
   match station.latest {
     :nothing => "not needed yet"
-    :woke(waking) => {
-      question = waking.question else return "woken {ago(waking.time, now)} by request"
+    :started(start) => {
+      question = start.question else return "woken {ago(start.time, now)} by request"
       word = question.utf8_lossy()
       more = if word.size > shown_word_bytes { "..." } else { "" }
-      "woken {ago(waking.time, now)} for \"{word.first_bytes(shown_word_bytes)}{more}\""
+      "woken {ago(start.time, now)} for \"{word.first_bytes(shown_word_bytes)}{more}\""
     }
-    :went(time, reason) => "went {ago(time, now)}, because {messages.reason(reason)}"
+    :gone(time, reason) => "went {ago(time, now)}, because {messages.reason(reason)}"
   }
 }
 
