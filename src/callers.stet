@@ -5,7 +5,7 @@ import system
 import tasks
 import unix
 import ./desk { Caller, Lookup }
-import ./folder
+import ./folder { Socket }
 import ./messages
 import ./wire { Reply }
 
@@ -41,9 +41,11 @@ spec fn Event.caller(self) -> Caller {
 // `dictionary` is none on the wake socket.
 data Visit { dictionary: Int?, sent: List<u8>? }
 
+data Listener { socket: Socket, connection: net.Conn }
+
 pub type Callers {
   names: List<Text>,
-  listeners: List<net.Conn>,  // One for each dictionary, then the wake socket's and the status's.
+  listeners: List<Listener>,
   connections: conns.Conns<Caller>,
   visits: Map<Caller, Visit> = Map(),
   last_caller: Caller = 0,
@@ -88,16 +90,15 @@ fn connection_limits(max_connections: Size) -> conns.Limits {
 
 pub fn Callers.listen(sockets: Path, names: [Text]) -> Callers {
   limits = connection_limits(room_for_callers(names.size))
-  var listeners = names.map(name => net.listen_at(folder.dictionary_socket(sockets, name)))
-  listeners.push(net.listen_at(folder.wake_socket(sockets)))
-  listeners.push(net.listen_at(folder.status_socket(sockets)))
+  listeners = folder.all_sockets(sockets, names)
+    .map(((socket, path)) => Listener { socket, connection: net.listen_at(path) })
   Callers { names, listeners, connections: conns.Conns<Caller>.new(limits) }
 }
 
 // Waits until `next` may have an event. Canceling it loses nothing.
 pub fn Callers.wait(edit self) {
   @just_called.clear()
-  @connections.wait_and_accept(@listeners.map(listener => listener.id()))
+  @connections.wait_and_accept(@listeners.map(listener => listener.connection.id()))
 }
 
 pub fn Callers.next(edit self) -> Event? {
@@ -159,8 +160,8 @@ pub fn Callers.reply(edit self, caller: Caller, reply: Reply) {
 pub fn Callers.close(edit self) {
   @is_closed = true
   for listener in @listeners {
-    turn_away_queue(listener)
-    Net.close(listener)
+    turn_away_queue(listener.connection)
+    Net.close(listener.connection)
   }
 
   for caller in @visits.filter_map((caller, visit) => if visit.sent is none {
@@ -235,15 +236,19 @@ fn Callers.admit(edit self, take connection: net.Conn, listener: net.ConnId) -> 
   } else if @is_closed {
     @reply(caller, :error(messages.refusal(:closing)))
   } else {
-    at = @listeners.find_where(each => each.id() == listener) else panic("it's our listener")
-    if at == @listeners.size - 1 {
-      @named = proof_only(@named.with_key(caller))
-      return :wants_status(caller)
+    socket = @listeners.first_where(each => each.connection.id() == listener)?.socket
+      else panic("it's our listener")
+    match socket {
+      :lookup(dictionary) => {
+        @just_called.push(dictionary)
+        @visits[caller] = Visit { dictionary, sent: [] }
+      }
+      :wake => @visits[caller] = Visit { dictionary: none, sent: [] }
+      :status => {
+        @named = proof_only(@named.with_key(caller))
+        return :wants_status(caller)
+      }
     }
-
-    dictionary: Int? = if at < @names.size { at } else { none }
-    if dictionary is not none { @just_called.push(at) }
-    @visits[caller] = Visit { dictionary, sent: [] }
   }
 
   none

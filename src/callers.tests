@@ -163,11 +163,11 @@ test "a caller who connects just as the daemon closes is told, and doesn't hold 
   })
 }
 
-table Socket | file: Str {
-  de         | "de.sock"
-  fr         | "fr.sock"
-  status     | "status"
-  wake       | "wake"
+table SocketFile | file: Str {
+  de             | "de.sock"
+  fr             | "fr.sock"
+  status         | "status"
+  wake           | "wake"
 }
 
 table Progress | sent: Str | is_half_closed: Bool {
@@ -177,7 +177,7 @@ table Progress | sent: Str | is_half_closed: Bool {
   done_sending | "a\n"     | true
 }
 
-data Queued { socket: Socket, progress: Progress }
+data Queued { socket: SocketFile, progress: Progress }
 
 type Queue = List<Queued> where it.size <= 12
 

@@ -21,6 +21,18 @@ pub fn status_socket(folder: Path) -> Path { "{folder}/status" }
 
 pub fn wake_socket(folder: Path) -> Path { "{folder}/wake" }
 
+// What a socket is for. A dictionary is named by its position in the config.
+pub type Socket = lookup(dictionary: Int) | wake | status
+
+// Every socket that the daemon has for these dictionaries.
+pub fn all_sockets(folder: Path, names: [Text]) -> List<(Socket, Path)> {
+  var all = List<(Socket, Path)>()
+  for at, name in names { all.push((:lookup(at), dictionary_socket(folder, name))) }
+  all.push((:wake, wake_socket(folder)))
+  all.push((:status, status_socket(folder)))
+  all
+}
+
 // The folder, or a file that the daemon keeps in it, as it was at the start. If `path` was a link
 // even then, this is what it led to.
 data Kept { path: Path, is_link: Bool, original: unix.Metadata }
@@ -61,11 +73,9 @@ fn full_path_of(folder: Path) -> Path {
   if folder.display().starts_with("/") { folder } else { system.any_path(io.real_path(folder)) }
 }
 
-// Call this once the sockets of these dictionaries, and those for status and wake, are listening.
+// Call this once all the sockets are listening.
 pub fn Occupancy.note_sockets(edit self, names: [Text]) {
-  for name in names { @kept.push(Kept.at(dictionary_socket(@full_path, name))) }
-  @kept.push(Kept.at(status_socket(@full_path)))
-  @kept.push(Kept.at(wake_socket(@full_path)))
+  for (_, path) in all_sockets(@full_path, names) { @kept.push(Kept.at(path)) }
 }
 
 // Whether the folder, or any file that's kept there, is known to have gone from its path.
