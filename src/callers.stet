@@ -37,9 +37,11 @@ spec fn Event.caller(self) -> Caller {
   }
 }
 
-// A caller who hasn't been sent a reply. `sent` is none once its question has been passed on.
-// `dictionary` is none on the wake socket.
-data Visit { dictionary: Int?, sent: List<u8>? }
+// A caller who hasn't been sent a reply.
+type Visit =
+  | sending_word(dictionary: Int, sent: List<u8>)
+  | sending_wake(sent: List<u8>)
+  | awaiting_answer(dictionary: Int)  // Its lookup has been passed on.
 
 data Listener { socket: Socket, connection: net.Conn }
 
@@ -63,7 +65,7 @@ pub type Callers {
     if @trusted.has(caller) { caller <= @last_caller }
   }
   claim @trusted.has_all(@named)
-  claim every caller, visit in @visits { visit.sent is none or not @named.has(caller) }
+  claim every caller, visit in @visits { visit is :awaiting_answer(_) or not @named.has(caller) }
   claim every caller, _ in @visits { @trusted.has(caller) }
 
   // Only `admit`, which `next` calls, gives out a number or makes a caller trusted.
@@ -119,9 +121,12 @@ pub fn Callers.next(edit self) -> Event? {
       }
       :data(caller, bytes) => if @receive(caller, bytes) is some(event) { return event }
       :read_closed(caller) => @check_still_there(caller)
-      :closed(caller, _) => if @visits.swap_remove(caller)?.dictionary is some(dictionary) {
-        @named = proof_only(@named.with_key(caller))
-        return :hung_up(dictionary, caller)
+      :closed(caller, _) => match @visits.swap_remove(caller) {
+        some(:sending_word(dictionary, _) | :awaiting_answer(dictionary)) => {
+          @named = proof_only(@named.with_key(caller))
+          return :hung_up(dictionary, caller)
+        }
+        some(:sending_wake(_)) | none => {}
       }
       :writable(_) => {}
     }
@@ -164,13 +169,9 @@ pub fn Callers.close(edit self) {
     Net.close(listener.connection)
   }
 
-  for caller in @visits.filter_map((caller, visit) => if visit.sent is none {
-    none
-  } else {
-    caller
-  }) {
-    @reply(caller, :error(messages.refusal(:closing)))
-  }
+  still_sending =
+    @visits.filter_map((caller, visit) => if visit is :awaiting_answer(_) { none } else { caller })
+  for caller in still_sending { @reply(caller, :error(messages.refusal(:closing))) }
 }
 
 // Closing a listener would reset these callers with no word of why. They're taken one at a time,
@@ -241,9 +242,9 @@ fn Callers.admit(edit self, take connection: net.Conn, listener: net.ConnId) -> 
     match socket {
       :lookup(dictionary) => {
         @just_called.push(dictionary)
-        @visits[caller] = Visit { dictionary, sent: [] }
+        @visits[caller] = :sending_word(dictionary, [])
       }
-      :wake => @visits[caller] = Visit { dictionary: none, sent: [] }
+      :wake => @visits[caller] = :sending_wake([])
       :status => {
         @named = proof_only(@named.with_key(caller))
         return :wants_status(caller)
@@ -258,9 +259,10 @@ fn Callers.receive(edit self, caller: Caller, bytes: [u8]) -> Event? {
   // A question goes under its own connection's number, to the dictionary that it called. No word
   // is taken for a wake, and no wake for a question.
   claim if result is some(event) {
-    event.caller() == caller and match (old @visits).get(caller)?.dictionary {
-      some(called) => event is :asked(dictionary, _) and dictionary == called
-      none => event is :wants_wake(_, _)
+    event.caller() == caller and match (old @visits).get(caller) {
+      some(:sending_word(called, _)) => event is :asked(dictionary, _) and dictionary == called
+      some(:sending_wake(_)) => event is :wants_wake(_, _)
+      some(:awaiting_answer(_)) | none => false
     }
   }
 
@@ -270,13 +272,30 @@ fn Callers.receive(edit self, caller: Caller, bytes: [u8]) -> Event? {
   }
 
   edit visit = try @visits.get(caller)
-  edit sent = try visit.sent
-  sent.extend(bytes)
-  request = wire.read_question(sent)
-  dictionary = visit.dictionary else return @receive_wake(caller, request)
+  match edit visit {
+    :sending_word(dictionary, sent) => {
+      sent.extend(bytes)
+      @receive_word(caller, dictionary, wire.read_question(sent))
+    }
+    :sending_wake(sent) => {
+      sent.extend(bytes)
+      @receive_wake(caller, wire.read_question(sent))
+    }
+    :awaiting_answer(_) => none
+  }
+}
+
+fn Callers.receive_word(
+  edit self,
+  caller: Caller,
+  dictionary: Int,
+  take request: wire.Question,
+) -> Event? {
+  proved require @trusted.has(caller)
+
   match take request {
     :line(question) => {
-      visit.sent = none
+      @visits[caller] = :awaiting_answer(dictionary)
       @named = proof_only(@named.with_key(caller))
       return :asked(dictionary, Lookup { caller, question })
     }
@@ -307,7 +326,7 @@ fn Callers.check_still_there(edit self, caller: Caller) {
   claim before conns.Conns<Caller>.send(_, to, _) { (old @trusted).has(to) }
 
   visit = @visits.get(caller) else return
-  if visit.sent is none {
+  if visit is :awaiting_answer(_) {
     _ = @connections.send(caller, "\n")
   } else {
     @reply(caller, :error("a lookup has to end with a newline"))
