@@ -36,12 +36,16 @@ pub fn Helpers.new() -> Helpers {
 
 pub fn Helpers.is_empty(self) -> Bool { @processes.is_empty() }
 
-pub fn Helpers.pid(self, key: Int) -> Int? { Exec.pid(try @processes.child(key)) }
+// The ID of the copy's first process. It's none if that never started, or the copy is gone.
+pub fn Helpers.pid(self, key: Int) -> Int? {
+  pid = Exec.pid(try @processes.child(key))
+  if pid == 0 { none } else { pid }  // `Exec` says 0 for a child that's gone.
+}
 
 // `next` has no event for this, and only reports the copy once it's gone.
 pub fn Helpers.has_first_process_exited(self, key: Int) -> Bool {
   pid = @pid(key) else return true
-  pid == 0 or proc.has_exited(pid)
+  proc.has_exited(pid)
 }
 
 // If the copy can't be started, this returns why, and `next` reports it as gone too.

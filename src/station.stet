@@ -13,8 +13,11 @@ import ./pressure
 import ./proc
 import ./wire { Reply }
 
-// `question` is that of the lookup that the copy was started for, or none if it was for a wake.
-pub data Start { time: MonotonicTime, question: List<u8>?, pid: Int }
+pub data Start {
+  time: MonotonicTime,
+  question: List<u8>?,  // The lookup that the copy was started for, or none if it was for a wake.
+  pid: Int?,            // None if the copy never ran, or was gone at once.
+}
 
 // The last time that a copy came or went.
 pub type News = nothing | started(Start) | gone(MonotonicTime, Reason)
@@ -98,7 +101,7 @@ pub fn Station.measure(edit self, processes: proc.Processes, pid: Int?) {
 
 pub fn Station.note_start(
   edit self,
-  pid: Int,
+  pid: Int?,
   has_room: Bool,
   is_by_request: Bool,
   now: MonotonicTime,

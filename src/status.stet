@@ -25,7 +25,8 @@ pub fn report(
 
 fn row(station: Station, state: Str, why: Str) -> List<Text> {
   (pid, size): (Text, Text) = match station.latest {
-    :started(start) => ("{start.pid}", rounded_size(station.used_bytes))
+    // A copy that never ran shows as PID 0, for the moment until it's noted as gone.
+    :started(start) => ("{start.pid else 0}", rounded_size(station.used_bytes))
     :nothing | :gone(_, _) => ("-", "-")
   }
 

@@ -60,7 +60,7 @@ fn Daemon.start_first(edit self, available: Int?, now: MonotonicTime) -> Bool {
   if @change_station(at, now, (edit station) => station.desk.start(now)) {
     edit station = @stations[at]
     station.start_failure = @helpers.start(at, station.dictionary)
-    station.note_start(@helpers.pid(at) else 0, has_room, is_by_request, now)
+    station.note_start(@helpers.pid(at), has_room, is_by_request, now)
   }
 
   // It's asked without a look for its exit. A copy that's never asked may exit with 0 at no cost,
