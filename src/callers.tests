@@ -1,7 +1,6 @@
-import sockets
 import tasks
-import unix
 import server/scenarios { main_host }
+import ./rig { connect, make_next_peer_a_stranger, read_to_end }
 
 fn no_program() -> u8 { 0 }
 
@@ -26,16 +25,12 @@ fn Callers.events(edit self) -> List<Event> {
 }
 
 fn call(name: Str, text: Str) -> net.Conn {
-  connection = net.connect_at(folder.dictionary_socket("run", name)) catch e { panic("{e}") }
+  connection = connect(folder.dictionary_socket("run", name))
   expect Net.write(connection, text) is :sent
   connection
 }
 
-fn reply_on(connection: net.Conn) -> Reply? {
-  var received = List<u8>()
-  while Net.read(connection, edit received, 4096) is :ok(_) {}
-  wire.decode_reply(received)
-}
+fn reply_on(connection: net.Conn) -> Reply? { wire.decode_reply(read_to_end(connection)) }
 
 fn asked(dictionary: Int, caller: Caller, word: Str) -> Event {
   :asked(dictionary, Lookup { caller, question: copy word.bytes })
@@ -78,7 +73,7 @@ test "a question that isn't one line is refused" with scenarios {
 
 test "this user may ask for the status" with scenarios {
   with_callers((edit callers) => {
-    _connection = net.connect_at(folder.status_socket("run")) catch e { panic("{e}") }
+    _connection = connect(folder.status_socket("run"))
     expect callers.events() == [:wants_status(1)]
   })
 }
@@ -86,7 +81,7 @@ test "this user may ask for the status" with scenarios {
 test "a wake is passed on once its name is whole, and a hang-up doesn't withdraw it"
     with scenarios {
   with_callers((edit callers) => {
-    connection = net.connect_at(folder.wake_socket("run")) catch e { panic("{e}") }
+    connection = connect(folder.wake_socket("run"))
     expect Net.write(connection, "fr") is :sent and callers.events() == []
     is_whole = each(true, false)
     if is_whole { expect Net.write(connection, "\n") is :sent }
@@ -97,11 +92,8 @@ test "a wake is passed on once its name is whole, and a hang-up doesn't withdraw
 
 test "a caller who isn't known to be this user is refused, on every socket" with scenarios {
   with_callers((edit callers) => {
-    stranger = sockets.Credentials { process: 77, user: Process.user() + 1, group: 0 }
-    Sockets.peer_credentials.answer_next(each(:known(stranger), :unknown))
-    connection = net.connect_at("run/{each("de.sock", "fr.sock", "status", "wake")}") catch e {
-      panic("{e}")
-    }
+    make_next_peer_a_stranger()
+    connection = connect("run/{each("de.sock", "fr.sock", "status", "wake")}")
 
     expect Net.write(connection, each("secret\n", "de\n", "", "a\nb\n")) is :sent
     expect callers.events() == []
@@ -188,7 +180,7 @@ test "whoever has connected when the daemon closes is told, whether or not they 
   with_callers((edit callers) => {
     var connections = List<net.Conn>()
     for queued in queue {
-      connection = net.connect_at("run/{queued.socket.file}") catch e { panic("{e}") }
+      connection = connect("run/{queued.socket.file}")
       expect Net.write(connection, queued.progress.sent) is :sent
       if queued.progress.is_half_closed { Net.shutdown(connection) }
       connections.push(connection)
@@ -206,8 +198,7 @@ test "whoever has connected when the daemon closes is told, whether or not they 
 test "another user who's still queued when the daemon closes gets the usual refusal"
     with scenarios {
   with_callers((edit callers) => {
-    stranger = sockets.Credentials { process: 77, user: Process.user() + 1, group: 0 }
-    Sockets.peer_credentials.answer_next(each(:known(stranger), :unknown))
+    make_next_peer_a_stranger()
     connection = call("de", "secret\n")
     callers.close()
     expect reply_on(connection) == :error("these dictionaries belong to another user")

@@ -1,7 +1,5 @@
-import sockets
-import unix
 import server/scenarios { CommandResult, run_command, wait }
-import ./rig { dictionary, log_of, refusal, with_daemon }
+import ./rig { dictionary, log_of, make_next_peer_a_stranger, refusal, with_daemon }
 
 test "the client tells nothing to a daemon that isn't known to be this user's" with scenarios {
   with_daemon([dictionary("de")], daemon => {
@@ -11,8 +9,7 @@ test "the client tells nothing to a daemon that isn't known to be this user's" w
       ("status", "status"),
       ("wake de", "wake"),
     )
-    stranger = sockets.Credentials { process: 77, user: Process.user() + 1, group: 0 }
-    Sockets.peer_credentials.answer_next(each(:known(stranger), :unknown))
+    make_next_peer_a_stranger()
     expect run_command(arguments, input: "a\n") == CommandResult {
       exit_code: 2,
       stderr: "oncall: \"/run/oncall/{socket}\" is served by another user\n",

@@ -2,11 +2,11 @@
 import exec { Script, ScriptStep }
 import sim
 import server/scenarios { CommandResult, HostProcess, run_command, wait }
-import ./rig { log_of, refusal, result_of, start_lookup, with_daemon }
+import ./rig { log_of, refusal, result_of, scripted, start_lookup, with_daemon }
 
 with scenarios
 
-const config = `{"name": "de", "command": ["scripted"], "answers": "line", "answer_limit": "2s", "idle_limit": "24h"}`
+const keys = `"answers": "line", "answer_limit": "2s", "idle_limit": "24h"`
 
 table Span | time: Duration {
   instant  | 1ms
@@ -30,7 +30,7 @@ fn hold_up(daemon: HostProcess, time: Duration) {
 
 // Looks up a word in a helper that takes these steps once it's asked.
 fn with_lookup(steps: [ScriptStep], scene: fn(HostProcess, HostProcess)) {
-  with_daemon([config], daemon => {
+  with_daemon([scripted(keys)], daemon => {
     asked: List<ScriptStep> = [:read_until("\n")]
     Exec.register("scripted", Script { steps: asked + steps + [:sleep(24h)] })
     client = start_lookup("de a")

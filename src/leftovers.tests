@@ -1,15 +1,17 @@
 // A helper's first process exits, and what it leaves behind takes a while to stop.
 import exec { Script, ScriptStep }
 import server/scenarios { CommandResult, HostProcess, wait, write_file }
-import ./rig { log_of, look_up, result_of, start_lookup, status_of, wake, waking, with_daemon }
+import ./rig {
+  log_of, look_up, result_of, scripted, start_lookup, status_of, wake, waking, with_daemon,
+}
 
 with scenarios
 
-const config = `{"name": "de", "command": ["scripted"], "answers": "line", "answer_limit": "2s"}`
+const keys = `"answers": "line", "answer_limit": "2s"`
 
 // The first copy answers one lookup at once, and then takes these steps. Later ones say "fresh".
 fn with_used_copy(steps: [ScriptStep], scene: fn(HostProcess)) {
-  with_daemon([config], daemon => {
+  with_daemon([scripted(keys)], daemon => {
     first: List<ScriptStep> = [:read_until("\n"), :stdout("first\n")]
     Exec.register_once("scripted", Script { steps: first + steps })
     Exec.register("scripted", Script { steps: [:read_until("\n"), :stdout("fresh\n"), :sleep(1h)] })

@@ -7,8 +7,8 @@ import server/scenarios {
   CommandResult, HostProcess, becomes_true, main_host, run_command, start_command, wait, write_file,
 }
 import ./rig {
-  answer, dictionary, log_of, look_up, refusal, result_of, set_available_megabytes, start_lookup,
-  with_daemon,
+  answer, connect, dictionary, log_of, look_up, read_to_end, refusal, result_of, scripted,
+  set_available_megabytes, start_lookup, with_daemon,
 }
 
 test "the first lookup starts the helper, and later ones share it" with scenarios {
@@ -156,10 +156,10 @@ fn answer_on(terminal: net.Conn, question: Str, output: Str) {
   expect Net.write(terminal, output) is :sent
 }
 
-const on_terminal = `{"name": "de", "command": ["scripted"], "terminal": true}`
+const on_terminal = `"terminal": true`
 
 test "a helper can be given a terminal" with scenarios {
-  with_daemon([on_terminal], _ => {
+  with_daemon([scripted(on_terminal)], _ => {
     Exec.register("scripted", Script { steps: [:sleep(1h)] })
     terminal = next_terminal()
     for word in ["eins", "zwei"] {
@@ -173,7 +173,7 @@ test "a helper can be given a terminal" with scenarios {
 }
 
 test "a terminal is read for a moment after its helper exits, and is then closed" with scenarios {
-  with_daemon([on_terminal], daemon => {
+  with_daemon([scripted(on_terminal)], daemon => {
     Exec.register("scripted", Script { steps: [:sleep(1s)] })
     terminal = next_terminal()
     client = start_lookup("de a")
@@ -187,7 +187,7 @@ test "a terminal is read for a moment after its helper exits, and is then closed
 }
 
 test "a helper that can't be given a terminal is a clear error" with scenarios {
-  with_daemon([on_terminal], _ => {
+  with_daemon([scripted(on_terminal)], _ => {
     for _ in 0..2 { Exec.open_terminal.answer_next(:failed(:too_many)) }
     expect look_up("de a") == refusal("de: the helper couldn't start (too many files are open)")
   })
@@ -240,9 +240,7 @@ fn expect_only_unwanted_helpers_go(arrivals: [Arrival]) {
     main_host().run_function(() => {
       var connections = List<net.Conn>()
       for arrival in arrivals {
-        connection = net.connect_at("/run/oncall/{arrival.language.name}.sock") catch e {
-          panic("{e}")
-        }
+        connection = connect("/run/oncall/{arrival.language.name}.sock")
 
         if arrival.does is :asks { expect Net.write(connection, "b\n") is :sent }
         if arrival.does is not :leaves { connections.push(connection) }
@@ -283,10 +281,8 @@ test "lookups are answered while /proc can't be read, and memory is watched agai
   })
 }
 
-const scripted = `{"name": "de", "command": ["scripted"]}`
-
 test "half an answer from a copy that crashed isn't passed on" with scenarios {
-  with_daemon([scripted], _ => {
+  with_daemon([scripted()], _ => {
     Exec.register_once("scripted", Script {
       steps: [:read_until("\n"), :stdout("half\n")],
       code: 1,
@@ -301,8 +297,7 @@ test "half an answer from a copy that crashed isn't passed on" with scenarios {
 }
 
 test "each copy's greeting is skipped" with scenarios {
-  config = `{"name": "de", "command": ["scripted"], "answers": "line", "greeting_lines": 1}`
-  with_daemon([config], _ => {
+  with_daemon([scripted(`"answers": "line", "greeting_lines": 1`)], _ => {
     Exec.register("scripted", Script {
       steps: [:stdout("hello\n"), :read_until("\n"), :stdout("entry\n")],
     })
@@ -312,7 +307,7 @@ test "each copy's greeting is skipped" with scenarios {
 }
 
 test "an answer that comes too late isn't given to the next caller" with scenarios {
-  with_daemon([scripted], _ => {
+  with_daemon([scripted()], _ => {
     Exec.register_once("scripted", Script {
       steps: [:read_until("\n"), :sleep(2m + 1s), :stdout("late\n\n"), :sleep(1h)],
       ignores_signals: true,
@@ -332,7 +327,7 @@ test "an answer that comes too late isn't given to the next caller" with scenari
 const overran = `wrote more than it was asked for (check "answers" in the config: an answer ends at an empty line)`
 
 test "a helper that writes too much is replaced" with scenarios {
-  with_daemon([scripted], daemon => {
+  with_daemon([scripted()], daemon => {
     Exec.register_once("scripted", Script {
       steps: [:read_until("\n"), :stdout("a\n\nb"), :sleep(1h)],
     })
@@ -349,17 +344,16 @@ test "a helper that writes too much is replaced" with scenarios {
   })
 }
 
-table Overrun | setting: Str                       | output: Str                | advice: Str {
-  by_default  | ""                                 | "run noun\n\nrun verb\n\n" | "an answer ends at an empty line"
-  line        | `, "answers": "line"`              | "run noun\nrun verb\n"     | "an answer is one line"
-  until       | `, "answers": {"until": "EOS"}`    | "run noun\nEOS\nmore"      | `an answer ends at "EOS"`
-  until_odd   | `, "answers": {"until": "\"é\\ "}` | "\"é\\ \nmore"             | `an answer ends at ""é\ "`
+table Overrun | setting: Str                     | output: Str                | advice: Str {
+  by_default  | ""                               | "run noun\n\nrun verb\n\n" | "an answer ends at an empty line"
+  line        | `"answers": "line"`              | "run noun\nrun verb\n"     | "an answer is one line"
+  until       | `"answers": {"until": "EOS"}`    | "run noun\nEOS\nmore"      | `an answer ends at "EOS"`
+  until_odd   | `"answers": {"until": "\"é\\ "}` | "\"é\\ \nmore"             | `an answer ends at ""é\ "`
 }
 
 test "an overrun points to that dictionary's setting, wherever it's reported" with scenarios {
   overrun = each(Overrun.all)
-  config = "\{\"name\": \"p\", \"command\": [\"scripted\"]{overrun.setting}}"
-  with_daemon([dictionary("de"), config], daemon => {
+  with_daemon([dictionary("de"), scripted(overrun.setting, name: "p")], daemon => {
     Exec.register("scripted", Script {
       steps: [:read_until("\n"), :stdout(overrun.output), :sleep(1h)],
       ignores_signals: true,
@@ -399,16 +393,14 @@ test "any of the signals, even twice, tells a caller who's still asking, and giv
     _ = look_up("de a")
     signal = each(unix.SignalKind.int, :term, :hup)
     received = main_host().run_function(() => {
-      connection = net.connect_at("/run/oncall/de.sock") catch e { panic("{e}") }
+      connection = connect("/run/oncall/de.sock")
       expect Net.write(connection, "unfinis") is :sent
       for _ in 0..2 {
         wait(1s)
         daemon.signal(signal)
       }
 
-      var bytes = List<u8>()
-      while Net.read(connection, edit bytes, 4096) is :ok(_) {}
-      bytes
+      read_to_end(connection)
     })
 
     expect received == "error the daemon is shutting down\n".bytes

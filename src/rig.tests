@@ -1,14 +1,23 @@
 // Runs the real daemon, clients and pretend dictionaries together on a simulated machine.
 import io
+import net
+import sockets
 import unix
 import server/scenarios {
   CommandResult, HostProcess, becomes_true, read_file, run_command, start_command, write_file,
 }
 import ./main as program
 
-// A dictionary for the config. `habits` are the pretend dictionary's options, and `more` is JSON.
+// A pretend dictionary for the config. `habits` are its options, and `more` is JSON.
 pub fn dictionary(name: Str, habits: Str = "", more: Str = "") -> Text {
-  words = "oncall pretend --language {name} {habits}".words().map(word => "\"{word}\"").join(", ")
+  config_entry(name, "oncall pretend --language {name} {habits}", more)
+}
+
+// A dictionary for the config, whose helper is the `Script` that the test registers as "scripted".
+pub fn scripted(more: Str = "", name: Str = "de") -> Text { config_entry(name, "scripted", more) }
+
+fn config_entry(name: Str, command: Str, more: Str) -> Text {
+  words = command.words().map(word => "\"{word}\"").join(", ")
   "\{\"name\": \"{name}\", \"command\": [{words}]{if more.is_empty() { "" } else { ", {more}" }}}"
 }
 
@@ -97,6 +106,23 @@ pub fn answer(name: Str, word: Str) -> CommandResult {
 
 pub fn refusal(message: Str) -> CommandResult {
   CommandResult { exit_code: 1, stderr: "oncall: {message}\n" }
+}
+
+// These two are for code that runs on the machine, and is a caller itself.
+pub fn connect(socket: Path) -> net.Conn {
+  net.connect_at(socket) catch e { panic("{e}") }
+}
+
+pub fn read_to_end(connection: net.Conn) -> List<u8> {
+  var received = List<u8>()
+  while Net.read(connection, edit received, 4096) is :ok(_) {}
+  received
+}
+
+// The next time that the kernel is asked who's on a socket, it names another user or can't say.
+pub fn make_next_peer_a_stranger() {
+  stranger = sockets.Credentials { process: 77, user: Process.user() + 1, group: 0 }
+  Sockets.peer_credentials.answer_next(each(:known(stranger), :unknown))
 }
 
 // The daemon's log, without its first line.

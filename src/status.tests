@@ -1,8 +1,9 @@
 import net
-import sockets
-import unix
 import server/scenarios { main_host, run_command, wait }
-import ./rig { dictionary, look_up, set_available_megabytes, start_lookup, with_daemon }
+import ./rig {
+  connect, dictionary, look_up, make_next_peer_a_stranger, read_to_end, set_available_megabytes,
+  start_lookup, with_daemon,
+}
 
 test "the status says what each dictionary is doing, and why" with scenarios {
   dictionaries = [
@@ -48,15 +49,12 @@ test "the status says when memory is short" with scenarios {
 test "another user is sent the same refusal, whatever has been looked up" with scenarios {
   with_daemon([dictionary("de")], _ => {
     if each(false, true) { expect look_up("de Geheimnis").exit_code == 0 }
-    stranger = sockets.Credentials { process: 77, user: Process.user() + 1, group: 0 }
-    Sockets.peer_credentials.answer_next(each(:known(stranger), :unknown))
+    make_next_peer_a_stranger()
     socket = each("status", "wake", "de.sock")
     received = main_host().run_function(() => {
-      connection = net.connect_at("/run/oncall/{socket}") catch e { panic("{e}") }
+      connection = connect("/run/oncall/{socket}")
       expect Net.write(connection, "a\n") is :sent
-      var bytes = List<u8>()
-      while Net.read(connection, edit bytes, 4096) is :ok(_) {}
-      bytes
+      read_to_end(connection)
     })
 
     expect received == "error these dictionaries belong to another user\n".bytes

@@ -2,13 +2,11 @@
 import exec { Script }
 import server/scenarios { CommandResult, run_command, start_command, wait }
 import ./rig {
-  answer, dictionary, log_of, look_up, refusal, result_of, start_lookup, status_of, wake, waking,
-  with_daemon,
+  answer, dictionary, log_of, look_up, refusal, result_of, scripted, start_lookup, status_of, wake,
+  waking, with_daemon,
 }
 
 fn already_awake() -> CommandResult { CommandResult { stdout: "de: already awake\n" } }
-
-fn scripted(more: Str = "") -> Text { "\{\"name\": \"de\", \"command\": [\"scripted\"]{more}}" }
 
 test "a woken helper loads at once, and then answers without delay" with scenarios {
   with_daemon([dictionary("fr"), dictionary("de")], daemon => {
@@ -127,7 +125,7 @@ test "a wake needs a daemon and one of its names, and no word is taken for one" 
 
 test "a greeting is skipped, whether it comes before the lookup, after it or around it"
     with scenarios {
-  with_daemon([scripted(`, "greeting_lines": 2`)], daemon => {
+  with_daemon([scripted(`"greeting_lines": 2`)], daemon => {
     Exec.register("scripted", Script {
       steps: [
         :sleep(2s),
@@ -149,7 +147,7 @@ test "a greeting is skipped, whether it comes before the lookup, after it or aro
 
 test "a woken copy that writes past its greeting is stopped, at no cost to a lookup"
     with scenarios {
-  with_daemon([scripted(each("", `, "greeting_lines": 1`))], _ => {
+  with_daemon([scripted(each("", `"greeting_lines": 1`))], _ => {
     Exec.register("scripted", Script {
       steps: [:stdout("Hello\nready\n"), :read_until("\n"), :stdout("house\n\n")],
     })
