@@ -6,9 +6,10 @@ import unix
 import server/scenarios {
   CommandResult, HostProcess, becomes_true, main_host, run_command, start_command, wait, write_file,
 }
+import ./diary { Day, Diary, longest_day }
 import ./rig {
-  answer, connect, dictionary, log_of, look_up, read_to_end, refusal, result_of, scripted,
-  set_available_megabytes, start_lookup, with_daemon,
+  Language, Pause, answer, connect, dictionary, log_of, look_up, read_to_end, refusal, result_of,
+  scripted, set_available_megabytes, start_lookup, with_daemon,
 }
 
 test "the first lookup starts the helper, and later ones share it" with scenarios {
@@ -445,13 +446,6 @@ test "XDG_CONFIG_HOME comes before HOME, and with no XDG_RUNTIME_DIR the folder 
   )
 }
 
-table Pause      | time: Duration {
-  no_time        | 0s
-  brief          | 250ms
-  until_retiring | 1.1s
-  long           | 6s
-}
-
 data Visitor { arrives_after: Pause, hangs_up_after: Pause? }
 
 type Visitors = List<Visitor> where it.size <= 8
@@ -479,20 +473,8 @@ test "whoever stays on the line gets their own answer, whenever the others come 
   })
 }
 
-type Language = de | fr
-
-type Happening =
-  | look_up(Language)
-  | look_up_poison(Language)
-  | wake(Language)
-  | hang_up(u8)
-  | pause(Pause)
-  | memory_short
-  | memory_free
-
-type Day = List<Happening> where it.size <= 14
-
-data Call { client: HostProcess, name: Text, word: Text }
+// What becomes of the machine's memory just before a happening.
+type Supply = unchanged | short | plentiful
 
 // Expects that the log has one copy's whole life after another, with no two at once.
 fn expect_one_copy_at_a_time(log: [Text], name: Str) {
@@ -511,7 +493,8 @@ fn expect_one_copy_at_a_time(log: [Text], name: Str) {
 }
 
 test "the rules hold together, through crashes, hang-ups, shortages and a shutdown" (
-  day: Day,
+  day: Day<Language>,
+  supplies: [Supply; longest_day],
   ends_early: Bool,
 ) with scenarios {
   habits = "--load-time 200ms --answer-time 100ms --crash-on poison"
@@ -521,41 +504,23 @@ test "the rules hold together, through crashes, hang-ups, shortages and a shutdo
   ]
 
   with_daemon(dictionaries, daemon => {
-    var calls = List<Call>(), poisoned = Set<Text>()
-    for number, happening in day {
-      match happening {
-        :look_up(language) | :look_up_poison(language) => {
-          word: Text = if happening is :look_up(_) { "secret{number}" } else { "poison" }
-          if word == "poison" { poisoned.add(language.name) }
-          calls.push(Call {
-            client: start_lookup("{language.name} {word}"),
-            name: language.name,
-            word,
-          })
-        }
-        :wake(language) => _ = start_command("wake {language.name}")
-        :hang_up(which) => if not calls.is_empty() {
-          calls.remove(Int(which) % calls.size).client.signal(:kill)
-        }
-        :pause(pause) => wait(pause.time)
-        :memory_short => set_available_megabytes(0)
-        :memory_free => set_available_megabytes(8000)
+    var diary = Diary {}
+    for at, happening in day {
+      match supplies[at] {
+        :unchanged => {}
+        :short => set_available_megabytes(0)
+        :plentiful => set_available_megabytes(8000)
       }
+
+      diary.act_out(happening, language => language.name)
     }
 
     wait(if ends_early { 250ms } else { 1m })
     daemon.signal(:term)
-    for call in calls {
+    for call in diary.calls {
       result = result_of(call.client)
-      if call.word != "poison" and result == answer(call.name, call.word) { continue }
-
-      // Each error needs a cause.
-      expect result.exit_code == 1 and result.stdout == ""
-      expect (ends_early and result == refusal("{call.name}: the daemon is shutting down"))
-        or (call.word == "poison"
-          and result == refusal("{call.name}: the helper exited with code 70"))
-        or (poisoned.has(call.name)
-          and result.stderr.starts_with("oncall: {call.name}: the helper keeps crashing"))
+      expect diary.explains(call, result)
+        or (ends_early and result == refusal("{call.name}: the daemon is shutting down"))
     }
 
     expect daemon.wait_for_exit(5s) == 0

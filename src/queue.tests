@@ -1,9 +1,10 @@
 // Dictionaries that don't fit in memory together.
 import sim
-import server/scenarios { HostProcess, run_command, start_command, wait, write_file }
+import server/scenarios { HostProcess, run_command, wait, write_file }
+import ./diary { Day, Diary }
 import ./rig {
-  answer, dictionary, log_of, look_up, refusal, resize_helper, result_of, set_available_megabytes,
-  set_megabytes, start_lookup, status_of, wake, waking, with_config,
+  Call, answer, dictionary, log_of, refusal, resize_helper, result_of, set_available_megabytes,
+  set_megabytes, start_call, start_lookup, status_of, wake, waking, with_config,
 }
 
 const names = ["a", "b", "c", "d", "e", "f"]
@@ -25,20 +26,18 @@ fn with_crowd(keys: Str, dictionaries: [Text], scene: fn(HostProcess)) {
   })
 }
 
-data Call { name: Text, client: HostProcess }
-
 // Asks each for its own name, 50ms apart, without waiting for the answers.
 fn ask(asked: Str) -> List<Call> {
   asked.words().map(name => {
-    client = start_lookup("{name} for-{name}")
+    call = start_call(name, "for-{name}")
     wait(50ms)
-    Call { name, client }
+    call
   })
 }
 
 fn expect_answers(calls: [Call]) {
   for call in calls {
-    expect result_of(call.client) == answer(call.name, "for-{call.name}")
+    expect result_of(call.client) == answer(call.name, call.word)
   }
 }
 
@@ -378,16 +377,6 @@ test "at a shutdown a queued wake starts nothing" with scenarios {
 
 type Entry = a | b | c | tiny | big
 
-table Pause | time: Duration {
-  brief     | 250ms
-  idling    | 1.1s
-  long      | 6s
-}
-
-type Happening = look_up(Entry) | wake(Entry) | poison(Entry) | hang_up(u8) | pause(Pause)
-
-type Day = List<Happening> where it.size <= 14
-
 // Goes through the log as a user might, knowing only what each helper counts for.
 fn expect_fair_starts(log: [Text], hung_up_on: Set<Text>, is_patient: Bool) {
   var running = Set<Text>(), queue = List<Text>()
@@ -416,7 +405,7 @@ fn expect_fair_starts(log: [Text], hung_up_on: Set<Text>, is_patient: Bool) {
 }
 
 test "whoever asks, wakes, crashes or hangs up, starts are in turn and every lookup gets its reply" (
-  day: Day,
+  day: Day<Entry>,
   is_patient: Bool,
 ) with scenarios {
   dictionaries = Entry.all.map(entry => {
@@ -427,31 +416,17 @@ test "whoever asks, wakes, crashes or hangs up, starts are in turn and every loo
   keys = "{two_fit}, \"room_wait\": \"{if is_patient { "1h" } else { "1s" }}\""
   with_crowd(keys, dictionaries, daemon => {
     set_megabytes("big", 1024)
-    var calls = List<Call>(), poisoned = Set<Text>(), hung_up_on = Set<Text>()
+    var diary = Diary {}
     for happening in day {
-      match happening {
-        :look_up(entry) => calls.append(ask(entry.name))
-        :wake(entry) => _ = start_command("wake {entry.name}")
-        :poison(entry) => {
-          poisoned.add(entry.name)
-          _ = start_lookup("{entry.name} poison")
-        }
-        :hang_up(which) => if not calls.is_empty() {
-          call = calls.remove(Int(which) % calls.size)
-          hung_up_on.add(call.name)
-          call.client.signal(:kill)
-        }
-        :pause(pause) => wait(pause.time)
-      }
+      diary.act_out(happening, entry => entry.name)
+      if happening is :look_up(_) { wait(50ms) }  // As `ask` does.
     }
 
-    for call in calls {
+    for call in diary.calls {
       expect call.client.wait_for_exit(3m) is not none
-      result = result_of(call.client)
-      expect result == answer(call.name, "for-{call.name}")
-        or (poisoned.has(call.name) and result.stderr.contains("keeps crashing"))
+      expect diary.explains(call, result_of(call.client))
     }
 
-    expect_fair_starts(log_of(daemon), hung_up_on, is_patient)
+    expect_fair_starts(log_of(daemon), diary.hung_up_on, is_patient)
   })
 }

@@ -8,6 +8,16 @@ import server/scenarios {
 }
 import ./main as program
 
+pub type Language = de | fr
+
+// For generated tests. A helper that has been idle for a second may be retired.
+pub table Pause  | time: Duration {
+  no_time        | 0s
+  brief          | 250ms
+  until_retiring | 1.1s
+  long           | 6s
+}
+
 // A pretend dictionary for the config. `habits` are its options, and `more` is JSON.
 pub fn dictionary(name: Str, habits: Str = "", more: Str = "") -> Text {
   config_entry(name, "oncall pretend --language {name} {habits}", more)
@@ -88,6 +98,12 @@ pub fn set_available_megabytes(megabytes: Int) { write_file("/proc/meminfo", mem
 pub fn look_up(arguments: Str) -> CommandResult { run_command("lookup {arguments}") }
 
 pub fn start_lookup(arguments: Str) -> HostProcess { start_command("lookup {arguments}") }
+
+pub data Call { name: Text, word: Text, client: HostProcess }
+
+pub fn start_call(name: Str, word: Str) -> Call {
+  Call { name, word, client: start_lookup("{name} {word}") }
+}
 
 pub fn wake(name: Str) -> CommandResult { run_command("wake {name}") }
 
