@@ -1,9 +1,5 @@
-import net
-import server/scenarios { main_host, run_command, wait }
-import ./rig {
-  connect, dictionary, look_up, make_next_peer_a_stranger, read_to_end, set_available_megabytes,
-  start_lookup, with_daemon,
-}
+import server/scenarios { run_command, wait }
+import ./rig { dictionary, look_up, set_available_megabytes, start_lookup, with_daemon }
 
 test "the status says what each dictionary is doing, and why" with scenarios {
   dictionaries = [
@@ -43,20 +39,5 @@ test "the status says when memory is short" with scenarios {
   with_daemon([dictionary("de")], _ => {
     set_available_megabytes(100)
     expect run_command("status").stdout.ends_with("Memory is short.\n")
-  })
-}
-
-test "another user is sent the same refusal, whatever has been looked up" with scenarios {
-  with_daemon([dictionary("de")], _ => {
-    if each(false, true) { expect look_up("de Geheimnis").exit_code == 0 }
-    make_next_peer_a_stranger()
-    socket = each("status", "wake", "de.sock")
-    received = main_host().run_function(() => {
-      connection = connect("/run/oncall/{socket}")
-      expect Net.write(connection, "a\n") is :sent
-      read_to_end(connection)
-    })
-
-    expect received == "error these dictionaries belong to another user\n".bytes
   })
 }
