@@ -19,28 +19,18 @@ for terminal in [False, True]:
         expect(news("large") + news("small"), ["starting"] * 2)
 
 # Nothing reads the log for five seconds, while a helper fills it.
-os.remove("log")
-os.mkfifo("log")
-noisy = shell("noisy", "yes warning >&2")
-with open("config.json", "w") as file:
-    json.dump({"dictionaries": [pretend("de", answer_limit="2s"), noisy], "keep_free": "0"}, file)
-reader = subprocess.Popen("exec <log; read ready; touch ready; sleep 5; grep -a 'de: ' >kept", shell=True)
-with open("log", "w") as file:
-    process = subprocess.Popen([*ONCALL, "serve", "--config", "config.json"], stderr=file)
-try:
-    wait_for(lambda: os.path.exists("ready"))
+slow_reader = "read ready; echo $ready; sleep 5; grep -a 'de: '"
+with daemon(pretend("de", answer_limit="2s"), shell("noisy", "yes warning >&2"), log_filter=slow_reader):
     expect(oncall("wake", "noisy")[0], 0)
     time.sleep(0.5)
     expect(look_up("de", "Haus"), entry("de", "Haus"))
-finally:
-    process.kill()
-    process.wait()
-    reader.wait(30)
-with open("kept") as file:
-    expect(re.findall("de: .*", file.read()), ["de: starting"])
+expect(re.findall("de: .*", log()), [
+    "de: starting",
+    "de: stopping, because the daemon is shutting down",
+    "de: gone, because the daemon is shutting down",
+])
 
 # A terminal passes on the largest answer in thousands of pieces, with other callers between them.
-os.remove("log")
 largest = (16 << 20) - 1
 sized = shell("de", "while read size; do head -c $size /dev/zero; echo; done", terminal=True, answer_limit="2s")
 with daemon(sized), ThreadPoolExecutor(5) as pool:

@@ -109,26 +109,18 @@ with daemon(reports_pid, keep_free="1000T") as process:
 def daemon_in(top, working_folder, name):
     """Runs a daemon in a folder below `top`, with this name for top/a/run, and wakes its helper."""
     os.makedirs(f"{top}/a/run", mode=0o700, exist_ok=True)
-    with open(f"{top}/config.json", "w") as file:
-        json.dump({"dictionaries": [shell("de", polite)], "keep_free": "0"}, file)
-    command = [PROGRAM, "--sockets", name, "serve", "--config", os.path.abspath(f"{top}/config.json")]
-    with subprocess.Popen(command, cwd=f"{top}/{working_folder}", stderr=subprocess.PIPE) as process:
-        try:
-            assert process.stderr.readline().startswith(b"ready")
-            expect_to_serve(top)
-            yield process
-        finally:
-            process.kill()
+    with daemon(shell("de", polite), top=top, start_in=working_folder, sockets=name) as process:
+        expect_to_serve(top)
+        yield process
 
 
 def expect_to_serve(top):
     subprocess.run([PROGRAM, "--sockets", f"{top}/a/run", "lookup", "de", "a"], check=True, capture_output=True)
 
 
-def expect_to_notice(process):
+def expect_to_notice(process, top):
     expect(process.wait(5), 1)
-    errors = process.stderr.read()
-    assert b"its sockets are gone" in errors and b"asked" in errors, errors
+    assert "its sockets are gone" in log(top) and "asked" in log(top)
 
 
 # The folder may be the one that the daemon is started in.
@@ -137,7 +129,7 @@ for name in [".", "./"]:
         time.sleep(1.5)
         expect_to_serve("here")
         run("mv here/a/run here/a/old")
-        expect_to_notice(process)
+        expect_to_notice(process, "here")
     run("rm -r here")
 
 # However the folder is named, the daemon stops just if it has lost its full path, or a link in its
@@ -176,7 +168,7 @@ def try_naming(number, naming, change):
     with daemon_in(top, working_folder, name.format(top=os.path.abspath(top))) as process:
         subprocess.run(change, shell=True, check=True, cwd=top)
         if changes[change] in ["a", "a/run", *also_needs]:
-            expect_to_notice(process)
+            expect_to_notice(process, top)
         else:
             time.sleep(2.5)
             expect_to_serve(top)

@@ -67,8 +67,8 @@ def wait_for(is_true):
         time.sleep(0.02)
 
 
-def log():
-    with open("log") as file:
+def log(top="."):
+    with open(f"{top}/log", errors="backslashreplace") as file:
         return file.read()
 
 
@@ -86,25 +86,36 @@ def is_running(pid):
 
 
 @contextlib.contextmanager
-def daemon(*dictionaries, most_files=None, **settings):
-    with open("config.json", "w") as file:
+def daemon(*dictionaries, top=".", start_in=".", sockets="run", most_files=None, log_filter=None, **settings):
+    """Serves these dictionaries, with `settings` as the config's other keys.
+
+    The config and the log are in `top`, and `start_in` is below that. `log_filter` is a shell
+    command that the log is piped through. A daemon that's running at the end has to obey SIGTERM.
+    """
+    config = os.path.abspath(f"{top}/config.json")
+    with open(config, "w") as file:
         json.dump({"dictionaries": dictionaries, "keep_free": "0", **settings}, file)
     limit = ["sh", "-c", f'ulimit -n {most_files} && exec "$@"', "sh"] if most_files else []
-    with open("log", "w") as file:
-        process = subprocess.Popen([*limit, *ONCALL, "serve", "--config", "config.json"], stderr=file)
-    try:
-        wait_for(lambda: "ready" in log() or process.poll() is not None)
-        expect(process.poll(), None)
-        yield process
-        if process.returncode is None:
-            process.terminate()
-            expect(process.wait(30), 0)
-    except BaseException:
-        print(log()[-3000:])
-        raise
-    finally:
-        process.kill()
-        process.wait()
+    command = [*limit, PROGRAM, "--sockets", sockets, "serve", "--config", config]
+    with contextlib.ExitStack() as stack:
+        errors = stack.enter_context(open(f"{top}/log", "w"))
+        if log_filter:
+            reader = subprocess.Popen(log_filter, shell=True, stdin=subprocess.PIPE, stdout=errors)
+            errors = stack.enter_context(reader).stdin
+        process = subprocess.Popen(command, cwd=f"{top}/{start_in}", stderr=errors)
+        try:
+            wait_for(lambda: log(top).startswith("ready") or process.poll() is not None)
+            expect(process.poll(), None)
+            yield process
+            if process.returncode is None:
+                process.terminate()
+                expect(process.wait(30), 0)
+        except BaseException:
+            print(log(top)[-3000:])
+            raise
+        finally:
+            process.kill()
+            process.wait()
 
 
 @contextlib.contextmanager
