@@ -7,6 +7,7 @@ import re
 import signal
 import socket
 import subprocess
+import tempfile
 import time
 from concurrent.futures import ThreadPoolExecutor
 
@@ -21,12 +22,11 @@ def cases(**choices):
     """
 
     def run_all(check):
-        for number, values in enumerate(itertools.product(*choices.values())):
+        for values in itertools.product(*choices.values()):
             arguments = dict(zip(choices, values))
-            folder = f"{check.__name__}-{number}"
-            os.mkdir(folder)
             try:
-                with contextlib.chdir(folder):
+                # The name is short, since a socket's full path has to fit in 108 bytes.
+                with contextlib.chdir(tempfile.mkdtemp(prefix="", dir=".")):
                     check(**arguments)
             except Exception as error:
                 error.add_note(f"in the case {check.__name__} {arguments or ''}")
