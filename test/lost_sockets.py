@@ -1,12 +1,12 @@
 #!/usr/bin/env python3
 """A daemon that has lost its sockets stops in good order, however it lost them."""
-import itertools
 import shutil
 import threading
 
 from rig import *
 
 reports_pid = shell("de", "while read word; do echo $$; done")
+polite = "trap 'echo asked >&2; exit' TERM; while read word; do echo $$; done"
 
 
 def run(command):
@@ -22,17 +22,18 @@ def files():
     return subprocess.run("ls -lRi --full-time run*", shell=True, capture_output=True).stdout
 
 
-# An idle helper is asked to stop, and the next daemon has the only copy.
-polite = "trap 'echo asked >&2; exit' TERM; while read word; do echo $$; done"
-with daemon(shell("de", polite)) as process:
-    old = int(look_up("de", "a"))
-    shutil.rmtree("run")
-    expect_to_stop(process)
-    assert "asked" in log() and not os.path.exists("run")
-with daemon(reports_pid):
-    assert is_running(int(look_up("de", "a"))) and not is_running(old)
+@case
+def an_idle_helper_is_told_to_stop_and_the_next_daemon_has_the_only_copy():
+    with daemon(shell("de", polite)) as process:
+        old = int(look_up("de", "a"))
+        shutil.rmtree("run")
+        expect_to_stop(process)
+        assert "asked" in log() and not os.path.exists("run")
+    with daemon(reports_pid):
+        assert is_running(int(look_up("de", "a"))) and not is_running(old)
 
-for loss in [
+
+@cases(loss=[
     "mv run run.old",
     "mv run run.old; ln -s run.old run",
     "mv run run.old; mkdir run; mv run.old/* run",
@@ -44,65 +45,71 @@ for loss in [
     "rm run/lock; touch run/lock",
     "ln -sf /etc run/lock",
     "mv run/de.sock run/fr.sock",
-]:
+])
+def any_loss_stops_the_daemon_and_it_touches_nothing(loss):
     with daemon(reports_pid, shell("fr", "exec cat")) as process:
         run(loss)
         left = files()
         expect_to_stop(process)
-        expect((loss, files()), (loss, left))
-    run("rm -r run*")
+        expect(files(), left)
 
-# The callers are told, and a helper that won't stop gets its grace and no more.
-stubborn = "trap 'touch asked' TERM; read word; echo $$ >pid; for _ in $(seq 600); do sleep 0.05; done"
-with daemon(shell("de", stubborn, grace="2s")) as process:
-    connections = [send("de", word) for word in "ab"]
-    wait_for(lambda: os.path.exists("pid") and " 2  woken" in oncall("status")[1])
-    shutil.rmtree("run")
-    expect([receive(each) for each in connections], ["error de: the daemon is shutting down"] * 2)
-    expect_to_stop(process)
-    assert 1.5 < time.time() - os.path.getmtime("asked") < 4
-    with open("pid") as file:
-        assert "de: killed" in log() and not is_running(int(file.read()))
 
-# So are callers who were still waiting to be accepted, as they are on SIGTERM.
-for code in [0, 1]:
+@case
+def callers_are_told_and_a_stubborn_helper_gets_its_grace_and_no_more():
+    stubborn = "trap 'touch asked' TERM; read word; echo $$ >pid; for _ in $(seq 600); do sleep 0.05; done"
+    with daemon(shell("de", stubborn, grace="2s")) as process:
+        connections = [send("de", word) for word in "ab"]
+        wait_for(lambda: os.path.exists("pid") and " 2  woken" in oncall("status")[1])
+        shutil.rmtree("run")
+        expect([receive(each) for each in connections], ["error de: the daemon is shutting down"] * 2)
+        expect_to_stop(process)
+        assert 1.5 < time.time() - os.path.getmtime("asked") < 4
+        with open("pid") as file:
+            assert "de: killed" in log() and not is_running(int(file.read()))
+
+
+@cases(cause=["SIGTERM", "removal"])
+def callers_who_wait_to_be_accepted_are_told_too(cause):
     with daemon(shell("de", "exec sleep 60"), most_files=256) as process:
         connections = [send("de", number) for number in range(300)] + [send("de", "x" * 65536)]
-        if code == 0:
+        if cause == "SIGTERM":
             process.terminate()
         else:
             shutil.rmtree("run")
         for connection in connections:
             expect(receive(connection).replace(" de:", ""), "error the daemon is shutting down")
-        expect(process.wait(5), code)
+        expect(process.wait(5), 0 if cause == "SIGTERM" else 1)
 
-# The old daemon doesn't take a new one's files for its own, and doesn't disturb them.
-with daemon(reports_pid) as old:
-    with contextlib.ExitStack() as later:
+
+@case
+def an_old_daemon_neither_claims_nor_disturbs_the_files_of_a_new_one():
+    with daemon(reports_pid) as old, contextlib.ExitStack() as until_the_end:
         with suspended(old):
             shutil.rmtree("run")
             os.remove("log")
-            later.enter_context(daemon(reports_pid))
+            until_the_end.enter_context(daemon(reports_pid))
         expect(old.wait(5), 1)
         assert is_running(int(look_up("de", "a")))
         expect(oncall("status")[0], 0)
 
-# Callers who never let up don't keep the daemon from noticing, even while memory is short.
-with daemon(reports_pid, keep_free="1000T") as process:
-    look_up("de", "a")
 
-    def pester():
-        with contextlib.suppress(OSError):
-            while process.poll() is None:
-                connect("de").close()
+@case
+def callers_who_never_let_up_do_not_hide_a_loss_even_while_memory_is_short():
+    with daemon(reports_pid, keep_free="1000T") as process:
+        look_up("de", "a")
 
-    crowd = [threading.Thread(target=pester) for _ in range(4)]
-    for thread in crowd:
-        thread.start()
-    os.remove("run/lock")
-    expect_to_stop(process)
-    for thread in crowd:
-        thread.join()
+        def pester():
+            with contextlib.suppress(OSError):
+                while process.poll() is None:
+                    connect("de").close()
+
+        crowd = [threading.Thread(target=pester) for _ in range(4)]
+        for thread in crowd:
+            thread.start()
+        os.remove("run/lock")
+        expect_to_stop(process)
+        for thread in crowd:
+            thread.join()
 
 
 @contextlib.contextmanager
@@ -123,17 +130,16 @@ def expect_to_notice(process, top):
     assert "its sockets are gone" in log(top) and "asked" in log(top)
 
 
-# The folder may be the one that the daemon is started in.
-for name in [".", "./"]:
+@cases(name=[".", "./"])
+def the_folder_may_be_the_one_that_the_daemon_starts_in(name):
     with daemon_in("here", "a/run", name) as process:
         time.sleep(1.5)
         expect_to_serve("here")
         run("mv here/a/run here/a/old")
         expect_to_notice(process, "here")
-    run("rm -r here")
 
-# However the folder is named, the daemon stops just if it has lost its full path, or a link in its
-# name. Each row has a working folder, a name for a/run, and what else that name needs.
+
+# Each row has a working folder, a name for a/run, and what else that name needs.
 namings = [
     ("a/run", ".", []),
     ("a/run", "../run/.", []),
@@ -174,8 +180,10 @@ def try_naming(number, naming, change):
             expect_to_serve(top)
 
 
-with ThreadPoolExecutor(24) as pool:
-    cases = list(itertools.product(namings, changes))
-    tries = [pool.submit(try_naming, number, *case) for number, case in enumerate(cases)]
-    failures = [(case, repr(done.exception())[-60:]) for case, done in zip(cases, tries) if done.exception()]
+@case
+def however_it_is_named_the_folder_is_lost_just_with_its_full_path_or_a_link_in_its_name():
+    pairs = list(itertools.product(namings, changes))
+    with ThreadPoolExecutor(24) as pool:
+        tries = [pool.submit(try_naming, number, *pair) for number, pair in enumerate(pairs)]
+    failures = [(pair, repr(done.exception())[-60:]) for pair, done in zip(pairs, tries) if done.exception()]
     assert not failures, "\n".join(map(str, failures))
