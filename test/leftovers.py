@@ -33,23 +33,26 @@ def wake_later(name):
     expect(news(name), one_life + ["starting"])
 
 
-side_by_side(
-    (leaver("saves", "sleep 2; echo saved; exit"), look_up_later),
-    (leaver("asked", "sleep 2; echo saved; exit", "; sleep 0.2"), look_up_at_once),
-    (leaver("slow", "sleep 3; exit", answer_limit="2s"), look_up_later),
-    (leaver("woken", "sleep 3; exit", answer_limit="2s"), wake_later),
-)
+@case
+def what_comes_after_the_exit_gets_one_fresh_copy():
+    side_by_side(
+        (leaver("saves", "sleep 2; echo saved; exit"), look_up_later),
+        (leaver("asked", "sleep 2; echo saved; exit", "; sleep 0.2"), look_up_at_once),
+        (leaver("slow", "sleep 3; exit", answer_limit="2s"), look_up_later),
+        (leaver("woken", "sleep 3; exit", answer_limit="2s"), wake_later),
+    )
 
 
-# The last of a large answer is read after the exit, often together with parting words.
 def look_up_sizes(name):
     for size in [0, 4095, 60_000, 1_000_000] * 2:
         expect(look_up(name, size), "\0" * size + "\n")
     assert set(news(name)) == set(one_life), news(name)
 
 
-hasty = "(trap 'echo saved; exit' TERM; sleep 60 & wait) & read size; head -c $size /dev/zero; echo"
-side_by_side((shell("hasty", hasty), look_up_sizes))
+@case
+def a_large_answer_is_whole_though_its_end_is_read_with_parting_words():
+    hasty = "(trap 'echo saved; exit' TERM; sleep 60 & wait) & read size; head -c $size /dev/zero; echo"
+    side_by_side((shell("hasty", hasty), look_up_sizes))
 
 
 def gets_second_try(name):
@@ -57,14 +60,17 @@ def gets_second_try(name):
     expect(news(name)[:3], ["starting", "gone, because it exited with code 3", "starting"])
 
 
-# The first copy doesn't answer, and what it leaves behind writes more than any answer may have.
-floods = "(trap 'cat /dev/zero' TERM; sleep 60 & wait) & sleep 0.2; exit 3"
-side_by_side((shell("floods", f"read w; test -e $w && exec echo $w; touch $w; {floods}", grace="1s"), gets_second_try))
+@case
+def a_flood_from_what_was_left_is_not_held_against_the_helper():
+    """The first copy doesn't answer, and what it leaves behind writes more than any answer may have."""
+    floods = "(trap 'cat /dev/zero' TERM; sleep 60 & wait) & sleep 0.2; exit 3"
+    side_by_side((shell("floods", f"read w; test -e $w && exec echo $w; touch $w; {floods}", grace="1s"), gets_second_try))
 
-# Both exit, and are wholly gone, while the daemon is suspended. Only one has answered.
-waits = "read w; test -e go && exec echo fresh; echo asked >&2; until test -e go; do sleep 0.02; done"
-saves = "(trap 'sleep 1.2; echo saved; exit' TERM; sleep 60 & wait) & sleep 0.2"
-for terminal in [False, True]:
+
+@cases(terminal=[False, True])
+def of_two_that_go_during_a_hold_up_only_the_one_that_answered_is_believed(terminal):
+    waits = "read w; test -e go && exec echo fresh; echo asked >&2; until test -e go; do sleep 0.02; done"
+    saves = "(trap 'sleep 1.2; echo saved; exit' TERM; sleep 60 & wait) & sleep 0.2"
     answers = shell("answers", f"{waits}; echo $w", terminal=terminal)
     with daemon(answers, shell("leaves", f"{saves}; {waits}", terminal=terminal)) as process:
         connections = [send(name, "Haus") for name in ["answers", "leaves"]]
@@ -73,7 +79,6 @@ for terminal in [False, True]:
             open("go", "w").close()
             time.sleep(2)
         expect([receive(each) for each in connections], ["Haus\n", "fresh\n"])
-    os.remove("go")
 
 
 @cases(terminal=[False, True])

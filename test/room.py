@@ -1,8 +1,5 @@
 #!/usr/bin/env python3
 """Asks more dictionaries than fit, and watches the real memory that they take."""
-import re
-from concurrent.futures import ThreadPoolExecutor
-
 from rig import *
 
 names = list("abcdef")
@@ -41,7 +38,8 @@ def ask_in_turn():
     return [look_up(name, name * 2) for name in names]
 
 
-for ask in [ask_together, ask_in_turn]:
+@cases(ask=[ask_together, ask_in_turn])
+def six_start_in_turn_and_stay_within_the_budget(ask):
     with daemon(*reversed(six), memory_budget="450M") as process, ThreadPoolExecutor(1) as pool:
         answers, samples = pool.submit(ask), []
         while not answers.done():
@@ -52,29 +50,33 @@ for ask in [ask_together, ask_in_turn]:
         expect(max(map(len, samples)), 2)
         assert 400 <= max(map(sum, samples)) <= 450, max(map(sum, samples))
 
-# A caller hangs up, and its room_wait runs out, while the daemon is held up.
-busy = shell("a", "read word; exec sleep 60", size="1G")
-with daemon(busy, shell("b", "exec cat"), memory_budget="450M", room_wait="2s") as process:
-    with send("a", "x"):
-        wait_for(lambda: "a: starting without room" in log())
-        queued = send("b", "x")
-        wait_for(lambda: "b: waiting for room" in log())
-        with suspended(process):
-            started_before = log().count("b: starting")  # None, unless this script was held up too.
-            queued.close()
-            time.sleep(2.1)
-        wait_for(lambda: "queued" not in oncall("status")[1])
-        expect(log().count("b: starting"), started_before)
 
-# A caller asks and hangs up before the daemon has read its question. Nothing gives way for it.
-with daemon(shell("a", "exec cat"), shell("b", "exec cat", size="1G"), memory_budget="450M") as process:
-    expect(look_up("a", "x"), "x\n")
-    time.sleep(1.1)
-    with suspended(process):
-        send("b", "x").close()
-    time.sleep(0.5)
-    wait_for(lambda: "queued" not in oncall("status")[1])
-    expect(re.findall(r"\w+: (?:starting|stopping)", log()), ["a: starting"])
+@case
+def nothing_starts_for_a_caller_who_hung_up_during_a_hold_up_that_outlasted_room_wait():
+    busy = shell("a", "read word; exec sleep 60", size="1G")
+    with daemon(busy, shell("b", "exec cat"), memory_budget="450M", room_wait="2s") as process:
+        with send("a", "x"):
+            wait_for(lambda: "a: starting without room" in log())
+            queued = send("b", "x")
+            wait_for(lambda: "b: waiting for room" in log())
+            with suspended(process):
+                started_before = log().count("b: starting")  # None, unless this script was held up too.
+                queued.close()
+                time.sleep(2.1)
+            wait_for(lambda: "queued" not in oncall("status")[1])
+            expect(log().count("b: starting"), started_before)
+
+
+@case
+def nothing_gives_way_for_a_caller_who_hung_up_before_its_question_was_read():
+    with daemon(shell("a", "exec cat"), shell("b", "exec cat", size="1G"), memory_budget="450M") as process:
+        expect(look_up("a", "x"), "x\n")
+        time.sleep(1.1)
+        with suspended(process):
+            send("b", "x").close()
+        time.sleep(0.5)
+        wait_for(lambda: "queued" not in oncall("status")[1])
+        expect(re.findall(r"\w+: (?:starting|stopping)", log()), ["a: starting"])
 
 
 @case
