@@ -199,8 +199,8 @@ fn Daemon.wait_for_event(
 
   // After a suspension, SIGCONT may lose the race to the events that came meanwhile.
   signal = first_signal else signals.next(0s)
-  if @hold_ups.end_wait(wait, was_suspended: signal is some(:cont), Clock.monotonic())
-      is some(time) {
+  was_suspended = signal is some(:cont)
+  if @hold_ups.end_wait(wait, was_suspended, Clock.monotonic()) is some(time) {
     for edit station in @stations { station.desk.excuse(time.from, time.until) }
   }
 
